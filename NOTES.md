@@ -1,0 +1,38 @@
+# Notes
+
+## Open questions
+- **What if someone never hands in their guesses?** The brief hides the owners until all are in, so the trip waits, with no time limit. Its host can call it off, and then the owners are never shown.
+- **Is a mile one turn, or one round?** It's one turn here. So with three or four players, some get one turn more than the rest. Who goes first is drawn at random.
+- **What if every bag is under the strap?** A bump has to remove a bag, so the van starts with 28, in four piles of seven. Ten turns are too few to gather those in one pile.
+- **Does every bag belong to a player?** With two players there would be nothing to guess. So some belong to a hitchhiker, who takes no turns and has no score.
+- **What is each thing worth?** Two points for each of your bags that arrives, and one for each right guess.
+
+## Rules that always hold
+
+### Who may see and do what
+- A **visitor** can read how to play, create an account and sign in.
+- **Anyone who is signed in** can plan a trip, and is then its host. With a trip's code, they can see its name and its host's, and take a seat until it leaves.
+- A **player** sees the trips that they have a seat on, and no others. They can give up their seat until the trip leaves.
+- Only the **host** can start a trip, call it off or remove another player.
+- **Staff and admins** look after accounts. They see no more of a trip than anyone else.
+
+### The trip
+- A trip leaves with two to five players. Nobody has two seats, and nobody is given one without asking for it.
+- Once a trip has left, its players, their order and the owners of its bags never change.
+- Nobody takes another person's turn, and a turn is never changed or taken back.
+- A turn moves one top bag to another pile, and puts the only strap on one pile.
+- Each bump removes exactly one bag: the top one of the tallest pile that isn't strapped. In a tie it takes the rearmost.
+- A strapped pile never loses a bag to a bump, and no bag vanishes or is doubled.
+- A trip is ten miles long, with one turn and one bump to a mile.
+- A trip that's been called off goes no further, and one that's finished can't be called off.
+
+### Secrets
+- Until everyone's final guesses are in, nobody is shown who owns a bag that isn't theirs, even one that has fallen. Nor are they shown another player's guesses, or any score.
+- Nobody writes or hands in another person's guesses.
+- Guesses are handed in only after the tenth mile, and can't be changed afterward.
+
+## Other rules
+- Everyone is dealt as many bags as each other player, and as many in the top three rows, where most of the danger is.
+- The strap may stay on the pile where it was. A bag has to be moved on every turn.
+- A guess can be penciled in as soon as a bag falls. Handing in takes one for every lost bag that isn't your own. Your own lost bags earn nothing.
+- Players with the same score share a place, so a trip can have several winners.
