@@ -7,6 +7,13 @@
   --font-heading: Rockwell, "Roboto Slab", "Bookman Old Style", Georgia, "DejaVu Serif", serif;
 }
 
+/* A player has the same color wherever they appear. */
+.seat-0 { --seat: #c2410c }
+.seat-1 { --seat: #1d5fd1 }
+.seat-2 { --seat: #15803d }
+.seat-3 { --seat: #8b2fc9 }
+.seat-4 { --seat: #be185d }
+
 .brand { font-family: var(--font-heading) }
 .account { text-decoration: none }
 

@@ -13,6 +13,8 @@ test "each route keeps users apart" with scenarios {
   access_test.run(play, set_up_users, [
     :shared("/_calls/account/join"),
     :shared("/_calls/reset/*"),
+    :shared_input("/_calls/boarding/invitation", "code"),
+    :shared_input("/_calls/boarding/take_seat", "code"),
   ])
 }
 

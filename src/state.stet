@@ -5,15 +5,17 @@ import server/saved_state
 import server/store
 import ./roles { Role }
 import ./trip { Trip }
+import ./trip_rules
 
 // A form shows the message that follows each `where`.
 pub type UserName = Text
   where not it.is_blank() and it.char_count() <= 100, "Enter a name of up to 100 characters."
 
-pub data TripIndexes { player: store.Index<Text> }
+pub data TripIndexes { code: store.Index<Text>, player: store.Index<Text> }
 
 pub TripIndexes is store.Indexes<Text, Trip> {
   fn add_keys(edit self, _id: Text, trip: Trip) {
+    @code.add_unique(trip.code)
     for seat in trip.seats { @player.add(seat.user_id) }
   }
 }
@@ -58,5 +60,11 @@ pub State is saved_state.Stored {
 
     is_host = trips.all_new_values(before.trips, trip => trip.host_id, id => id == tx.user_id)
     tx.guard_rule("a trip's host is whoever planned it", is_host)
+
+    asked_for = trips.all_changes(before.trips, (_, earlier, later) => {
+      later is some(trip) and trip_rules.seats_are_asked_for(earlier, trip, tx.user_id)
+    })
+
+    tx.guard_rule("nobody is given a seat without asking for it", asked_for)
   }
 }

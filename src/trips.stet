@@ -1,5 +1,7 @@
 // Planning a trip, and the list of someone's trips.
-import server/backend { Tx, User }
+import calls
+import server/backend { After, Tx, User }
+import ./codes
 import ./access
 import ./account
 import ./state { State }
@@ -16,7 +18,26 @@ export query list(user: User, db: State) -> List<Summary> {
   })
 }
 
-export mutation plan(user: User, edit db: State, edit tx: Tx, title: Title) {
-  host = Seat { user_id: user.id, name: account.name_of(db, user.id) }
-  db.trips.insert(tx.new_id(), Trip { title, host_id: user.id, planned_at: tx.now, seats: [host] })
+// Returns the new trip's id. A transaction can't draw a random code, so that's done first.
+export mutation plan(_user: User, title: Title) -> After<Plan, Text> {
+  After(Plan { title, code: codes.draw() })
+}
+
+data Plan { title: Title, code: Text }
+
+Plan is backend.Change {
+  fn save(self, user: User, edit db: State, edit tx: Tx) -> Text {
+    codes.check_unused(db, @code)
+    host = Seat { user_id: user.id, name: account.name_of(db, user.id) }
+    id = tx.new_id()
+    db.trips.insert(id, Trip {
+      title: @title,
+      host_id: user.id,
+      code: @code,
+      planned_at: tx.now,
+      seats: [host],
+    })
+
+    id
+  }
 }

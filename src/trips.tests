@@ -5,11 +5,12 @@ import ./main { play }
 
 test "someone's own trips are listed, newest first" with scenarios, test_tabs {
   play(() => {
-    joined("bo").send(Server.trips.plan("Desert"))
+    _ = joined("bo").send(Server.trips.plan("Desert"))
     tab = joined("ann").open_tab("/")
     for title in ["Coast", " ", "Lakes"] {
       tab.type("Where to?", title)
       tab.click("Plan a trip")
+      tab.visit("/")
     }
 
     expect tab.texts(css(".trip-card h3")) == ["Lakes", "Coast"]

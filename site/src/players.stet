@@ -1,0 +1,26 @@
+// The people in the van.
+import avatar { Avatar }
+import ../../src/showing { Player, TripView }
+
+// A player's initials, in the color of their seat.
+pub view Face(player: Player) {
+  <Avatar name={player.name} class="face seat-{player.seat}"/>
+}
+
+pub view PlayerList(trip: TripView) {
+  <section class="card stack">
+    <h2>"In the van"</h2>
+    <ul class="players" tabindex="-1">
+      for player in trip.players { <PlayerRow trip={trip} player={player}/> }
+    </ul>
+  </section>
+}
+
+view PlayerRow(trip: TripView, player: Player) {
+  <li class="player">
+    <Face player={player}/>
+    <span class="name">{player.name}</span>
+    if player.seat == trip.my_seat { <small class="muted">"you"</small> }
+    if player.is_host { <small class="muted">"host"</small> }
+  </li>
+}

@@ -1,0 +1,83 @@
+import tasks
+import test_tabs { css, open_tab }
+import server/scenarios { TestClient, anonymous, becomes_true }
+import ./account { join_by_form, joined, signed_in }
+import ./main { play }
+import ./showing { TripView }
+import ./trips
+
+// A trip in a scene. Its players are in the order of their seats, so the host is first.
+pub data Party { id: Text, players: List<TestClient> }
+
+// The first of `names` plans a trip, and the others take their seats.
+pub fn boarded(names: [Str]) -> Party {
+  players = names.map(name => joined(name))
+  party = Party { id: players[0].send(Server.trips.plan("The seaside")), players }
+  for player in party.players[1..] { _ = player.send(Server.boarding.take_seat(party.code())) }
+  party
+}
+
+pub fn Party.seen_by(self, seat: Int) -> TripView { @players[seat].send(Server.showing.show(@id)) }
+pub fn Party.code(self) -> Text { @seen_by(0).code }
+pub fn Party.address(self) -> Text { "/trips/{@id}" }
+pub fn Party.names(self) -> List<Text> { @seen_by(0).players.map(player => player.name) }
+
+test "a newcomer follows the host's link, creates an account and takes a seat"
+    with scenarios, test_tabs {
+  play(() => {
+    party = boarded(["ann"])
+    host = party.players[0].open_tab(party.address())
+    host.click("Copy the invitation link")
+    expect host.is_visible(party.code())
+    expect host.copied() is some(link)
+      and link.starts_with("http")
+      and link.ends_with("/join/{party.code()}")
+
+    guest = open_tab("/join/{party.code()}", browser: "phone")
+    join_by_form(guest, "bo")
+    expect guest.is_visible("A road trip with ann") and guest.is_visible("The seaside")
+    guest.click("Hop in")
+    expect guest.address() == party.address()
+    expect becomes_true(2s, () => host.texts(css(".player .name")) == ["ann", "bo"])
+  })
+}
+
+test "a typed code may be untidy, and a wrong one is explained" with scenarios, test_tabs {
+  play(() => {
+    (party, tab) = (boarded(["ann"]), joined("bo").open_tab("/"))
+    tab.type("Trip code", "AAAAAA")
+    tab.click("Hop in")
+    expect tab.is_visible("No trip has that code. Check it with your host.")
+    tab.type("Trip code", " {party.code().lower_ascii()} ")
+    tab.click("Hop in")
+    expect tab.address() == party.address()
+  })
+}
+
+test "nobody gets two seats" with scenarios {
+  play(() => {
+    party = boarded(["ann", "bo"])
+    expect party.players[1].send(Server.boarding.take_seat(party.code())) == party.id
+    expect party.names() == ["ann", "bo"]
+  })
+}
+
+test "of three people who race for the last seat, one gets it" with scenarios {
+  play(() => {
+    party = boarded(["ann", "bo", "cy", "di"])
+    (late, code) = (["ed", "flo", "gus"].map(name => joined(name)), party.code())
+    replies = tasks.map_index(3, i => late[i].post_call(Server.boarding.take_seat(code)))
+    expect replies.count(reply => reply.status() == 200) == 1
+    expect replies.count(reply => reply.contains("All five seats are taken.")) == 2
+    expect party.names().size == 5
+  })
+}
+
+test "only its players can see a trip" with scenarios {
+  play(() => {
+    show = Server.showing.show(boarded(["ann"]).id)
+    expect anonymous().send(show) fails e and e.kind is :signed_out
+    expect joined("mal").send(show) fails e and e.kind is :not_found
+    expect signed_in("admin").send(show) fails e and e.kind is :not_found
+  })
+}

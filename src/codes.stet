@@ -1,0 +1,24 @@
+// The code that lets someone take a seat. It's short enough to read out across a room.
+import calls
+import ./state { State }
+
+// There are no vowels, so that a code spells nothing, and no 0, 1 or L, which are easily misread.
+const alphabet = "23456789BCDFGHJKMNPQRSTVWXYZ"
+const length = 6
+
+pub fn draw() -> Text {
+  var code = ""
+  for _ in 0..length { code.push(alphabet[Random.below(alphabet.size)]) }
+  code
+}
+
+pub fn check_unused(db: State, code: Str) {
+  if db.trips.find(it => it.code, code) is not none {
+    fail calls.invalid("By bad luck, that drew another trip's code. Try again.")
+  }
+}
+
+// Forgives lower case, spaces and hyphens in a code that someone typed.
+pub fn tidy(typed: Str) -> Text { typed.upper_ascii().replace(" ", "").replace("-", "") }
+
+expect tidy(" k7m-2xq ") == "K7M2XQ"
