@@ -36,3 +36,5 @@
 - The strap may stay on the pile where it was. A bag has to be moved on every turn.
 - A guess can be penciled in as soon as a bag falls. Handing in takes one for every lost bag that isn't your own. Your own lost bags earn nothing.
 - Players with the same score share a place, so a trip can have several winners.
+- Removing a player gives the trip a new code. The host can't leave, and calls the trip off instead.
+- A second player with the same name gets a number after it, as in "Sam 2".

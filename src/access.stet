@@ -3,10 +3,11 @@
 
 import calls
 import server/backend { User }
-import ../share/game { max_players }
+import server/private_rows { Private }
+import ../share/game { Bag, max_players }
 import ./codes
 import ./state { State }
-import ./trip { Trip }
+import ./trip { Stage, Trip }
 
 // The trips that `user` has a seat on, with their ids, newest first.
 pub fn own_trips(db: State, user: User) -> List<(Text, Trip)> {
@@ -17,6 +18,34 @@ pub fn own_trips(db: State, user: User) -> List<(Text, Trip)> {
 pub fn own_trip(db: State, user: User, id: Str) -> (Trip, Int) {
   if db.trips.get(id) is some(trip) and trip.seat_of(user.id) is some(seat) { return (trip, seat) }
   fail calls.not_found("You don't have a seat on that trip.")
+}
+
+pub type Action = give_up_seat | arrange_seats | depart | call_off
+
+// Returns a trip and the user's seat on it, if they may do `action` now. Otherwise it says why not.
+pub fn trip_to(action: Action, db: State, user: User, id: Str) -> (Trip, Int) {
+  (trip, seat) = own_trip(db, user, id)
+  if refusal(action, trip, user) is some(reason) { fail calls.forbidden(reason) }
+  (trip, seat)
+}
+
+// The page offers just these, so it never shows a button that the server would refuse.
+pub fn allowed_actions(trip: Trip, user: User) -> List<Action> {
+  Action.all.filter(action => refusal(action, trip, user) is none)
+}
+
+fn refusal(action: Action, trip: Trip, user: User) -> Str? {
+  refusal_at(action, trip.stage(), is_host: trip.host_id == user.id)
+}
+
+// The first row that matches wins.
+table refusal_at(action: Action, stage: Stage, is_host: Bool) -> Str? {
+  _                                      | :called_off   | _     => "This trip has been called off."
+  :arrange_seats or :depart or :call_off | _             | false => "Only the host can do that."
+  :give_up_seat                          | :boarding     | true  => "The host can't leave, but can call the trip off."
+  :give_up_seat or :arrange_seats or :depart | :boarding | _     => none
+  :give_up_seat or :arrange_seats or :depart | _         | _     => "The van has already left."
+  :call_off                              | _             | _     => none
 }
 
 // ## Codes
@@ -31,6 +60,28 @@ pub fn by_code(db: State, user: User, code: Str) -> Invited {
   Invited { id, is_aboard: trip.seat_of(user.id) is not none, refusal: seat_refusal(trip), trip }
 }
 
-fn seat_refusal(trip: Trip) -> Text? {
-  if trip.seats.size >= max_players { "All five seats are taken." } else { none }
+pub fn seat_refusal(trip: Trip) -> Text? {
+  match trip.stage() {
+    :boarding if trip.seats.size < max_players => none
+    :boarding => "All five seats are taken."
+    :called_off => "This trip has been called off."
+    else => "The van has already left."
+  }
+}
+
+// ## Secrets
+
+// Returns none if the row is someone else's.
+pub fn own<T>(user: User, stored: Private<T>) -> read T? {
+  from stored
+
+  claim if result is not none { stored.owner == user.id }
+
+  stored.read(private_rows.read_as(user.id))
+}
+
+// There are none until the trip leaves.
+pub fn own_bags(db: State, user: User, id: Str, seat: Int) -> List<Bag> {
+  stored = db.hands.get((id, seat)) else return []
+  own(user, stored)?.bags else []
 }

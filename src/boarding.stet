@@ -1,8 +1,9 @@
 // Who gets into the van before it leaves.
 import calls
-import server/backend { User }
+import server/backend { After, Tx, User }
 import ./access
 import ./account
+import ./codes
 import ./state { State }
 import ./trip { Seat }
 
@@ -30,4 +31,33 @@ export mutation take_seat(user: User, edit db: State, code: Text) -> Text {
   trip.seats.push(Seat { user_id: user.id, name })
   db.trips.put(invited.id, trip)
   invited.id
+}
+
+export mutation give_up_seat(user: User, edit db: State, id: Text) {
+  var (trip, seat) = access.trip_to(:give_up_seat, db, user, id)
+  _ = trip.seats.remove(seat)
+  db.trips.put(id, trip)
+}
+
+// The trip gets a new code, so that they can't climb back in with the old one.
+export mutation remove_player(_user: User, id: Text, name: Text) -> After<Removal, ()> {
+  After(Removal { id, name, new_code: codes.draw() })
+}
+
+data Removal { id: Text, name: Text, new_code: Text }
+
+Removal is backend.Change {
+  fn save(self, user: User, edit db: State, edit _tx: Tx) {
+    var (trip, host_seat) = access.trip_to(:arrange_seats, db, user, @id)
+    seat =
+      trip.seats.find_where(it => it.name == @name) else fail calls.invalid("They've already left.")
+    if seat == host_seat {
+      fail calls.forbidden("The host can't leave, but can call the trip off.")
+    }
+
+    codes.check_unused(db, @new_code)
+    _ = trip.seats.remove(seat)
+    trip.code = @new_code
+    db.trips.put(@id, trip)
+  }
 }

@@ -1,3 +1,4 @@
+import calls { ExportCall }
 import tasks
 import test_tabs { css, open_tab }
 import server/scenarios { TestClient, anonymous, becomes_true }
@@ -21,6 +22,12 @@ pub fn Party.seen_by(self, seat: Int) -> TripView { @players[seat].send(Server.s
 pub fn Party.code(self) -> Text { @seen_by(0).code }
 pub fn Party.address(self) -> Text { "/trips/{@id}" }
 pub fn Party.names(self) -> List<Text> { @seen_by(0).players.map(player => player.name) }
+
+// Sends a call that should be refused, and returns what the player is told.
+pub fn Party.refusal(self, seat: Int, call: ExportCall<()>) -> Text {
+  @players[seat].send(call) catch refused { return refused.message }
+  panic("the call wasn't refused")
+}
 
 test "a newcomer follows the host's link, creates an account and takes a seat"
     with scenarios, test_tabs {
@@ -79,5 +86,31 @@ test "only its players can see a trip" with scenarios {
     expect anonymous().send(show) fails e and e.kind is :signed_out
     expect joined("mal").send(show) fails e and e.kind is :not_found
     expect signed_in("admin").send(show) fails e and e.kind is :not_found
+  })
+}
+
+test "a player can give up their seat and come back, but the host can't leave" with scenarios {
+  play(() => {
+    party = boarded(["ann", "bo", "cy"])
+    party.players[1].send(Server.boarding.give_up_seat(party.id))
+    expect party.names() == ["ann", "cy"]
+    expect party.seen_by(1) fails e and e.kind is :not_found
+    _ = party.players[1].send(Server.boarding.take_seat(party.code()))
+    expect party.names() == ["ann", "cy", "bo"]
+    expect party.refusal(0, Server.boarding.give_up_seat(party.id)).starts_with("The host can't")
+    expect party.refusal(0, Server.boarding.remove_player(party.id, "ann"))
+      .starts_with("The host can't")
+  })
+}
+
+test "only the host removes a player, whose code then stops working" with scenarios {
+  play(() => {
+    party = boarded(["ann", "bo", "cy"])
+    (code, removal) = (party.code(), Server.boarding.remove_player(party.id, "bo"))
+    expect party.refusal(2, removal) == "Only the host can do that."
+    party.players[0].send(removal)
+    expect party.refusal(0, removal) == "They've already left."
+    expect party.names() == ["ann", "cy"]
+    expect party.players[1].send(Server.boarding.take_seat(code)) fails e and e.kind is :not_found
   })
 }

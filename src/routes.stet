@@ -4,6 +4,7 @@ import server/http
 import ./account
 import ./account_mail
 import ./boarding
+import ./driving
 import ./people
 import ./reset
 import ./showing
@@ -22,6 +23,7 @@ pub fn add(edit router: backend.Router) {
   account.add_routes(edit router)
   trips.add_routes(edit router)
   boarding.add_routes(edit router)
+  driving.add_routes(edit router)
   showing.add_routes(edit router)
   people.add_routes(edit router)
   reset.add_routes(edit router)

@@ -1,16 +1,37 @@
 // A trip as one of its players sees it. Everything on a trip's screen comes from here.
 import server/backend { User }
-import ./access
+import ../share/game { Bag, Load }
+import ./access { Action }
 import ./state { State }
-import ./trip { Trip }
+import ./trip { Stage, Trip }
 
 pub data Player { seat: Int, key name: Text, is_host: Bool }
 
-pub data TripView { id: Text, title: Text, code: Text, players: List<Player>, my_seat: Int }
+pub data TripView {
+  id: Text,
+  title: Text,
+  code: Text,
+  players: List<Player>,
+  my_seat: Int,
+  stage: Stage,
+  allowed: List<Action>,
+  load: Load?,
+  my_bags: List<Bag>,
+}
 
 export query show(user: User, db: State, id: Text) -> TripView {
   (saved, my_seat) = access.own_trip(db, user, id)
-  TripView { id, title: saved.title, code: saved.code, players: players(saved), my_seat }
+  TripView {
+    id,
+    title: saved.title,
+    code: saved.code,
+    players: players(saved),
+    my_seat,
+    stage: saved.stage(),
+    allowed: access.allowed_actions(saved, user),
+    load: saved.departure?.load,
+    my_bags: access.own_bags(db, user, id, my_seat),
+  }
 }
 
 fn players(saved: Trip) -> List<Player> {

@@ -1,8 +1,10 @@
 // What the server saves, and the rules that it follows. Rows are held in memory, and each change is
 // synced to a log on disk before the reply is sent.
 import server/members
+import server/private_rows { Private }
 import server/saved_state
 import server/store
+import ../share/game { Bag }
 import ./roles { Role }
 import ./trip { Trip }
 import ./trip_rules
@@ -20,10 +22,14 @@ pub TripIndexes is store.Indexes<Text, Trip> {
   }
 }
 
+// The bags that one player owns. Any bag that's in no hand is the hitchhiker's.
+pub data Hand { bags: List<Bag> }
+
 pub type State {
   // By user id. Show these to others, and not email addresses.
   pub names: store.Table<Text, UserName> = store.Table(),
   pub trips: store.Table<Text, Trip, store.InMemory, TripIndexes> = store.Table(),  // by id
+  pub hands: store.Table<(Text, Int), Private<Hand>> = store.Table(),  // by trip and seat
 }
 
 pub State is store.Tables
@@ -50,7 +56,7 @@ pub State is saved_state.Stored {
   // nothing is saved. To add a rule, copy one of these, and test it in state.tests.
   fn rules(before: State, after: State, edit tx: saved_state.Tx) {
     // A new table won't compile until it's listed here. Give it a rule, or write `name: _`.
-    State { names, trips } = after
+    State { names, trips, hands } = after
 
     only_own_name = names.all_changes(before.names, (member_id, _, _) => member_id == tx.user_id)
     tx.guard_rule(
@@ -58,13 +64,45 @@ pub State is saved_state.Stored {
       only_own_name or tx.role >= Role.staff.rank(),
     )
 
-    is_host = trips.all_new_values(before.trips, trip => trip.host_id, id => id == tx.user_id)
-    tx.guard_rule("a trip's host is whoever planned it", is_host)
-
-    asked_for = trips.all_changes(before.trips, (_, earlier, later) => {
-      later is some(trip) and trip_rules.seats_are_asked_for(earlier, trip, tx.user_id)
+    begins_fresh = trips.all_changes(before.trips, (_, earlier, later) => {
+      later is some(trip) and (earlier is not none or trip_rules.is_fresh(trip, tx.user_id))
     })
 
+    tx.guard_rule("a trip begins with just its host, and is never deleted", begins_fresh)
+
+    asked_for =
+      all_edits(before, after, (was, now) => trip_rules.seats_are_asked_for(was, now, tx.user_id))
     tx.guard_rule("nobody is given a seat without asking for it", asked_for)
+
+    by_host =
+      all_edits(before, after, (was, now) => trip_rules.host_is_in_charge(was, now, tx.user_id))
+    tx.guard_rule("only the host starts a trip, calls it off or removes a player", by_host)
+
+    stays_aboard = all_edits(before, after, trip_rules.departure_is_final)
+    tx.guard_rule("a trip leaves once, with two or more players who then stay", stays_aboard)
+
+    stays_ended = all_edits(before, after, trip_rules.ending_is_final)
+    tx.guard_rule("a trip that has ended goes no further", stays_ended)
+
+    dealt_once = hands.all_changes(before.hands, ((id, seat), earlier, later) => {
+      earlier is none
+        and before.trips.get(id)?.stage() == :boarding
+        and later is some(hand)
+        and after.is_seat_of(id, seat, hand.owner)
+    })
+
+    tx.guard_rule("bags are dealt as a trip leaves, and never change hands", dealt_once)
   }
+}
+
+// Tests each trip that a change has edited, as it was and as it is now.
+fn all_edits(before: State, after: State, is_fair: pure fn(Trip, Trip) -> Bool) -> Bool {
+  after.trips.all_changes(before.trips, (_, earlier, later) => {
+    (some(was), some(now)) = (earlier, later) else return true
+    is_fair(was, now)
+  })
+}
+
+fn State.is_seat_of(self, id: Str, seat: Int, user_id: Str) -> Bool {
+  @trips.get(id) is some(trip) and trip.seats.get(seat)?.user_id == user_id
 }

@@ -1,7 +1,7 @@
 // These tests break each rule in `State.rules` on purpose. The mutations never do, so nothing else
 // would notice if a rule were weakened or removed. The same works for a rule that you add.
 
-import ./trip { Seat }
+import ./trip { Departure, Seat }
 
 fn seat_for(user_id: Str) -> Seat { Seat { user_id, name: user_id } }
 
@@ -10,6 +10,10 @@ fn boarding() -> Trip {
   seats: List<Seat> = [seat_for("ann"), seat_for("bo")]
   Trip { title: "Coast", host_id: "ann", code: "K7M2XQ", planned_at: Moment.epoch(), seats }
 }
+
+const departure = Departure { load: Bag.all.list(), first_seat: 0 }
+
+fn driving() -> Trip { Trip { ..boarding(), departure } }
 
 // Returns whether the rules let `user_id` make this edit to `trip`.
 fn may_change(user_id: Str, trip: Trip, make_edit: fn(edit Trip)) -> Bool {
@@ -39,13 +43,47 @@ test "only staff can set someone else's name" {
   expect is_allowed("bo", Role.staff.rank(), current => current.names.put("ann", "Ann"))
 }
 
-test "a trip's host is whoever planned it" {
+test "a trip begins with just its host, and is never deleted" {
   anns = Trip { ..boarding(), code: "222222", seats: [seat_for("ann")] }
   expect is_allowed("ann", current => current.trips.put("2", anns))
-  expect not may_change("bo", boarding(), trip => { trip.host_id = "cy" })
+  expect not is_allowed("bo", current => current.trips.put("2", anns))
+  expect not is_allowed("ann", current => current.trips.put("2", Trip { ..anns, departure }))
+  expect not is_allowed("ann", current => current.trips.put("2", Trip { ..boarding(), code: "2" }))
+  expect not is_allowed("ann", current => current.trips.remove("1"))
 }
 
 test "nobody is given a seat without asking for it" {
   expect may_change("cy", boarding(), trip => trip.seats.push(seat_for("cy")))
   expect not may_change("ann", boarding(), trip => trip.seats.push(seat_for("cy")))
+}
+
+test "only the host starts a trip, calls it off or removes a player" {
+  (user_id, is_host) = each(("ann", true), ("cy", false))
+  full = Trip { ..boarding(), seats: [seat_for("ann"), seat_for("bo"), seat_for("cy")] }
+  expect may_change(user_id, full, trip => { trip.departure = departure }) == is_host
+  expect may_change(user_id, full, trip => { trip.is_called_off = true }) == is_host
+  expect may_change(user_id, full, trip => { _ = trip.seats.remove(1) }) == is_host
+  expect may_change(user_id, full, trip => { _ = trip.seats.remove(2) })
+  expect not may_change(user_id, full, trip => { trip.host_id = "cy" })
+}
+
+test "a trip leaves once, with two or more players who then stay" {
+  alone = Trip { ..boarding(), seats: [seat_for("ann")] }
+  expect not may_change("ann", alone, trip => { trip.departure = departure })
+  expect not may_change("ann", driving(), trip => { trip.departure = none })
+  expect not may_change("ann", driving(), trip => trip.seats.reverse())
+  expect not may_change("cy", driving(), trip => trip.seats.push(seat_for("cy")))
+}
+
+test "a trip that has ended goes no further" {
+  called_off = Trip { ..boarding(), is_called_off: true }
+  expect not may_change("ann", called_off, trip => { trip.is_called_off = false })
+  expect not may_change("ann", called_off, trip => { trip.departure = departure })
+}
+
+test "bags are dealt as a trip leaves, and never change hands" {
+  bos_hand = Private("bo", Hand { bags: [:tent] })
+  expect is_allowed("ann", current => current.hands.put(("1", 1), bos_hand))
+  expect not is_allowed("ann", current => current.hands.put(("1", 0), bos_hand))
+  expect not is_allowed("ann", trip: driving(), current => current.hands.put(("1", 1), bos_hand))
 }

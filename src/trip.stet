@@ -1,6 +1,6 @@
 // A trip as it's saved. Every player on it may see all of this.
 import unicode
-import ../share/game { max_players }
+import ../share/game { Load, max_players }
 
 pub type Title = Text
   where not it.is_blank() and it.char_count() <= 40, "Name the trip, in up to 40 characters."
@@ -13,7 +13,24 @@ fn has_nobody_twice(seats: [Seat]) -> Bool {
   seats.all(seat => seats.count(other => other.user_id == seat.user_id) <= 1)
 }
 
-pub data Trip { title: Title, host_id: Text, code: Text, planned_at: Moment, seats: Seats }
+pub data Departure { load: Load, first_seat: Int }
+
+pub data Trip {
+  title: Title,
+  host_id: Text,
+  code: Text,
+  planned_at: Moment,
+  seats: Seats,
+  departure: Departure? = none,
+  is_called_off: Bool = false,
+}
+
+pub type Stage = boarding | driving | called_off
+
+pub fn Trip.stage(self) -> Stage {
+  if @is_called_off { return :called_off }
+  if @departure is none { :boarding } else { :driving }
+}
 
 // Returns the position of this person's seat, or none if they aren't on the trip.
 pub fn Trip.seat_of(self, user_id: Str) -> Int? {

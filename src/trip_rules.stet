@@ -1,9 +1,34 @@
-// The ways in which a trip may change. `State.rules` holds every mutation and job to these. In
-// each, `before` is none for a new trip.
+// The ways in which a trip may change. `State.rules` holds every mutation and job to these.
+import ../share/game { min_players }
 import ./trip { Trip }
 
-pub fn seats_are_asked_for(before: Trip?, after: Trip, user_id: Str) -> Bool {
-  after.seats.all(seat => {
-    seat.user_id == user_id or (before is some(earlier) and earlier.seats.has(seat))
-  })
+pub fn is_fresh(trip: Trip, user_id: Str) -> Bool {
+  trip.host_id == user_id
+    and trip.stage() is :boarding
+    and trip.seats.all(seat => seat.user_id == user_id)
+}
+
+pub fn seats_are_asked_for(before: Trip, after: Trip, user_id: Str) -> Bool {
+  after.seats.all(seat => seat.user_id == user_id or before.seats.has(seat))
+}
+
+pub fn host_is_in_charge(before: Trip, after: Trip, user_id: Str) -> Bool {
+  if after.host_id != before.host_id { return false }
+  if user_id == before.host_id { return true }
+
+  after.departure == before.departure
+    and after.is_called_off == before.is_called_off
+    and before.seats.all(seat => seat.user_id == user_id or after.seats.has(seat))
+}
+
+pub fn departure_is_final(before: Trip, after: Trip) -> Bool {
+  if before.departure is none {
+    return after.departure is none or after.seats.size >= min_players
+  }
+
+  after.departure == before.departure and after.seats == before.seats
+}
+
+pub fn ending_is_final(before: Trip, after: Trip) -> Bool {
+  not before.is_called_off or after == before
 }

@@ -1,0 +1,27 @@
+test "players get equal shares, equally exposed, and no bag has two owners" {
+  (players, owned, exposed) = each((2, 9, 4), (3, 7, 3), (4, 5, 2), (5, 4, 2))
+  for _ in 0..20 {
+    deal = Deal.draw()
+    expect deal.load.sorted_by(bag => Int(bag)) == Bag.all
+
+    var dealt = List<Bag>()
+    for seat in 0..players {
+      bags = deal.bags_for(seat, players)
+      expect bags.size == owned
+      expect bags.count(bag => deal.load.find(bag) is some(at) and at % 7 >= 4) == exposed
+      dealt += bags
+    }
+
+    expect dealt.all(bag => dealt.count(other => other == bag) == 1)
+  }
+}
+
+test "anyone may go first, and a bag's place doesn't say whose it is" {
+  deals = List.filled_by(200, _ => Deal.draw())
+  for seat in 0..5 {
+    expect deals.any(deal => deal.first_seat(5) == seat)
+    for place in 0..28 {
+      expect deals.any(deal => deal.bags_for(seat, 5).has(deal.load[place]))
+    }
+  }
+}

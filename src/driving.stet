@@ -1,0 +1,37 @@
+// Setting off, and what happens on the road.
+import calls
+import server/backend { After, Tx, User }
+import server/private_rows { Private }
+import ../share/game { min_players }
+import ./access
+import ./deal { Deal }
+import ./state { Hand, State }
+import ./trip { Departure }
+
+export mutation depart(_user: User, id: Text) -> After<Departing, ()> {
+  After(Departing { id, deal: Deal.draw() })
+}
+
+data Departing { id: Text, deal: Deal }
+
+Departing is backend.Change {
+  fn save(self, user: User, edit db: State, edit _tx: Tx) {
+    var (trip, _) = access.trip_to(:depart, db, user, @id)
+    players = trip.seats.size
+    if players < min_players { fail calls.invalid("A trip needs at least two players.") }
+
+    for position, seat in trip.seats {
+      hand = Hand { bags: @deal.bags_for(position, players) }
+      db.hands.insert((@id, position), Private(seat.user_id, hand))
+    }
+
+    trip.departure = Departure { load: @deal.load, first_seat: @deal.first_seat(players) }
+    db.trips.put(@id, trip)
+  }
+}
+
+export mutation call_off(user: User, edit db: State, id: Text) {
+  var (trip, _) = access.trip_to(:call_off, db, user, id)
+  trip.is_called_off = true
+  db.trips.put(id, trip)
+}
