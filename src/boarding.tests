@@ -1,6 +1,6 @@
 import calls { ExportCall }
 import tasks
-import test_tabs { css, open_tab }
+import test_tabs { BrowserTab, css, open_tab }
 import server/scenarios { TestClient, anonymous, becomes_true }
 import ./account { join_by_form, joined, signed_in }
 import ./main { play }
@@ -21,6 +21,7 @@ pub fn boarded(names: [Str]) -> Party {
 pub fn Party.seen_by(self, seat: Int) -> TripView { @players[seat].send(Server.showing.show(@id)) }
 pub fn Party.code(self) -> Text { @seen_by(0).code }
 pub fn Party.address(self) -> Text { "/trips/{@id}" }
+pub fn Party.open(self, seat: Int) -> BrowserTab { @players[seat].open_tab(@address()) }
 pub fn Party.names(self) -> List<Text> { @seen_by(0).players.map(player => player.name) }
 
 // Sends a call that should be refused, and returns what the player is told.

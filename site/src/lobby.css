@@ -8,3 +8,6 @@
   letter-spacing: 0.15em;
   user-select: all;
 }
+
+.open-sky { height: 5rem }
+hr { width: 100%; margin: 0 }

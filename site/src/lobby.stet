@@ -1,10 +1,16 @@
 // What players see while they wait for the trip to leave.
 import browser { window }
 import icons { Icon }
+import router
 import widgets/toasts
+import ../../share/game { min_players }
+import ../../src/boarding
+import ../../src/driving
 import ../../src/showing { TripView }
+import ./scene { Scene }
 
 pub view Lobby(trip: TripView) {
+  <Scene riders={trip.players.size}><div class="open-sky"></div></Scene>
   <section class="card stack">
     <h2>"Who's coming?"</h2>
     <p class="muted">"There's room for two to five. Read out the code, or send the link."</p>
@@ -14,7 +20,35 @@ pub view Lobby(trip: TripView) {
         <Icon name={icons.link}/>"Copy the invitation link"
       </button>
     </div>
+    <hr/>
+    <SetOff trip={trip}/>
   </section>
+}
+
+view SetOff(trip: TripView) {
+  live is_alone = trip.players.size < min_players
+
+  <div class="row">
+    if trip.allowed.has(:depart) {
+      <button class="primary" disabled={@is_alone} on.click={await Server.driving.depart(trip.id)}>
+        "Load up and go"
+      </button>
+      if @is_alone { <p class="muted">"You need at least one more player."</p> }
+    } else {
+      <p>"Waiting for the host to set off."</p>
+    }
+    if trip.allowed.has(:give_up_seat) {
+      <button class="end" on.click={give_up_seat(trip.id)}>"Give up my seat"</button>
+    }
+  </div>
+}
+
+// This outlives the trip's screen, which is refused as soon as the seat is gone.
+action give_up_seat(id: Text) {
+  skip if running
+
+  await Server.boarding.give_up_seat(id)
+  router.replace("/")
 }
 
 fn copy_link(code: Str) {

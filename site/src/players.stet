@@ -1,5 +1,6 @@
 // The people in the van.
 import avatar { Avatar }
+import ../../src/boarding
 import ../../src/showing { Player, TripView }
 
 // A player's initials, in the color of their seat.
@@ -22,5 +23,14 @@ view PlayerRow(trip: TripView, player: Player) {
     <span class="name">{player.name}</span>
     if player.seat == trip.my_seat { <small class="muted">"you"</small> }
     if player.is_host { <small class="muted">"host"</small> }
+    if trip.allowed.has(:arrange_seats) and not player.is_host {
+      <button
+        class="ghost small end"
+        aria-label="Remove {player.name}"
+        on.click={await Server.boarding.remove_player(trip.id, player.name)}
+      >
+        "Remove"
+      </button>
+    }
   </li>
 }

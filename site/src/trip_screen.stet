@@ -1,8 +1,11 @@
 // One trip, from its first seat to its scores.
+import widgets/dialog
+import ../../src/driving
 import ../../src/showing
 import ./layout { Shell }
 import ./lobby { Lobby }
 import ./players { PlayerList }
+import ./road { Road }
 
 view TripScreen(id: Text) at "/trips/{id}" in Shell {
   live trip = await Server.showing.show(id)
@@ -10,7 +13,36 @@ view TripScreen(id: Text) at "/trips/{id}" in Shell {
   <title>{@trip.title}</title>
   <main class="trip">
     <header><h1>{@trip.title}</h1></header>
-    <div class="stack"><Lobby trip={@trip}/></div>
-    <aside class="stack"><PlayerList trip={@trip}/></aside>
+    <div class="stack">
+      if @trip.stage is :called_off {
+        <p class="empty">"The host called this trip off, so nobody finds out who owned what."</p>
+      } else if @trip.load is some(load) {
+        <Road trip={@trip} load={load}/>
+      } else {
+        <Lobby trip={@trip}/>
+      }
+    </div>
+    <aside class="stack">
+      <PlayerList trip={@trip}/>
+      if @trip.allowed.has(:call_off) { <CallOffButton id={id}/> }
+    </aside>
   </main>
+}
+
+view CallOffButton(id: Str) {
+  <button
+    class="ghost small"
+    on.click={
+      is_sure = await dialog.confirm(
+        "Call off this trip?",
+        detail: "It ends for everyone, with no scores, and the bags' owners stay secret.",
+        accept: "Call it off",
+        decline: "Keep going",
+        is_destructive: true,
+      )
+      if is_sure { await Server.driving.call_off(id) }
+    }
+  >
+    "Call off the trip"
+  </button>
 }
