@@ -20,7 +20,7 @@ pub fn own_trip(db: State, user: User, id: Str) -> (Trip, Int) {
   fail calls.not_found("You don't have a seat on that trip.")
 }
 
-pub type Action = give_up_seat | arrange_seats | depart | call_off
+pub type Action = give_up_seat | arrange_seats | depart | take_turn | call_off
 
 // Returns a trip and the user's seat on it, if they may do `action` now. Otherwise it says why not.
 pub fn trip_to(action: Action, db: State, user: User, id: Str) -> (Trip, Int) {
@@ -35,17 +35,26 @@ pub fn allowed_actions(trip: Trip, user: User) -> List<Action> {
 }
 
 fn refusal(action: Action, trip: Trip, user: User) -> Str? {
-  refusal_at(action, trip.stage(), is_host: trip.host_id == user.id)
+  if wrong_time(action, trip.stage()) is some(reason) { return reason }
+
+  is_host = trip.host_id == user.id
+  match action {
+    :arrange_seats | :depart | :call_off if not is_host => "Only the host can do that."
+    :give_up_seat if is_host => "The host can't leave, but can call the trip off."
+    :take_turn if trip.next_player()?.user_id != user.id => "It isn't your turn."
+    else => none
+  }
 }
 
 // The first row that matches wins.
-table refusal_at(action: Action, stage: Stage, is_host: Bool) -> Str? {
-  _                                      | :called_off   | _     => "This trip has been called off."
-  :arrange_seats or :depart or :call_off | _             | false => "Only the host can do that."
-  :give_up_seat                          | :boarding     | true  => "The host can't leave, but can call the trip off."
-  :give_up_seat or :arrange_seats or :depart | :boarding | _     => none
-  :give_up_seat or :arrange_seats or :depart | _         | _     => "The van has already left."
-  :call_off                              | _             | _     => none
+table wrong_time(action: Action, stage: Stage) -> Str? {
+  _          | :called_off                               => "This trip has been called off."
+  :give_up_seat or :arrange_seats or :depart | :boarding => none
+  :give_up_seat or :arrange_seats or :depart | _         => "The van has already left."
+  :call_off  | _                                         => none
+  _          | :boarding                                 => "The van hasn't left yet."
+  :take_turn | :driving                                  => none
+  :take_turn | _                                         => "All ten miles have been driven."
 }
 
 // ## Codes

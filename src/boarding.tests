@@ -4,31 +4,8 @@ import test_tabs { BrowserTab, css, open_tab }
 import server/scenarios { TestClient, anonymous, becomes_true }
 import ./account { join_by_form, joined, signed_in }
 import ./main { play }
-import ./showing { TripView }
-import ./trips
-
-// A trip in a scene. Its players are in the order of their seats, so the host is first.
-pub data Party { id: Text, players: List<TestClient> }
-
-// The first of `names` plans a trip, and the others take their seats.
-pub fn boarded(names: [Str]) -> Party {
-  players = names.map(name => joined(name))
-  party = Party { id: players[0].send(Server.trips.plan("The seaside")), players }
-  for player in party.players[1..] { _ = player.send(Server.boarding.take_seat(party.code())) }
-  party
-}
-
-pub fn Party.seen_by(self, seat: Int) -> TripView { @players[seat].send(Server.showing.show(@id)) }
-pub fn Party.code(self) -> Text { @seen_by(0).code }
-pub fn Party.address(self) -> Text { "/trips/{@id}" }
-pub fn Party.open(self, seat: Int) -> BrowserTab { @players[seat].open_tab(@address()) }
-pub fn Party.names(self) -> List<Text> { @seen_by(0).players.map(player => player.name) }
-
-// Sends a call that should be refused, and returns what the player is told.
-pub fn Party.refusal(self, seat: Int, call: ExportCall<()>) -> Text {
-  @players[seat].send(call) catch refused { return refused.message }
-  panic("the call wasn't refused")
-}
+import ./parties { boarded }
+import ./showing
 
 test "a newcomer follows the host's link, creates an account and takes a seat"
     with scenarios, test_tabs {

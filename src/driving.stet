@@ -2,7 +2,7 @@
 import calls
 import server/backend { After, Tx, User }
 import server/private_rows { Private }
-import ../share/game { min_players }
+import ../share/game { Turn, min_players }
 import ./access
 import ./deal { Deal }
 import ./state { Hand, State }
@@ -28,6 +28,19 @@ Departing is backend.Change {
     trip.departure = Departure { load: @deal.load, first_seat: @deal.first_seat(players) }
     db.trips.put(@id, trip)
   }
+}
+
+// `mile` is the one that the player was looking at, so that a turn which was chosen on an old
+// screen isn't played on different piles.
+export mutation take_turn(user: User, edit db: State, id: Text, mile: Int, turn: Turn) {
+  var (trip, _) = access.trip_to(:take_turn, db, user, id)
+  if mile != trip.turns.size + 1 {
+    fail calls.invalid("The van has moved on since you chose that. Take another look at the roof.")
+  }
+
+  if not trip.rack().allows(turn) { fail calls.invalid("That pile has no bag to move.") }
+  trip.turns.push(turn)
+  db.trips.put(id, trip)
 }
 
 export mutation call_off(user: User, edit db: State, id: Text) {

@@ -1,14 +1,11 @@
+import calls { ExportCall }
+import tasks
 import test_tabs { css }
-import server/scenarios { becomes_true, wait }
+import server/scenarios { becomes_true, kill, start, wait }
 import ./account { joined }
-import ./boarding { Party, boarded }
+import ./boarding
 import ./main { play }
-
-pub fn departed(names: [Str]) -> Party {
-  party = boarded(names)
-  party.players[0].send(Server.driving.depart(party.id))
-  party
-}
+import ./parties { boarded, departed, usual_turn }
 
 test "as the van leaves, each player learns of their own bags" with scenarios {
   play(() => {
@@ -50,6 +47,86 @@ test "only the host calls a trip off, and then it goes nowhere" with scenarios {
     party.players[0].send(Server.driving.call_off(party.id))
     expect party.refusal(0, Server.driving.depart(party.id)) == ended
     expect joined("cy").send(Server.boarding.take_seat(party.code())) fails e and e.message == ended
+  })
+}
+
+test "the turn goes round the seats for ten miles, and nobody can jump in" with scenarios {
+  play(() => {
+    party = boarded(["ann", "bo", "cy"])
+    expect party.refusal(0, party.turn_call(1)) == "The van hasn't left yet."
+    party.players[0].send(Server.driving.depart(party.id))
+
+    var seat = party.seat_for(1)
+    for mile in 1..=10 {
+      expect party.seat_for(mile) == seat
+      expect party.refusal((seat + 1) % 3, party.turn_call(mile)) == "It isn't your turn."
+      party.players[seat].send(party.turn_call(mile))
+      seat = (seat + 1) % 3
+    }
+
+    expect party.seen_by(0).stage is :guessing
+    expect party.refusal(seat, party.turn_call(11)) == "All ten miles have been driven."
+  })
+}
+
+test "a turn from an old screen is refused, even when it's that player's turn again"
+    with scenarios {
+  play(() => {
+    party = departed(["ann", "bo"])
+    party.drive_through(2)
+    expect party.refusal(party.seat_for(1), party.turn_call(1)).starts_with("The van has moved on")
+  })
+}
+
+test "a turn has to move a bag, to another of the four piles" with scenarios {
+  play(() => {
+    (party, turn) = (departed(["ann", "bo"]), Turn { from: 3, to: 0, strap: 1 })
+    for mile in 1..=7 {
+      party.players[party.seat_for(mile)].send(Server.driving.take_turn(party.id, mile, turn))
+    }
+
+    seat = party.seat_for(8)
+    expect party.refusal(seat, Server.driving.take_turn(party.id, 8, turn))
+      == "That pile has no bag to move."
+
+    for (to, strap, is_legal) in [(1, 0, false), (4, 0, false), (2, -1, false), (2, 0, true)] {
+      body =
+        `{"id":"` + party.id + `","mile":8,"turn":{"from":1,` + "\"to\":{to},\"strap\":{strap}}}"
+      expect (party.players[seat].post("/_calls/driving/take_turn", body).status() == 200)
+        == is_legal
+    }
+  })
+}
+
+test "when everyone sends a turn at once, from two devices each, one is played" with scenarios {
+  play(() => {
+    party = departed(["ann", "bo", "cy"])
+    replies = tasks.map_index(6, i => party.players[i % 3].post_call(party.turn_call(1)))
+    expect replies.count(reply => reply.status() == 200) == 1
+    expect party.seen_by(0).turns == [usual_turn(1)]
+  })
+}
+
+test "a trip goes on from where it was after a restart, a week later" with scenarios {
+  play(() => {
+    party = departed(["ann", "bo"])
+    party.drive_through(3)
+    before = party.seen_by(1)
+    kill()
+    wait(168h)
+    start([])
+    expect party.seen_by(1) == before
+    party.drive_through(10)
+  })
+}
+
+test "a turn is played once, even if the server crashes or its disk fails" with scenarios {
+  play(() => {
+    party = departed(["ann", "bo"])
+    player = party.players[party.seat_for(1)].with_header("idempotency-key", "first-turn")
+    _ = simulate(() => player.post_call(party.turn_call(1)))
+    player.send(party.turn_call(1))
+    expect party.seen_by(0).turns == [usual_turn(1)]
   })
 }
 

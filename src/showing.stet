@@ -1,6 +1,6 @@
 // A trip as one of its players sees it. Everything on a trip's screen comes from here.
 import server/backend { User }
-import ../share/game { Bag, Load }
+import ../share/game { Bag, Load, Turn, trip_miles }
 import ./access { Action }
 import ./state { State }
 import ./trip { Stage, Trip }
@@ -16,6 +16,8 @@ pub data TripView {
   stage: Stage,
   allowed: List<Action>,
   load: Load?,
+  turns: List<Turn>,
+  turn_order: List<Int>,  // A seat for each of the ten miles.
   my_bags: List<Bag>,
 }
 
@@ -30,6 +32,8 @@ export query show(user: User, db: State, id: Text) -> TripView {
     stage: saved.stage(),
     allowed: access.allowed_actions(saved, user),
     load: saved.departure?.load,
+    turns: saved.turns,
+    turn_order: turn_order(saved),
     my_bags: access.own_bags(db, user, id, my_seat),
   }
 }
@@ -40,4 +44,10 @@ fn players(saved: Trip) -> List<Player> {
     name: saved.seats[seat].name,
     is_host: saved.seats[seat].user_id == saved.host_id,
   })
+}
+
+fn turn_order(saved: Trip) -> List<Int> {
+  var seats = List<Int>()
+  for mile in 1..=trip_miles { seats.push(saved.seat_for_mile(mile) else return []) }
+  seats
 }

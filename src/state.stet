@@ -81,6 +81,10 @@ pub State is saved_state.Stored {
     stays_aboard = all_edits(before, after, trip_rules.departure_is_final)
     tx.guard_rule("a trip leaves once, with two or more players who then stay", stays_aboard)
 
+    in_turn =
+      all_edits(before, after, (was, now) => trip_rules.turns_are_fair(was, now, tx.user_id))
+    tx.guard_rule("each player takes their own turn, which then stands", in_turn)
+
     stays_ended = all_edits(before, after, trip_rules.ending_is_final)
     tx.guard_rule("a trip that has ended goes no further", stays_ended)
 

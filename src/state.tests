@@ -1,6 +1,7 @@
 // These tests break each rule in `State.rules` on purpose. The mutations never do, so nothing else
 // would notice if a rule were weakened or removed. The same works for a rule that you add.
 
+import ../share/game { Turn }
 import ./trip { Departure, Seat }
 
 fn seat_for(user_id: Str) -> Seat { Seat { user_id, name: user_id } }
@@ -73,6 +74,21 @@ test "a trip leaves once, with two or more players who then stay" {
   expect not may_change("ann", driving(), trip => { trip.departure = none })
   expect not may_change("ann", driving(), trip => trip.seats.reverse())
   expect not may_change("cy", driving(), trip => trip.seats.push(seat_for("cy")))
+}
+
+test "each player takes their own turn, which then stands" {
+  turn = Turn { from: 3, to: 0, strap: 1 }
+  expect may_change("ann", driving(), trip => trip.turns.push(turn))
+  expect not may_change("bo", driving(), trip => trip.turns.push(turn))
+  expect not may_change("ann", boarding(), trip => trip.turns.push(turn))
+  expect not may_change("ann", driving(), trip => trip.turns.extend([turn, turn]))
+
+  // After seven of those the front pile is empty, and it's Bo's turn.
+  (later, other) = (Trip { ..driving(), turns: List.filled(7, turn) }, Turn { ..turn, from: 1 })
+  expect may_change("bo", later, trip => trip.turns.push(other))
+  expect not may_change("bo", later, trip => trip.turns.push(turn))
+  expect not may_change(each("ann", "bo"), later, trip => trip.turns.truncate(6))
+  expect not may_change(each("ann", "bo"), later, trip => { trip.turns[6] = other })
 }
 
 test "a trip that has ended goes no further" {

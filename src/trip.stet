@@ -1,6 +1,7 @@
 // A trip as it's saved. Every player on it may see all of this.
 import unicode
-import ../share/game { Load, max_players }
+import ../share/game { Load, Turn, max_players, trip_miles }
+import ../share/rack { Rack }
 
 pub type Title = Text
   where not it.is_blank() and it.char_count() <= 40, "Name the trip, in up to 40 characters."
@@ -22,14 +23,34 @@ pub data Trip {
   planned_at: Moment,
   seats: Seats,
   departure: Departure? = none,
+  turns: List<Turn> = [],
   is_called_off: Bool = false,
 }
 
-pub type Stage = boarding | driving | called_off
+pub type Stage = boarding | driving | guessing | called_off
 
 pub fn Trip.stage(self) -> Stage {
   if @is_called_off { return :called_off }
-  if @departure is none { :boarding } else { :driving }
+  if @departure is none { return :boarding }
+  if @turns.size < trip_miles { :driving } else { :guessing }
+}
+
+pub fn Trip.rack(self) -> Rack {
+  departure = @departure else panic("the roof is loaded as the trip leaves")
+  Rack.after(departure.load, @turns)
+}
+
+// Returns the seat that has the turn in a mile, counting miles from 1. It's none until the trip
+// leaves.
+pub fn Trip.seat_for_mile(self, mile: Int) -> Int? {
+  departure = try @departure
+  (departure.first_seat + mile - 1) % @seats.size
+}
+
+// Whose turn it is, while the van is on the road.
+pub fn Trip.next_player(self) -> Seat? {
+  if @stage() is not :driving { return none }
+  @seats.get(try @seat_for_mile(@turns.size + 1))
 }
 
 // Returns the position of this person's seat, or none if they aren't on the trip.

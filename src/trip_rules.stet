@@ -5,6 +5,7 @@ import ./trip { Trip }
 pub fn is_fresh(trip: Trip, user_id: Str) -> Bool {
   trip.host_id == user_id
     and trip.stage() is :boarding
+    and trip.turns.is_empty()
     and trip.seats.all(seat => seat.user_id == user_id)
 }
 
@@ -27,6 +28,15 @@ pub fn departure_is_final(before: Trip, after: Trip) -> Bool {
   }
 
   after.departure == before.departure and after.seats == before.seats
+}
+
+pub fn turns_are_fair(before: Trip, after: Trip, user_id: Str) -> Bool {
+  if after.turns == before.turns { return true }
+
+  after.turns.last() is some(turn)
+    and after.turns == before.turns + [turn]
+    and before.next_player()?.user_id == user_id
+    and before.rack().allows(turn)
 }
 
 pub fn ending_is_final(before: Trip, after: Trip) -> Bool {

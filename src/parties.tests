@@ -1,0 +1,57 @@
+// Helpers that take a party of players to the point in a trip where a scene begins.
+import calls { ExportCall }
+import test_tabs { BrowserTab }
+import server/scenarios { TestClient }
+import ../share/game { Turn }
+import ./account { joined }
+import ./boarding
+import ./driving
+import ./showing { TripView }
+import ./trips
+
+// A trip in a scene. Its players are in the order of their seats, so the host is first.
+pub data Party { id: Text, players: List<TestClient> }
+
+// The first of `names` plans a trip, and the others take their seats.
+pub fn boarded(names: [Str]) -> Party {
+  players = names.map(name => joined(name))
+  party = Party { id: players[0].send(Server.trips.plan("The seaside")), players }
+  for player in party.players[1..] { _ = player.send(Server.boarding.take_seat(party.code())) }
+  party
+}
+
+pub fn Party.seen_by(self, seat: Int) -> TripView { @players[seat].send(Server.showing.show(@id)) }
+pub fn Party.code(self) -> Text { @seen_by(0).code }
+pub fn Party.address(self) -> Text { "/trips/{@id}" }
+pub fn Party.open(self, seat: Int) -> BrowserTab { @players[seat].open_tab(@address()) }
+pub fn Party.names(self) -> List<Text> { @seen_by(0).players.map(player => player.name) }
+
+// Sends a call that should be refused, and returns what the player is told.
+pub fn Party.refusal(self, seat: Int, call: ExportCall<()>) -> Text {
+  @players[seat].send(call) catch refused { return refused.message }
+  panic("the call wasn't refused")
+}
+
+pub fn departed(names: [Str]) -> Party {
+  party = boarded(names)
+  party.players[0].send(Server.driving.depart(party.id))
+  party
+}
+
+// The piles take it in turns to give a bag to their neighbor, so none of them runs out.
+pub fn usual_turn(mile: Int) -> Turn {
+  Turn { from: (mile - 1) % 4, to: mile % 4, strap: mile % 4 }
+}
+
+pub fn Party.seat_for(self, mile: Int) -> Int { @seen_by(0).turn_order[mile - 1] }
+
+pub fn Party.turn_call(self, mile: Int) -> ExportCall<()> {
+  Server.driving.take_turn(@id, mile, usual_turn(mile))
+}
+
+pub fn Party.drive_through(self, last_mile: Int) {
+  seen = @seen_by(0)
+  for mile in seen.turns.size + 1..=last_mile {
+    @players[seen.turn_order[mile - 1]].send(@turn_call(mile))
+  }
+}
