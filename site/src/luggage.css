@@ -25,28 +25,29 @@
 .shape-2 { border-radius: 0.15em; background-image: linear-gradient(45deg, var(--trim) 7%, #0000 0 93%, var(--trim) 0), linear-gradient(-45deg, var(--trim) 7%, #0000 0 93%, var(--trim) 0) }
 .shape-3 { border-radius: 0.8em 0.8em 0.2em 0.2em; background-image: linear-gradient(#fffa 18%, #0000 0) }
 
-.cloth-0 { --cloth: #f4a988 }
-.cloth-1 { --cloth: #f6d06b }
-.cloth-2 { --cloth: #a9d18e }
-.cloth-3 { --cloth: #8fd0cf }
-.cloth-4 { --cloth: #b5bdf2 }
-.cloth-5 { --cloth: #f2b1cb }
-.cloth-6 { --cloth: #d9b88f }
+.cloth-0 { --cloth: #f5c9b0 }
+.cloth-1 { --cloth: #f3e0a8 }
+.cloth-2 { --cloth: #cbdcb0 }
+.cloth-3 { --cloth: #bcdcd8 }
+.cloth-4 { --cloth: #d5d3e8 }
+.cloth-5 { --cloth: #f6ecdc }
+.cloth-6 { --cloth: #dcc09c }
+
+/* A bag takes its owner's color once the reader knows who that is. */
+.owned { --cloth: var(--seat); color: white }
 
 .tag {
   position: absolute;
-  top: -0.45em;
-  right: -0.7em;
-  max-width: 4.6em;
+  top: -0.5em;
+  right: -0.4em;
+  max-width: 75%;
   overflow: hidden;
-  padding: 0.15em 0.45em;
-  border: 1.5px solid white;
+  padding: 0.08em 0.4em;
+  border: 1px solid #3a2a20;
   border-radius: 1em 0.25em 0.25em 1em;
-  background: var(--seat, #57534e);
-  box-shadow: 0 1px 2px #0006;
-  color: white;
-  font-size: 0.8em;
+  background: #fffaf0;
+  color: #2b1d14;
+  font-size: max(0.72em, 0.5rem);
   text-overflow: ellipsis;
   white-space: nowrap;
-  rotate: 8deg;
 }

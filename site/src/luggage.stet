@@ -6,11 +6,14 @@ import ../../share/game { Bag }
 pub data Tag { bag: Bag, seat: Int?, owner: Text }
 
 pub view Luggage(bag: Bag, tag: Tag? = none) {
-  <span class="luggage shape-{Int(bag) % 4} cloth-{Int(bag) % 7}">
+  <span
+    class="luggage shape-{Int(bag) % 4} cloth-{Int(bag) % 7} seat-{tag?.seat else -1}"
+    class.owned={tag?.seat is not none}
+  >
     <Icon name={sticker(bag)}/>
     <span class="contents">{bag.name}</span>
     if tag is some(known) {
-      <span class="tag seat-{known.seat else -1}">{known.owner}</span>
+      <span class="tag">{known.owner}</span>
     }
   </span>
 }

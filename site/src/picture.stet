@@ -1,12 +1,50 @@
 // What's drawn on the roof at one moment.
-import ../../share/game { Bag, Load, Pile, starting_height }
+import ../../share/game { Bag, Load, Pile, Turn, starting_height }
 import ../../share/rack { Rack }
+import ./choice { Choice }
 
-pub data Picture { piles: List<List<Bag>> }
-
-pub fn Picture.of(load: Load) -> Picture { Picture { piles: Rack(load).piles } }
+// `doomed` would fall if the player went ahead. `falling` was lost in the latest mile, and is no
+// longer in a pile.
+pub data Picture {
+  piles: List<List<Bag>>,
+  strap: Pile? = none,
+  lifted: Bag? = none,
+  doomed: Bag? = none,
+  falling: Placed? = none,
+}
 
 pub data Placed { key bag: Bag, pile: Pile, level: Int }
+
+pub fn Picture.of(load: Load, turns: [Turn], choice: Choice = :nothing_yet) -> Picture {
+  var current = Rack.after(load, turns)
+  var picture = Picture { piles: current.piles }
+  if rack.miles(load, turns).last() is some(mile) {
+    picture.strap = mile.turn.strap
+    picture.falling = Placed {
+      bag: mile.lost,
+      pile: mile.bumped,
+      level: current.piles[mile.bumped].size,
+    }
+  }
+
+  match choice {
+    :nothing_yet => {}
+    :lifted(from) => picture.lifted = current.piles[from].last()
+    :moved(from, to) => picture.repack(from, to, strap: none)
+    :strapped(turn) => {
+      picture.repack(turn.from, turn.to, strap: turn.strap)
+      picture.doomed = current.drive(turn).lost
+    }
+  }
+
+  picture
+}
+
+fn Picture.repack(edit self, from: Pile, to: Pile, strap: Pile?) {
+  bag = @piles[from].pop() else panic("an empty pile can't be taken from")
+  @piles[to].push(bag)
+  @strap = strap
+}
 
 // The bags are always in the same order, so that one which is moved keeps its element, and slides.
 pub fn Picture.placed(self) -> List<Placed> {
@@ -15,6 +53,7 @@ pub fn Picture.placed(self) -> List<Placed> {
     for level, bag in bags { all.push(Placed { bag, pile, level }) }
   }
 
+  if @falling is some(lost) { all.push(lost) }
   all.sorted_by(it => Int(it.bag))
 }
 

@@ -1,9 +1,11 @@
 // The four piles on the roof rack.
-import ../../share/game { Bag }
+import ../../share/game { Bag, Pile }
+import ./choice { Choice }
 import ./luggage { Luggage, Tag }
 import ./picture { Picture, letter }
 
-pub view Roof(shown: Picture, tags: [Tag] = []) {
+// The piles can be pressed if there's a `choice`, which is when it's the reader's turn.
+pub view Roof(shown: Picture, tags: [Tag] = [], choice: Choice? = none, on.press: Pile) {
   live row_percent = 100.0 / F64(shown.levels())
 
   <div class="roof">
@@ -11,6 +13,9 @@ pub view Roof(shown: Picture, tags: [Tag] = []) {
       for placed in shown.placed() {
         <div
           class="bag pile-{placed.pile}"
+          class.lifted={shown.lifted == placed.bag}
+          class.doomed={shown.doomed == placed.bag}
+          class.falling={shown.falling == placed}
           style.bottom="{F64(placed.level) * @row_percent}%"
           style.height="{@row_percent}%"
           style.z-index={shown.levels() - placed.level}
@@ -18,18 +23,41 @@ pub view Roof(shown: Picture, tags: [Tag] = []) {
           <Luggage bag={placed.bag} tag={tag_on(placed.bag, tags)}/>
         </div>
       }
+      if shown.strap is some(pile) {
+        <div
+          class="strap pile-{pile}"
+          style.height="{F64(shown.piles[pile].size) * @row_percent}%"
+        ></div>
+      }
     </div>
     for pile, bags in shown.piles key pile {
-      <div class="pile pile-{pile}">
-        <span class="letter" aria-hidden="true">
-          {letter(pile)}
-          if pile == 0 { " · rear" }
-          if pile == 3 { " · front" }
-        </span>
-        <p class="sr-only">"Pile {letter(pile)}, from the top: {in_words(bags, tags)}"</p>
+      <div class="pile pile-{pile}" class.strapped={shown.strap == pile}>
+        <PileLabel pile={pile} contents={in_words(bags, tags)} is_strapped={shown.strap == pile}/>
+        if choice is some(so_far) {
+          <button
+            class="plain"
+            disabled={so_far is :nothing_yet and bags.is_empty()}
+            on.click={on.press(pile)}
+          >
+            <span>"{so_far.verb(pile)} {letter(pile)}"</span>
+          </button>
+        }
       </div>
     }
   </div>
+}
+
+view PileLabel(pile: Pile, contents: Str, is_strapped: Bool) {
+  <span class="letter" aria-hidden="true">
+    {letter(pile)}
+    if pile == 0 { " · rear" }
+    if pile == 3 { " · front" }
+  </span>
+  <p class="sr-only">
+    "Pile {letter(pile)}"
+    if is_strapped { ", strapped" }
+    ", from the top: {contents}"
+  </p>
 }
 
 fn tag_on(bag: Bag, tags: [Tag]) -> Tag? { tags.first_where(tag => tag.bag == bag) }

@@ -29,8 +29,12 @@
   .moving .peaks { animation: pass 120s linear infinite }
   .moving .hills { animation: pass 40s linear infinite }
   .moving .road { animation: pass 6s linear infinite }
+  .odd-bump { animation: jolt 0.6s 0.7s }
+  .even-bump { animation: lurch 0.6s 0.7s }
   .moving .spokes { animation: roll 1.2s linear infinite }
 }
 
 @keyframes pass { to { translate: -50% } }
 @keyframes roll { to { rotate: 1turn } }
+@keyframes jolt { 25% { translate: 0 -14px; rotate: -2deg } 60% { translate: 0 3px; rotate: 1deg } }
+@keyframes lurch { 25% { translate: 0 -11px; rotate: -2.5deg } 60% { translate: 0 4px; rotate: 1.5deg } }

@@ -1,10 +1,11 @@
 // The van on the road. Whatever is put inside a Scene rides on its roof.
 import ../../share/game { max_players }
 
-pub view Scene(riders: Int, is_moving: Bool = false, children: view()) {
+pub view Scene(riders: Int, is_moving: Bool = false, bumps: Int = 0, children: view()) {
   <div class="scene" class.moving={is_moving}>
     <Landscape/>
-    <div class="van">
+    // A change of class is what starts the jolt again.
+    <div class="van" class.odd-bump={bumps % 2 == 1} class.even-bump={bumps > 0 and bumps % 2 == 0}>
       children()
       <Van riders={riders}/>
     </div>

@@ -6,18 +6,25 @@ import ./layout { Shell }
 import ./lobby { Lobby }
 import ./players { PlayerList }
 import ./road { Road }
+import ./travel_log { MileMarkers, TravelLog }
 
 view TripScreen(id: Text) at "/trips/{id}" in Shell {
   live trip = await Server.showing.show(id)
 
-  <title>{@trip.title}</title>
+  <title>
+    {if @trip.allowed.has(:take_turn) { "Your turn · {@trip.title}" } else { @trip.title }}
+  </title>
   <main class="trip">
-    <header><h1>{@trip.title}</h1></header>
+    <header>
+      <h1>{@trip.title}</h1>
+      if @trip.stage is :driving | :guessing { <MileMarkers trip={@trip}/> }
+    </header>
     <div class="stack">
       if @trip.stage is :called_off {
         <p class="empty">"The host called this trip off, so nobody finds out who owned what."</p>
       } else if @trip.load is some(load) {
         <Road trip={@trip} load={load}/>
+        <TravelLog trip={@trip} load={load}/>
       } else {
         <Lobby trip={@trip}/>
       }
