@@ -52,3 +52,7 @@ pub type Pile = Int where 0 <= it < pile_count, "Choose one of the four piles."
 
 pub data Turn { from: Pile, to: Pile, strap: Pile }
   where from != to, "Move the bag to a different pile."
+
+pub type Owner = player(seat: Int) | hitchhiker
+
+pub data Guess { bag: Bag, owner: Owner }

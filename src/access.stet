@@ -4,7 +4,7 @@
 import calls
 import server/backend { User }
 import server/private_rows { Private }
-import ../share/game { Bag, max_players }
+import ../share/game { Bag, Guess, max_players }
 import ./codes
 import ./state { State }
 import ./trip { Stage, Trip }
@@ -20,7 +20,7 @@ pub fn own_trip(db: State, user: User, id: Str) -> (Trip, Int) {
   fail calls.not_found("You don't have a seat on that trip.")
 }
 
-pub type Action = give_up_seat | arrange_seats | depart | take_turn | call_off
+pub type Action = give_up_seat | arrange_seats | depart | take_turn | pencil_in | hand_in | call_off
 
 // Returns a trip and the user's seat on it, if they may do `action` now. Otherwise it says why not.
 pub fn trip_to(action: Action, db: State, user: User, id: Str) -> (Trip, Int) {
@@ -42,19 +42,23 @@ fn refusal(action: Action, trip: Trip, user: User) -> Str? {
     :arrange_seats | :depart | :call_off if not is_host => "Only the host can do that."
     :give_up_seat if is_host => "The host can't leave, but can call the trip off."
     :take_turn if trip.next_player()?.user_id != user.id => "It isn't your turn."
+    :pencil_in | :hand_in if trip.handed_in.has(user.id) => "You've already handed in your guesses."
     else => none
   }
 }
 
 // The first row that matches wins.
 table wrong_time(action: Action, stage: Stage) -> Str? {
-  _          | :called_off                               => "This trip has been called off."
+  _                      | :called_off                   => "This trip has been called off."
+  _                      | :finished                     => "This trip is over."
   :give_up_seat or :arrange_seats or :depart | :boarding => none
   :give_up_seat or :arrange_seats or :depart | _         => "The van has already left."
-  :call_off  | _                                         => none
-  _          | :boarding                                 => "The van hasn't left yet."
-  :take_turn | :driving                                  => none
-  :take_turn | _                                         => "All ten miles have been driven."
+  :call_off              | _                             => none
+  _                      | :boarding                     => "The van hasn't left yet."
+  :take_turn             | :driving                      => none
+  :take_turn             | _                             => "All ten miles have been driven."
+  :hand_in               | :driving                      => "Guesses are handed in after the tenth mile."
+  :pencil_in or :hand_in | _                             => none
 }
 
 // ## Codes
@@ -93,4 +97,9 @@ pub fn own<T>(user: User, stored: Private<T>) -> read T? {
 pub fn own_bags(db: State, user: User, id: Str, seat: Int) -> List<Bag> {
   stored = db.hands.get((id, seat)) else return []
   own(user, stored)?.bags else []
+}
+
+pub fn own_guesses(db: State, user: User, id: Str, seat: Int) -> List<Guess> {
+  stored = db.sheets.get((id, seat)) else return []
+  own(user, stored)?.guesses else []
 }

@@ -5,7 +5,6 @@ import ./access
 import ./account
 import ./codes
 import ./state { State }
-import ./trip { Seat }
 
 // `trip_id` is only given to someone who already has a seat.
 pub data Invitation { title: Text, host: Text, trip_id: Text?, refusal: Text? }
@@ -27,8 +26,7 @@ export mutation take_seat(user: User, edit db: State, code: Text) -> Text {
   if invited.refusal is some(reason) { fail calls.forbidden(reason) }
 
   var trip = invited.trip
-  name = trip.unused_name(account.name_of(db, user.id))
-  trip.seats.push(Seat { user_id: user.id, name })
+  trip.add_seat(user.id, account.name_of(db, user.id))
   db.trips.put(invited.id, trip)
   invited.id
 }

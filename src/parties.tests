@@ -2,10 +2,12 @@
 import calls { ExportCall }
 import test_tabs { BrowserTab }
 import server/scenarios { TestClient }
-import ../share/game { Turn }
+import ../share/game { Bag, Guess, Owner, Turn }
+import ../share/rack { Rack }
 import ./account { joined }
 import ./boarding
 import ./driving
+import ./guessing
 import ./showing { TripView }
 import ./trips
 
@@ -54,4 +56,25 @@ pub fn Party.drive_through(self, last_mile: Int) {
   for mile in seen.turns.size + 1..=last_mile {
     @players[seen.turn_order[mile - 1]].send(@turn_call(mile))
   }
+}
+
+pub fn arrived(names: [Str]) -> Party {
+  party = departed(names)
+  party.drive_through(10)
+  party
+}
+
+pub fn Party.lost_bags(self) -> List<Bag> {
+  seen = @seen_by(0)
+  Rack.after(seen.load else panic("the trip has left"), seen.turns).fallen
+}
+
+// A whole sheet for the player in `seat`, which says that every lost bag was `owner`'s.
+pub fn Party.sheet_naming(self, seat: Int, owner: Owner) -> List<Guess> {
+  own = @seen_by(seat).my_bags
+  @lost_bags().filter(bag => not own.has(bag)).map(bag => Guess { bag, owner })
+}
+
+pub fn Party.hand_in(self, seat: Int, owner: Owner = :hitchhiker) {
+  @players[seat].send(Server.guessing.hand_in(@id, @sheet_naming(seat, owner)))
 }

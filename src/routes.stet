@@ -5,6 +5,7 @@ import ./account
 import ./account_mail
 import ./boarding
 import ./driving
+import ./guessing
 import ./people
 import ./reset
 import ./showing
@@ -24,6 +25,7 @@ pub fn add(edit router: backend.Router) {
   trips.add_routes(edit router)
   boarding.add_routes(edit router)
   driving.add_routes(edit router)
+  guessing.add_routes(edit router)
   showing.add_routes(edit router)
   people.add_routes(edit router)
   reset.add_routes(edit router)

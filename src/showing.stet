@@ -1,11 +1,11 @@
 // A trip as one of its players sees it. Everything on a trip's screen comes from here.
 import server/backend { User }
-import ../share/game { Bag, Load, Turn, trip_miles }
+import ../share/game { Bag, Guess, Load, Turn, trip_miles }
 import ./access { Action }
 import ./state { State }
 import ./trip { Stage, Trip }
 
-pub data Player { seat: Int, key name: Text, is_host: Bool }
+pub data Player { seat: Int, key name: Text, is_host: Bool, has_handed_in: Bool }
 
 pub data TripView {
   id: Text,
@@ -19,6 +19,7 @@ pub data TripView {
   turns: List<Turn>,
   turn_order: List<Int>,  // A seat for each of the ten miles.
   my_bags: List<Bag>,
+  my_guesses: List<Guess>,
 }
 
 export query show(user: User, db: State, id: Text) -> TripView {
@@ -35,6 +36,7 @@ export query show(user: User, db: State, id: Text) -> TripView {
     turns: saved.turns,
     turn_order: turn_order(saved),
     my_bags: access.own_bags(db, user, id, my_seat),
+    my_guesses: access.own_guesses(db, user, id, my_seat),
   }
 }
 
@@ -43,6 +45,7 @@ fn players(saved: Trip) -> List<Player> {
     seat,
     name: saved.seats[seat].name,
     is_host: saved.seats[seat].user_id == saved.host_id,
+    has_handed_in: saved.handed_in.has(saved.seats[seat].user_id),
   })
 }
 

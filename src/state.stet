@@ -4,7 +4,7 @@ import server/members
 import server/private_rows { Private }
 import server/saved_state
 import server/store
-import ../share/game { Bag }
+import ../share/game { Bag, Guess }
 import ./roles { Role }
 import ./trip { Trip }
 import ./trip_rules
@@ -25,11 +25,15 @@ pub TripIndexes is store.Indexes<Text, Trip> {
 // The bags that one player owns. Any bag that's in no hand is the hitchhiker's.
 pub data Hand { bags: List<Bag> }
 
+// One player's guesses, with at most one for each lost bag.
+pub data Sheet { guesses: List<Guess> }
+
 pub type State {
   // By user id. Show these to others, and not email addresses.
   pub names: store.Table<Text, UserName> = store.Table(),
   pub trips: store.Table<Text, Trip, store.InMemory, TripIndexes> = store.Table(),  // by id
   pub hands: store.Table<(Text, Int), Private<Hand>> = store.Table(),  // by trip and seat
+  pub sheets: store.Table<(Text, Int), Private<Sheet>> = store.Table(),  // by trip and seat
 }
 
 pub State is store.Tables
@@ -56,7 +60,7 @@ pub State is saved_state.Stored {
   // nothing is saved. To add a rule, copy one of these, and test it in state.tests.
   fn rules(before: State, after: State, edit tx: saved_state.Tx) {
     // A new table won't compile until it's listed here. Give it a rule, or write `name: _`.
-    State { names, trips, hands } = after
+    State { names, trips, hands, sheets } = after
 
     only_own_name = names.all_changes(before.names, (member_id, _, _) => member_id == tx.user_id)
     tx.guard_rule(
@@ -85,6 +89,10 @@ pub State is saved_state.Stored {
       all_edits(before, after, (was, now) => trip_rules.turns_are_fair(was, now, tx.user_id))
     tx.guard_rule("each player takes their own turn, which then stands", in_turn)
 
+    own_hand_in =
+      all_edits(before, after, (was, now) => trip_rules.handing_in_is_fair(was, now, tx.user_id))
+    tx.guard_rule("each player hands in for themselves, after the tenth mile", own_hand_in)
+
     stays_ended = all_edits(before, after, trip_rules.ending_is_final)
     tx.guard_rule("a trip that has ended goes no further", stays_ended)
 
@@ -96,6 +104,15 @@ pub State is saved_state.Stored {
     })
 
     tx.guard_rule("bags are dealt as a trip leaves, and never change hands", dealt_once)
+
+    own_sheet = sheets.all_changes(before.sheets, ((id, seat), _, later) => {
+      later?.owner == tx.user_id
+        and before.is_seat_of(id, seat, tx.user_id)
+        and before.trips.get(id) is some(trip)
+        and not trip.handed_in.has(tx.user_id)
+    })
+
+    tx.guard_rule("a player writes only their own guesses, until they hand them in", own_sheet)
   }
 }
 

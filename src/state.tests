@@ -16,6 +16,12 @@ const departure = Departure { load: Bag.all.list(), first_seat: 0 }
 
 fn driving() -> Trip { Trip { ..boarding(), departure } }
 
+// Ann has handed in her guesses, and Bo hasn't.
+fn guessing() -> Trip {
+  turns = List.filled_by(10, mile => Turn { from: mile % 4, to: (mile + 1) % 4, strap: 0 })
+  Trip { ..driving(), turns, handed_in: ["ann"] }
+}
+
 // Returns whether the rules let `user_id` make this edit to `trip`.
 fn may_change(user_id: Str, trip: Trip, make_edit: fn(edit Trip)) -> Bool {
   var changed = copy trip
@@ -92,6 +98,9 @@ test "each player takes their own turn, which then stands" {
 }
 
 test "a trip that has ended goes no further" {
+  finished = Trip { ..guessing(), handed_in: ["ann", "bo"] }
+  expect not may_change("ann", finished, trip => { trip.is_called_off = true })
+
   called_off = Trip { ..boarding(), is_called_off: true }
   expect not may_change("ann", called_off, trip => { trip.is_called_off = false })
   expect not may_change("ann", called_off, trip => { trip.departure = departure })
@@ -102,4 +111,19 @@ test "bags are dealt as a trip leaves, and never change hands" {
   expect is_allowed("ann", current => current.hands.put(("1", 1), bos_hand))
   expect not is_allowed("ann", current => current.hands.put(("1", 0), bos_hand))
   expect not is_allowed("ann", trip: driving(), current => current.hands.put(("1", 1), bos_hand))
+}
+
+test "each player hands in for themselves, after the tenth mile" {
+  expect may_change("bo", guessing(), trip => trip.handed_in.push("bo"))
+  expect not may_change("ann", guessing(), trip => trip.handed_in.push("bo"))
+  expect not may_change("ann", guessing(), trip => trip.handed_in.clear())
+  expect not may_change("bo", driving(), trip => trip.handed_in.push("bo"))
+}
+
+test "a player writes only their own guesses, until they hand them in" {
+  (anns, bos) = (Private("ann", Sheet { guesses: [] }), Private("bo", Sheet { guesses: [] }))
+  expect is_allowed("bo", trip: guessing(), current => current.sheets.put(("1", 1), bos))
+  expect not is_allowed("bo", trip: guessing(), current => current.sheets.put(("1", 0), bos))
+  expect not is_allowed("bo", trip: guessing(), current => current.sheets.put(("1", 1), anns))
+  expect not is_allowed("ann", trip: guessing(), current => current.sheets.put(("1", 0), anns))
 }

@@ -24,15 +24,17 @@ pub data Trip {
   seats: Seats,
   departure: Departure? = none,
   turns: List<Turn> = [],
+  handed_in: List<Text> = [],  // The ids of the players whose guesses are final.
   is_called_off: Bool = false,
 }
 
-pub type Stage = boarding | driving | guessing | called_off
+pub type Stage = boarding | driving | guessing | finished | called_off
 
 pub fn Trip.stage(self) -> Stage {
   if @is_called_off { return :called_off }
   if @departure is none { return :boarding }
-  if @turns.size < trip_miles { :driving } else { :guessing }
+  if @turns.size < trip_miles { return :driving }
+  if @seats.all(seat => @handed_in.has(seat.user_id)) { :finished } else { :guessing }
 }
 
 pub fn Trip.rack(self) -> Rack {
@@ -58,9 +60,13 @@ pub fn Trip.seat_of(self, user_id: Str) -> Int? {
   @seats.find_where(seat => seat.user_id == user_id)
 }
 
+pub fn Trip.add_seat(edit self, user_id: Str, name: Str) {
+  @seats.push(Seat { user_id, name: @unused_name(name) })
+}
+
 // A guess names a player, so a second Sam on the same trip is called "Sam 2".
-pub fn Trip.unused_name(self, wanted: Str) -> Text {
-  taken = @seats.map(seat => unicode.name_key(seat.name))
+fn Trip.unused_name(self, wanted: Str) -> Text {
+  taken = @seats.map(seat => unicode.name_key(seat.name)) + [Text("hitchhiker")]
   var name = Text(unicode.trim(wanted)), number = 1
   while taken.has(unicode.name_key(name)) {
     number += 1

@@ -6,6 +6,7 @@ pub fn is_fresh(trip: Trip, user_id: Str) -> Bool {
   trip.host_id == user_id
     and trip.stage() is :boarding
     and trip.turns.is_empty()
+    and trip.handed_in.is_empty()
     and trip.seats.all(seat => seat.user_id == user_id)
 }
 
@@ -39,6 +40,11 @@ pub fn turns_are_fair(before: Trip, after: Trip, user_id: Str) -> Bool {
     and before.rack().allows(turn)
 }
 
+pub fn handing_in_is_fair(before: Trip, after: Trip, user_id: Str) -> Bool {
+  after.handed_in == before.handed_in
+    or (before.stage() is :guessing and after.handed_in == before.handed_in + [Text(user_id)])
+}
+
 pub fn ending_is_final(before: Trip, after: Trip) -> Bool {
-  not before.is_called_off or after == before
+  before.stage() is :boarding | :driving | :guessing or after == before
 }

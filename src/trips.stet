@@ -28,16 +28,10 @@ data Plan { title: Title, code: Text }
 Plan is backend.Change {
   fn save(self, user: User, edit db: State, edit tx: Tx) -> Text {
     codes.check_unused(db, @code)
-    host = Seat { user_id: user.id, name: account.name_of(db, user.id) }
+    var trip = Trip { title: @title, host_id: user.id, code: @code, planned_at: tx.now, seats: [] }
+    trip.add_seat(user.id, account.name_of(db, user.id))
     id = tx.new_id()
-    db.trips.insert(id, Trip {
-      title: @title,
-      host_id: user.id,
-      code: @code,
-      planned_at: tx.now,
-      seats: [host],
-    })
-
+    db.trips.insert(id, trip)
     id
   }
 }

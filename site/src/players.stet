@@ -1,7 +1,16 @@
 // The people in the van.
 import avatar { Avatar }
+import ../../share/game { Owner }
 import ../../src/boarding
 import ../../src/showing { Player, TripView }
+
+pub fn seat_of(owner: Owner) -> Int? {
+  if owner is :player(seat) { seat } else { none }
+}
+
+pub fn name_of(trip: TripView, owner: Owner) -> Text {
+  if owner is :player(seat) { trip.players[seat].name } else { "Hitchhiker" }
+}
 
 // A player's initials, in the color of their seat.
 pub view Face(player: Player) {
@@ -23,6 +32,16 @@ view PlayerRow(trip: TripView, player: Player) {
     <span class="name">{player.name}</span>
     if player.seat == trip.my_seat { <small class="muted">"you"</small> }
     if player.is_host { <small class="muted">"host"</small> }
+    if trip.stage is :guessing {
+      if player.has_handed_in {
+        <span class="badge success end">"Handed in"</span>
+      } else {
+        <span class="badge end">"Guessing"</span>
+      }
+    }
+    if trip.stage is :driving and trip.turn_order.get(trip.turns.size) == player.seat {
+      <span class="badge primary end">"Has the strap"</span>
+    }
     if trip.allowed.has(:arrange_seats) and not player.is_host {
       <button
         class="ghost small end"

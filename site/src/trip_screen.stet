@@ -4,6 +4,7 @@ import ../../src/driving
 import ../../src/showing
 import ./layout { Shell }
 import ./lobby { Lobby }
+import ./lost_bags { LostBags }
 import ./players { PlayerList }
 import ./road { Road }
 import ./travel_log { MileMarkers, TravelLog }
@@ -24,13 +25,16 @@ view TripScreen(id: Text) at "/trips/{id}" in Shell {
         <p class="empty">"The host called this trip off, so nobody finds out who owned what."</p>
       } else if @trip.load is some(load) {
         <Road trip={@trip} load={load}/>
-        <TravelLog trip={@trip} load={load}/>
+        <LostBags trip={@trip} load={load}/>
       } else {
         <Lobby trip={@trip}/>
       }
     </div>
     <aside class="stack">
       <PlayerList trip={@trip}/>
+      if @trip.stage is :driving | :guessing and @trip.load is some(load) {
+        <TravelLog trip={@trip} load={load}/>
+      }
       if @trip.allowed.has(:call_off) { <CallOffButton id={id}/> }
     </aside>
   </main>

@@ -1,0 +1,103 @@
+// The bags that have fallen, and the reader's guesses at whose they were.
+import ../../share/game { Bag, Guess, Load, Owner }
+import ../../share/rack { Rack }
+import ../../src/guessing
+import ../../src/showing { TripView }
+import ./luggage { Luggage }
+import ./players { name_of, seat_of }
+import ./words
+
+pub view LostBags(trip: TripView, load: Load) {
+  live lost = Rack.after(load, trip.turns).fallen
+  live mysteries = @lost.filter(bag => not trip.my_bags.has(bag))
+
+  // A guess shows at once, while it's still on its way to the server.
+  live unsaved = Server.guessing.pencil_in.pending.filter(call => call.args.id == trip.id)
+  live written = trip.my_guesses + @unsaved.map(call => call.args.guess)
+  live sheet = @mysteries.filter_map(bag => @written.last_where(guess => guess.bag == bag))
+
+  <section class="card stack">
+    <hgroup>
+      <h2>"Lost on the road"</h2>
+      if @lost.is_empty() {
+        <p>"Nothing has fallen yet. It will."</p>
+      } else if trip.stage is :driving {
+        <p>"Pencil in whose you think each was. Only you can see your hunches."</p>
+      } else {
+        <p>"Each right guess is a point. The owners are shown once everyone has handed in."</p>
+      }
+    </hgroup>
+    if not @lost.is_empty() {
+      <ul class="lost">
+        for index, bag in @lost key bag {
+          <LostBag
+            trip={trip}
+            bag={bag}
+            mile={index + 1}
+            suspect={@sheet.first_where(guess => guess.bag == bag)?.owner}
+          />
+        }
+      </ul>
+    }
+    if trip.stage is :guessing {
+      <HandIn trip={trip} sheet={@sheet} missing={@mysteries.size - @sheet.size}/>
+    }
+  </section>
+}
+
+view LostBag(trip: TripView, bag: Bag, mile: Int, suspect: Owner?) {
+  <li>
+    <Luggage bag={bag}/>
+    if trip.my_bags.has(bag) {
+      <p class="muted">"Yours. Keep a straight face."</p>
+    } else {
+      <div class="suspects">
+        for owner in suspects(trip) key name_of(trip, owner) {
+          <button
+            class="small seat-{seat_of(owner) else -1}"
+            aria-label="The {bag.name}: {name_of(trip, owner)}"
+            aria-pressed={suspect == owner}
+            disabled={not trip.allowed.has(:pencil_in)}
+            on.click={Server.guessing.pencil_in(trip.id, Guess { bag, owner })}
+          >
+            {name_of(trip, owner)}
+          </button>
+        }
+      </div>
+    }
+    <small class="muted wide-only">
+      "Mile {mile}, on {trip.players[trip.turn_order[mile - 1]].name}'s turn"
+    </small>
+  </li>
+}
+
+fn suspects(trip: TripView) -> List<Owner> {
+  others = trip.players.filter(player => player.seat != trip.my_seat)
+  others.map(player => Owner.player(player.seat)) + [Owner.hitchhiker]
+}
+
+view HandIn(trip: TripView, sheet: List<Guess>, missing: Int) {
+  live awaited = trip.players.filter(player => not player.has_handed_in).map(player => player.name)
+
+  <div class="row" tabindex="-1">
+    if trip.allowed.has(:hand_in) {
+      <button
+        class="primary"
+        disabled={missing > 0}
+        on.click={await Server.guessing.hand_in(trip.id, sheet)}
+      >
+        "Hand in my guesses"
+      </button>
+      <p class="muted">
+        if missing > 0 {
+          "{missing.with_noun("bag still needs", "bags still need")} a guess."
+        } else {
+          "You can't change them afterward."
+        }
+      </p>
+    } else {
+      <span class="badge success">"Yours are in"</span>
+      <p role="status">"Waiting for {words.listed(@awaited)}."</p>
+    }
+  </div>
+}
