@@ -3,6 +3,8 @@
 pub const min_players = 2
 pub const max_players = 5
 pub const trip_miles = 10
+pub const points_per_bag = 2
+pub const points_per_guess = 1
 
 pub const pile_count = 4
 

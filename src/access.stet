@@ -5,6 +5,7 @@ import calls
 import server/backend { User }
 import server/private_rows { Private }
 import ../share/game { Bag, Guess, max_players }
+import ../share/scoring { Secrets }
 import ./codes
 import ./state { State }
 import ./trip { Stage, Trip }
@@ -102,4 +103,30 @@ pub fn own_bags(db: State, user: User, id: Str, seat: Int) -> List<Bag> {
 pub fn own_guesses(db: State, user: User, id: Str, seat: Int) -> List<Guess> {
   stored = db.sheets.get((id, seat)) else return []
   own(user, stored)?.guesses else []
+}
+
+// Everyone's bags and guesses, by seat. There are none until the trip is finished.
+pub fn revealed_secrets(db: State, user: User, id: Str) -> List<Secrets> {
+  (trip, _) = own_trip(db, user, id)
+  if trip.stage() is not :finished { return [] }
+
+  List.filled_by(trip.seats.size, seat => {
+    unseal(db, user, id, seat) else panic("each player on a finished trip has a hand and a sheet")
+  })
+}
+
+// This is the only way to another player's hand or sheet.
+pub fn unseal(db: State, user: User, id: Str, seat: Int) -> Secrets? {
+  claim if result is not none {
+    db.trips.row(id) is some(saved)
+      and (any aboard in saved.seats { aboard.user_id == user.id })
+      and (every aboard in saved.seats { saved.handed_in.has(aboard.user_id) })
+  }
+
+  trip = try db.trips.get(id)
+  if trip.stage() is not :finished or trip.seat_of(user.id) is none { return none }
+
+  (hand, sheet) = (try db.hands.get((id, seat)), try db.sheets.get((id, seat)))
+  reader = private_rows.read_as(hand.owner)
+  Secrets { bags: (try hand.read(reader)).bags, guesses: (try sheet.read(reader)).guesses }
 }

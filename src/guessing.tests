@@ -1,6 +1,8 @@
+import tasks
 import test_tabs { css }
 import server/scenarios { becomes_true }
 import ../share/game { Owner }
+import ./driving
 import ./main { play }
 import ./parties { arrived, departed }
 
@@ -47,6 +49,35 @@ test "a sheet is handed in whole, after the tenth mile, and is then final" with 
   })
 }
 
+test "the owners are shown once the last sheet is in, even if the last two come together"
+    with scenarios {
+  play(() => {
+    party = arrived(["ann", "bo", "cy"])
+    party.hand_in(0)
+    for seat in 0..3 { expect party.seen_by(seat).revealed.is_empty() }
+
+    calls_at_once =
+      [1, 2].map(seat => Server.guessing.hand_in(party.id, party.sheet_naming(seat, :player(0))))
+    replies = tasks.map_index(2, i => party.players[i + 1].post_call(calls_at_once[i]))
+    expect replies.all(reply => reply.status() == 200)
+    expect party.seen_by(0).revealed.map(secrets => secrets.bags)
+      == [0, 1, 2].map(seat => party.seen_by(seat).my_bags)
+    expect party.refusal(0, Server.driving.call_off(party.id)) == "This trip is over."
+  })
+}
+
+test "calling a trip off with one sheet missing reveals nothing" with scenarios {
+  play(() => {
+    party = arrived(["ann", "bo"])
+    party.hand_in(0)
+    party.players[0].send(Server.driving.call_off(party.id))
+    expect party.hand_in(1) fails e and e.message == "This trip has been called off."
+    expect party.seen_by(0).revealed.is_empty()
+  })
+}
+
+// ## Through the page
+
 fn choice_of(guess: Guess, name: Str) -> Text { "The {guess.bag.name}: {name}" }
 
 test "a hunch on the road is kept, can be changed, and is handed in with the rest"
@@ -76,5 +107,40 @@ test "a hunch on the road is kept, can be changed, and is handed in with the res
     expect ann.is_disabled(choice_of(hunch, "bo")) and ann.is_visible("Waiting for bo and cy.")
     expect becomes_true(2s, () => bo.texts(css(".player:has(.success) .name")) == ["ann"])
     expect bo.count(css(".suspects [aria-pressed=true]")) == 0
+  })
+}
+
+// Ann says that every lost bag was Bo's, Bo says Cy's, and Cy says the hitchhiker's. So each is
+// right as many times as their suspect lost a bag.
+test "the scores and the answers agree with what each player was dealt" with scenarios, test_tabs {
+  play(() => {
+    party = arrived(["ann", "bo", "cy"])
+    (tab, names, lost) = (party.open(0), party.names(), party.lost_bags())
+    hands = [0, 1, 2].map(seat => party.seen_by(seat).my_bags)
+    losses = hands.map(hand => hand.count(bag => lost.has(bag)))
+    right = [losses[1], losses[2], 10 - losses.sum()]
+    points = [0, 1, 2].map(seat => 2 * (7 - losses[seat]) + right[seat])
+
+    party.hand_in(0, :player(1))
+    party.hand_in(1, :player(2))
+    party.hand_in(2, :hitchhiker)
+    expect becomes_true(2s, () => tab.count(css(".scoreboard")) == 1)
+
+    order = [0, 1, 2].sorted_by(seat => -points[seat])
+    expect tab.texts(css(".standing .name")) == order.map(seat => names[seat])
+    expect tab.texts(css(".scoreboard td:nth-child(2)")) == order.map(seat => "{7 - losses[seat]}")
+    expect tab.texts(css(".scoreboard td:nth-child(3)")) == order.map(seat => "{right[seat]}")
+    expect tab.texts(css(".scoreboard td:nth-child(4)")) == order.map(seat => "{points[seat]}")
+    for seat in 0..3 {
+      expect tab.has_text(css(".scoreboard h2"), names[seat]) == (points[seat] == points.max())
+    }
+
+    owners = lost.map(
+      bag => hands.find_where(hand => hand.has(bag)).map(seat => names[seat]) else "Hitchhiker"
+    )
+    expect tab.texts(css(".answers .tag")) == owners
+    verdicts = tab.texts(css(".verdicts .badge"))
+    expect verdicts.count(text => text == "cy got it") == right[2]
+    expect verdicts.count(text => text == "ann said bo") == 10 - losses[0] - right[0]
   })
 }

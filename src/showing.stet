@@ -1,6 +1,7 @@
 // A trip as one of its players sees it. Everything on a trip's screen comes from here.
 import server/backend { User }
 import ../share/game { Bag, Guess, Load, Turn, trip_miles }
+import ../share/scoring { Secrets }
 import ./access { Action }
 import ./state { State }
 import ./trip { Stage, Trip }
@@ -20,6 +21,7 @@ pub data TripView {
   turn_order: List<Int>,  // A seat for each of the ten miles.
   my_bags: List<Bag>,
   my_guesses: List<Guess>,
+  revealed: List<Secrets>,  // This is empty until the trip is finished.
 }
 
 export query show(user: User, db: State, id: Text) -> TripView {
@@ -37,6 +39,7 @@ export query show(user: User, db: State, id: Text) -> TripView {
     turn_order: turn_order(saved),
     my_bags: access.own_bags(db, user, id, my_seat),
     my_guesses: access.own_guesses(db, user, id, my_seat),
+    revealed: access.revealed_secrets(db, user, id),
   }
 }
 

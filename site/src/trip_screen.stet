@@ -1,11 +1,12 @@
 // One trip, from its first seat to its scores.
 import widgets/dialog
 import ../../src/driving
-import ../../src/showing
+import ../../src/showing { TripView }
 import ./layout { Shell }
 import ./lobby { Lobby }
 import ./lost_bags { LostBags }
 import ./players { PlayerList }
+import ./results { Results }
 import ./road { Road }
 import ./travel_log { MileMarkers, TravelLog }
 
@@ -20,24 +21,29 @@ view TripScreen(id: Text) at "/trips/{id}" in Shell {
       <h1>{@trip.title}</h1>
       if @trip.stage is :driving | :guessing { <MileMarkers trip={@trip}/> }
     </header>
-    <div class="stack">
-      if @trip.stage is :called_off {
-        <p class="empty">"The host called this trip off, so nobody finds out who owned what."</p>
-      } else if @trip.load is some(load) {
-        <Road trip={@trip} load={load}/>
-        <LostBags trip={@trip} load={load}/>
-      } else {
-        <Lobby trip={@trip}/>
-      }
-    </div>
+    <div class="stack"><Board trip={@trip}/></div>
     <aside class="stack">
       <PlayerList trip={@trip}/>
-      if @trip.stage is :driving | :guessing and @trip.load is some(load) {
+      if @trip.load is some(load) {
         <TravelLog trip={@trip} load={load}/>
       }
       if @trip.allowed.has(:call_off) { <CallOffButton id={id}/> }
     </aside>
   </main>
+}
+
+view Board(trip: TripView) {
+  match (trip.stage, trip.load) {
+    (:called_off, _) => <p class="card empty">
+      "The host called this trip off, so nobody finds out who owned what."
+    </p>
+    (_, none) => <Lobby trip={trip}/>
+    (:finished, some(load)) => <Results trip={trip} load={load}/>
+    (_, some(load)) => {
+      <Road trip={trip} load={load}/>
+      <LostBags trip={trip} load={load}/>
+    }
+  }
 }
 
 view CallOffButton(id: Str) {

@@ -1,0 +1,47 @@
+// The end of a trip: the scores, and who owned what.
+import icons { Icon }
+import ../../share/game { Bag, Load }
+import ../../share/rack { Rack }
+import ../../share/scoring
+import ../../src/showing { TripView }
+import ./luggage { Luggage, Tag }
+import ./players { name_of, seat_of }
+import ./scoreboard { Scoreboard }
+
+pub view Results(trip: TripView, load: Load) {
+  live lost = Rack.after(load, trip.turns).fallen
+
+  <Scoreboard trip={trip} lost={@lost}/>
+  <section class="card stack">
+    <h2>"Whose were the lost bags?"</h2>
+    <ul class="answers">
+      for bag in @lost key bag { <Answer trip={trip} bag={bag}/> }
+    </ul>
+  </section>
+}
+
+fn tag_for(trip: TripView, bag: Bag) -> Tag {
+  owner = scoring.owner_of(bag, trip.revealed)
+  Tag { bag, seat: seat_of(owner), owner: name_of(trip, owner) }
+}
+
+view Answer(trip: TripView, bag: Bag) {
+  live owner = scoring.owner_of(bag, trip.revealed)
+
+  <li>
+    <Luggage bag={bag} tag={tag_for(trip, bag)}/>
+    <div class="verdicts">
+      for player in trip.players {
+        suspect = trip.revealed[player.seat].suspect(bag) else continue
+        <span class="badge" class.success={suspect == @owner}>
+          if suspect == @owner {
+            <Icon name={icons.check}/>
+            "{player.name} got it"
+          } else {
+            "{player.name} said {name_of(trip, suspect)}"
+          }
+        </span>
+      }
+    </div>
+  </li>
+}
