@@ -64,6 +64,12 @@ pub fn arrived(names: [Str]) -> Party {
   party
 }
 
+pub fn finished(names: [Str]) -> Party {
+  party = arrived(names)
+  for seat in 0..names.size { party.hand_in(seat) }
+  party
+}
+
 pub fn Party.lost_bags(self) -> List<Bag> {
   seen = @seen_by(0)
   Rack.after(seen.load else panic("the trip has left"), seen.turns).fallen

@@ -3,7 +3,7 @@ import test_tabs { BrowserTab, css }
 import server/scenarios { becomes_true, wait }
 import ./driving
 import ./main { play }
-import ./parties { Party, departed }
+import ./parties { Party, departed, finished }
 
 // The bags' names as they were loaded. The piles' top bags are at 6, 13, 20 and 27.
 fn loaded(party: Party) -> List<Text> {
@@ -113,5 +113,28 @@ test "a half-made choice is dropped if the turn is taken on another device"
     party.drive_through(2)
     expect becomes_true(2s, () => tab.is_visible("Your turn: take a top bag"))
     expect not tab.is_visible("Drive on")
+  })
+}
+
+test "the replay steps through the miles with every player's tags showing"
+    with scenarios, test_tabs {
+  play(() => {
+    party = finished(["ann", "bo"])
+    (bags, tab) = (loaded(party), party.open(0))
+    tab.click("Replay")
+    expect tab.count(css(".bag")) == 28 and tab.count(css(".bag .tag")) == 18
+    expect tab.texts(css(".bag .seat-1 .contents"))
+      == party.seen_by(1).my_bags.map(bag => Text(bag.name))
+    expect tab.is_disabled("Previous mile")
+
+    tab.click("Next mile")
+    expect tab.texts(css(".falling .contents")) == [bags[20]]
+    expect tab.has_text(
+      css(".caption"),
+      "Mile 1: {party.names()[party.seat_for(1)]} moved the {bags[6]}",
+    )
+
+    tab.type("Mile", "10")
+    expect tab.count(css(".bag:not(.falling)")) == 18 and tab.is_disabled("Next mile")
   })
 }

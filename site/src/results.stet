@@ -1,22 +1,45 @@
 // The end of a trip: the scores, and who owned what.
 import icons { Icon }
+import widgets/tabs
 import ../../share/game { Bag, Load }
 import ../../share/rack { Rack }
 import ../../share/scoring
 import ../../src/showing { TripView }
 import ./luggage { Luggage, Tag }
 import ./players { name_of, seat_of }
+import ./replay { Replay }
 import ./scoreboard { Scoreboard }
 
+table Part | title: Str {
+  answers  | "Whose were the lost bags?"
+  replay   | "Replay"
+}
+
 pub view Results(trip: TripView, load: Load) {
+  var open_part = Part.answers
+  live players_tags = Bag.all.map(bag => tag_for(trip, bag)).filter(tag => tag.seat is not none)
   live lost = Rack.after(load, trip.turns).fallen
 
   <Scoreboard trip={trip} lost={@lost}/>
   <section class="card stack">
-    <h2>"Whose were the lost bags?"</h2>
-    <ul class="answers">
-      for bag in @lost key bag { <Answer trip={trip} bag={bag}/> }
-    </ul>
+    <tabs.Tabs
+      id="results"
+      aria-label="Results"
+      items={Part.all}
+      selected={@open_part}
+      on.select={@open_part = value}
+    >
+      view label(tab) { {tab.title} }
+    </tabs.Tabs>
+    <tabs.Panel id="results">
+      if @open_part is :answers {
+        <ul class="answers">
+          for bag in @lost key bag { <Answer trip={trip} bag={bag}/> }
+        </ul>
+      } else {
+        <Replay trip={trip} load={load} tags={@players_tags}/>
+      }
+    </tabs.Panel>
   </section>
 }
 
