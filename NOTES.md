@@ -13,7 +13,8 @@
 - A **visitor** can read how to play, create an account and sign in.
 - **Anyone who is signed in** can plan a trip, and is then its host. With a trip's code, they can see its name and its host's, and take a seat until it leaves.
 - A **player** sees the trips that they have a seat on, and no others. They can give up their seat until the trip leaves.
-- Only the **host** can start a trip, call it off or remove another player.
+- Only the **host** can start a trip, call it off, add a robot or remove another player.
+- A **robot** is a player that the server plays for. It knows only what a person in its seat would.
 - **Staff and admins** look after accounts. They see no more of a trip than anyone else.
 
 ### The trip
@@ -38,3 +39,4 @@
 - Players with the same score share a place, so a trip can have several winners.
 - Removing a player gives the trip a new code. The host can't leave, and calls the trip off instead.
 - A second player with the same name gets a number after it, as in "Sam 2".
+- A robot waits four seconds before its turn, and before it hands in.

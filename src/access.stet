@@ -2,12 +2,12 @@
 // user themselves. Write one function for each kind of row.
 
 import calls
-import server/backend { User }
+import server/backend { Tx, User }
 import server/private_rows { Private }
 import ../share/game { Bag, Guess, max_players }
 import ../share/scoring { Secrets }
 import ./codes
-import ./state { State }
+import ./state { Hand, State }
 import ./trip { Stage, Trip }
 
 // The trips that `user` has a seat on, with their ids, newest first.
@@ -98,6 +98,13 @@ pub fn own<T>(user: User, stored: Private<T>) -> read T? {
 pub fn own_bags(db: State, user: User, id: Str, seat: Int) -> List<Bag> {
   stored = db.hands.get((id, seat)) else return []
   own(user, stored)?.bags else []
+}
+
+// The bags of whoever a change is made for. Only the robots' job can make one for a robot.
+pub fn actors_bags(tx: Tx, stored: Private<Hand>) -> List<Bag>? {
+  claim if result is not none { stored.owner == tx.user_id }
+
+  stored.read(private_rows.read_as(tx.user_id))?.bags
 }
 
 pub fn own_guesses(db: State, user: User, id: Str, seat: Int) -> List<Guess> {

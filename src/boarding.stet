@@ -37,7 +37,7 @@ export mutation give_up_seat(user: User, edit db: State, id: Text) {
   db.trips.put(id, trip)
 }
 
-// The trip gets a new code, so that they can't climb back in with the old one.
+// The trip gets a new code, so that a person can't climb back in with the old one.
 export mutation remove_player(_user: User, id: Text, name: Text) -> After<Removal, ()> {
   After(Removal { id, name, new_code: codes.draw() })
 }
@@ -53,9 +53,11 @@ Removal is backend.Change {
       fail calls.forbidden("The host can't leave, but can call the trip off.")
     }
 
-    codes.check_unused(db, @new_code)
-    _ = trip.seats.remove(seat)
-    trip.code = @new_code
+    if not trip.seats.remove(seat).is_robot() {
+      codes.check_unused(db, @new_code)
+      trip.code = @new_code
+    }
+
     db.trips.put(@id, trip)
   }
 }

@@ -15,7 +15,7 @@ export mutation depart(_user: User, id: Text) -> After<Departing, ()> {
 data Departing { id: Text, deal: Deal }
 
 Departing is backend.Change {
-  fn save(self, user: User, edit db: State, edit _tx: Tx) {
+  fn save(self, user: User, edit db: State, edit tx: Tx) {
     var (trip, _) = access.trip_to(:depart, db, user, @id)
     players = trip.seats.size
     if players < min_players { fail calls.invalid("A trip needs at least two players.") }
@@ -26,13 +26,21 @@ Departing is backend.Change {
     }
 
     trip.departure = Departure { load: @deal.load, first_seat: @deal.first_seat(players) }
+    trip.changed_at = tx.now
     db.trips.put(@id, trip)
   }
 }
 
 // `mile` is the one that the player was looking at, so that a turn which was chosen on an old
 // screen isn't played on different piles.
-export mutation take_turn(user: User, edit db: State, id: Text, mile: Int, turn: Turn) {
+export mutation take_turn(
+  user: User,
+  edit db: State,
+  edit tx: Tx,
+  id: Text,
+  mile: Int,
+  turn: Turn,
+) {
   var (trip, _) = access.trip_to(:take_turn, db, user, id)
   if mile != trip.turns.size + 1 {
     fail calls.invalid("The van has moved on since you chose that. Take another look at the roof.")
@@ -40,6 +48,7 @@ export mutation take_turn(user: User, edit db: State, id: Text, mile: Int, turn:
 
   if not trip.rack().allows(turn) { fail calls.invalid("That pile has no bag to move.") }
   trip.turns.push(turn)
+  trip.changed_at = tx.now
   db.trips.put(id, trip)
 }
 

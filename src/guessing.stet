@@ -1,7 +1,7 @@
 // Guessing who owned the lost bags. Nothing here reads another player's hand, so no answer or
 // refusal can say whether a guess is right.
 import calls
-import server/backend { User }
+import server/backend { Tx, User }
 import server/private_rows { Private }
 import ../share/game { Bag, Guess }
 import ./access
@@ -20,7 +20,7 @@ export mutation pencil_in(user: User, edit db: State, id: Text, guess: Guess) {
 }
 
 // The page sends the whole sheet, so what's handed in is what the player was looking at.
-export mutation hand_in(user: User, edit db: State, id: Text, guesses: List<Guess>) {
+export mutation hand_in(user: User, edit db: State, edit tx: Tx, id: Text, guesses: List<Guess>) {
   var (trip, seat) = access.trip_to(:hand_in, db, user, id)
   wanted = mysteries(trip, access.own_bags(db, user, id, seat))
   if guesses.size != wanted.size or not wanted.all(bag => guesses.any(guess => guess.bag == bag)) {
@@ -30,6 +30,7 @@ export mutation hand_in(user: User, edit db: State, id: Text, guesses: List<Gues
   for guess in guesses { check_guess(guess, wanted, trip, seat) }
 
   trip.handed_in.push(user.id)
+  trip.changed_at = tx.now
   db.sheets.put((id, seat), Private(user.id, Sheet { guesses }))
   db.trips.put(id, trip)
 }

@@ -18,7 +18,7 @@ import ./routes
 import ./state { database }
 
 // Nothing else can look inside a player's hand or their sheet of guesses.
-claim never uses private_rows.read_as except [access.own, access.unseal]
+claim never uses private_rows.read_as except [access.own, access.actors_bags, access.unseal]
 
 fn main() {
   system.private_file_modes()  // so that this machine's other users can't read what it saves

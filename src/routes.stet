@@ -8,6 +8,7 @@ import ./driving
 import ./guessing
 import ./people
 import ./reset
+import ./robots
 import ./showing
 import ./state { database }
 import ./trips
@@ -26,10 +27,12 @@ pub fn add(edit router: backend.Router) {
   boarding.add_routes(edit router)
   driving.add_routes(edit router)
   guessing.add_routes(edit router)
+  robots.add_routes(edit router)
   showing.add_routes(edit router)
   people.add_routes(edit router)
   reset.add_routes(edit router)
   backend.add_sign_out(edit router, database)
+  robots.add_job(edit router)
   router.background(() => account_mail.send_codes(database))
   router.background(() => account_mail.send_links(database))
 }

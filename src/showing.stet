@@ -6,7 +6,7 @@ import ./access { Action }
 import ./state { State }
 import ./trip { Stage, Trip }
 
-pub data Player { seat: Int, key name: Text, is_host: Bool, has_handed_in: Bool }
+pub data Player { seat: Int, key name: Text, is_host: Bool, is_robot: Bool, has_handed_in: Bool }
 
 pub data TripView {
   id: Text,
@@ -36,7 +36,7 @@ export query show(user: User, db: State, id: Text) -> TripView {
     allowed: access.allowed_actions(saved, user),
     load: saved.departure?.load,
     turns: saved.turns,
-    turn_order: turn_order(saved),
+    turn_order: saved.turn_order(),
     my_bags: access.own_bags(db, user, id, my_seat),
     my_guesses: access.own_guesses(db, user, id, my_seat),
     revealed: access.revealed_secrets(db, user, id),
@@ -48,12 +48,7 @@ fn players(saved: Trip) -> List<Player> {
     seat,
     name: saved.seats[seat].name,
     is_host: saved.seats[seat].user_id == saved.host_id,
+    is_robot: saved.seats[seat].is_robot(),
     has_handed_in: saved.handed_in.has(saved.seats[seat].user_id),
   })
-}
-
-fn turn_order(saved: Trip) -> List<Int> {
-  var seats = List<Int>()
-  for mile in 1..=trip_miles { seats.push(saved.seat_for_mile(mile) else return []) }
-  seats
 }

@@ -13,12 +13,16 @@ import ./trip_rules
 pub type UserName = Text
   where not it.is_blank() and it.char_count() <= 100, "Enter a name of up to 100 characters."
 
-pub data TripIndexes { code: store.Index<Text>, player: store.Index<Text> }
+// A robot waits this long, so that people can watch each bump.
+const robot_pause = 4s
+
+pub data TripIndexes { code: store.Index<Text>, player: store.Index<Text>, robot_due: store.Due }
 
 pub TripIndexes is store.Indexes<Text, Trip> {
   fn add_keys(edit self, _id: Text, trip: Trip) {
     @code.add_unique(trip.code)
     for seat in trip.seats { @player.add(seat.user_id) }
+    if trip.awaited_robot() is not none { @robot_due.add(trip.changed_at + robot_pause) }
   }
 }
 
@@ -80,7 +84,7 @@ pub State is saved_state.Stored {
 
     by_host =
       all_edits(before, after, (was, now) => trip_rules.host_is_in_charge(was, now, tx.user_id))
-    tx.guard_rule("only the host starts a trip, calls it off or removes a player", by_host)
+    tx.guard_rule("only the host starts a trip, calls it off or arranges its seats", by_host)
 
     stays_aboard = all_edits(before, after, trip_rules.departure_is_final)
     tx.guard_rule("a trip leaves once, with two or more players who then stay", stays_aboard)

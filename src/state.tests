@@ -9,7 +9,7 @@ fn seat_for(user_id: Str) -> Seat { Seat { user_id, name: user_id } }
 // Ann's trip, on which Bo has a seat too.
 fn boarding() -> Trip {
   seats: List<Seat> = [seat_for("ann"), seat_for("bo")]
-  Trip { title: "Coast", host_id: "ann", code: "K7M2XQ", planned_at: Moment.epoch(), seats }
+  Trip { title: "Coast", host_id: "ann", code: "K7M2XQ", changed_at: Moment.epoch(), seats }
 }
 
 const departure = Departure { load: Bag.all.list(), first_seat: 0 }
@@ -64,12 +64,13 @@ test "nobody is given a seat without asking for it" {
   expect not may_change("ann", boarding(), trip => trip.seats.push(seat_for("cy")))
 }
 
-test "only the host starts a trip, calls it off or removes a player" {
+test "only the host starts a trip, calls it off or arranges its seats" {
   (user_id, is_host) = each(("ann", true), ("cy", false))
   full = Trip { ..boarding(), seats: [seat_for("ann"), seat_for("bo"), seat_for("cy")] }
   expect may_change(user_id, full, trip => { trip.departure = departure }) == is_host
   expect may_change(user_id, full, trip => { trip.is_called_off = true }) == is_host
   expect may_change(user_id, full, trip => { _ = trip.seats.remove(1) }) == is_host
+  expect may_change(user_id, full, trip => trip.seats.push(seat_for("robot:1"))) == is_host
   expect may_change(user_id, full, trip => { _ = trip.seats.remove(2) })
   expect not may_change(user_id, full, trip => { trip.host_id = "cy" })
 }

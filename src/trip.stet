@@ -1,12 +1,17 @@
 // A trip as it's saved. Every player on it may see all of this.
 import unicode
 import ../share/game { Load, Turn, max_players, trip_miles }
-import ../share/rack { Rack }
+import ../share/rack { Mile, Rack }
 
 pub type Title = Text
   where not it.is_blank() and it.char_count() <= 40, "Name the trip, in up to 40 characters."
 
+// A robot has a made-up user id, which no account can have.
 pub data Seat { user_id: Text, name: Text }
+
+pub const robot_prefix = "robot:"
+
+pub fn Seat.is_robot(self) -> Bool { @user_id.starts_with(robot_prefix) }
 
 pub type Seats = List<Seat> where it.size <= max_players and has_nobody_twice(it)
 
@@ -20,7 +25,7 @@ pub data Trip {
   title: Title,
   host_id: Text,
   code: Text,
-  planned_at: Moment,
+  changed_at: Moment,  // When it was planned or set off, or someone last took a turn or handed in.
   seats: Seats,
   departure: Departure? = none,
   turns: List<Turn> = [],
@@ -37,22 +42,32 @@ pub fn Trip.stage(self) -> Stage {
   if @seats.all(seat => @handed_in.has(seat.user_id)) { :finished } else { :guessing }
 }
 
-pub fn Trip.rack(self) -> Rack {
-  departure = @departure else panic("the roof is loaded as the trip leaves")
-  Rack.after(departure.load, @turns)
+fn Trip.load(self) -> Load {
+  @departure?.load else panic("the roof is loaded as the trip leaves")
 }
 
-// Returns the seat that has the turn in a mile, counting miles from 1. It's none until the trip
-// leaves.
-pub fn Trip.seat_for_mile(self, mile: Int) -> Int? {
-  departure = try @departure
-  (departure.first_seat + mile - 1) % @seats.size
+pub fn Trip.rack(self) -> Rack { Rack.after(@load(), @turns) }
+pub fn Trip.miles(self) -> List<Mile> { rack.miles(@load(), @turns) }
+
+// The seat that has the turn in each mile. It's empty until the trip leaves.
+pub fn Trip.turn_order(self) -> List<Int> {
+  departure = @departure else return []
+  List.filled_by(trip_miles, index => (departure.first_seat + index) % @seats.size)
 }
 
 // Whose turn it is, while the van is on the road.
 pub fn Trip.next_player(self) -> Seat? {
   if @stage() is not :driving { return none }
-  @seats.get(try @seat_for_mile(@turns.size + 1))
+  @seats[@turn_order()[@turns.size]]
+}
+
+// A robot that has a turn to take, or guesses to hand in.
+pub fn Trip.awaited_robot(self) -> Seat? {
+  if @stage() is :guessing {
+    return @seats.first_where(seat => seat.is_robot() and not @handed_in.has(seat.user_id))
+  }
+
+  if @next_player() is some(seat) and seat.is_robot() { seat } else { none }
 }
 
 // Returns the position of this person's seat, or none if they aren't on the trip.

@@ -11,7 +11,7 @@ pub fn is_fresh(trip: Trip, user_id: Str) -> Bool {
 }
 
 pub fn seats_are_asked_for(before: Trip, after: Trip, user_id: Str) -> Bool {
-  after.seats.all(seat => seat.user_id == user_id or before.seats.has(seat))
+  after.seats.all(seat => seat.user_id == user_id or seat.is_robot() or before.seats.has(seat))
 }
 
 pub fn host_is_in_charge(before: Trip, after: Trip, user_id: Str) -> Bool {
@@ -21,6 +21,7 @@ pub fn host_is_in_charge(before: Trip, after: Trip, user_id: Str) -> Bool {
   after.departure == before.departure
     and after.is_called_off == before.is_called_off
     and before.seats.all(seat => seat.user_id == user_id or after.seats.has(seat))
+    and after.seats.all(seat => seat.user_id == user_id or before.seats.has(seat))
 }
 
 pub fn departure_is_final(before: Trip, after: Trip) -> Bool {

@@ -56,6 +56,6 @@ view TripCard(summary: Summary) {
   <li class="card trip-card">
     <h3><a href="/trips/{summary.id}">{summary.title}</a></h3>
     <p>{summary.players.join(", ")}</p>
-    <small class="muted">"Planned " <RelativeTime at={summary.planned_at} is_past={true}/></small>
+    <small class="muted"><RelativeTime at={summary.changed_at} is_past={true}/></small>
   </li>
 }

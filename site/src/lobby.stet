@@ -33,7 +33,9 @@ view SetOff(trip: TripView) {
       <button class="primary" disabled={@is_alone} on.click={await Server.driving.depart(trip.id)}>
         "Load up and go"
       </button>
-      if @is_alone { <p class="muted">"You need at least one more player."</p> }
+      if @is_alone {
+        <p class="muted">"You need one more player. A robot will do."</p>
+      }
     } else {
       <p>"Waiting for the host to set off."</p>
     }

@@ -1,7 +1,9 @@
 // The people in the van.
 import avatar { Avatar }
-import ../../share/game { Owner }
+import icons { Icon }
+import ../../share/game { Owner, max_players }
 import ../../src/boarding
+import ../../src/robots
 import ../../src/showing { Player, TripView }
 
 pub fn seat_of(owner: Owner) -> Int? {
@@ -23,6 +25,11 @@ pub view PlayerList(trip: TripView) {
     <ul class="players" tabindex="-1">
       for player in trip.players { <PlayerRow trip={trip} player={player}/> }
     </ul>
+    if trip.allowed.has(:arrange_seats) and trip.players.size < max_players {
+      <button on.click={await Server.robots.add(trip.id)}>
+        <Icon name={icons.bot}/>"Add a robot"
+      </button>
+    }
   </section>
 }
 
@@ -31,6 +38,7 @@ view PlayerRow(trip: TripView, player: Player) {
     <Face player={player}/>
     <span class="name">{player.name}</span>
     if player.seat == trip.my_seat { <small class="muted">"you"</small> }
+    if player.is_robot { <small class="muted">"robot"</small> }
     if player.is_host { <small class="muted">"host"</small> }
     if trip.stage is :guessing {
       if player.has_handed_in {

@@ -1,0 +1,57 @@
+// Robots fill empty seats. A job plays for them, under the same rules as everyone else.
+import calls
+import random
+import server/backend { Tx, User }
+import server/jobs
+import server/private_rows { Private }
+import ./access
+import ./state { database, Sheet, State }
+import ./tactics
+import ./trip { Seat, robot_prefix }
+
+const names: List<Text> = ["Rusty", "Sprocket", "Dynamo", "Gasket"]
+
+export mutation add(user: User, edit db: State, id: Text) {
+  var (trip, _) = access.trip_to(:arrange_seats, db, user, id)
+  if access.seat_refusal(trip) is some(reason) { fail calls.forbidden(reason) }
+
+  name = names.first_where(it => trip.seat_of(robot_prefix + it) is none)
+    else panic("there's a name for every seat but the host's")
+  trip.add_seat(robot_prefix + name, name)
+  db.trips.put(id, trip)
+}
+
+pub fn add_job(edit router: backend.Router) {
+  database.background(edit router, operator => {
+    jobs.when_due(
+      database,
+      db => db.trips.times(it => it.robot_due),
+      (db, tx, id) => {
+        robot =
+          db.trips.get(id)?.awaited_robot() else panic("a trip that's due is waiting for a robot")
+        tx.act_for(operator, robot.user_id)
+        act(edit db, tx, id)
+      },
+    )
+  })
+}
+
+// Takes a turn or hands in guesses, as the robot that `tx` is for.
+fn act(edit db: State, tx: Tx, id: Str) {
+  var trip = db.trips.get(id) else panic("a trip that's due is there")
+  seat = trip.seat_of(tx.user_id) else panic("the robot has a seat")
+  hand = db.hands.get((id, seat)) else panic("every seat was dealt a hand")
+  bags = access.actors_bags(tx, hand) else panic("that hand is the robot's")
+  var rng = random.new(tx.now.ms())
+
+  if trip.stage() is :driving {
+    trip.turns.push(tactics.choose_turn(trip.rack(), bags, edit rng))
+  } else {
+    guesses = tactics.choose_guesses(trip.miles(), trip.turn_order(), seat, bags, edit rng)
+    db.sheets.put((id, seat), Private(tx.user_id, Sheet { guesses }))
+    trip.handed_in.push(tx.user_id)
+  }
+
+  trip.changed_at = tx.now
+  db.trips.put(id, trip)
+}

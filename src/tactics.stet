@@ -1,0 +1,60 @@
+// How a robot plays. It goes by what a person in its seat would know, which is the roof, the turns
+// so far and its own bags.
+import random { Rng }
+import ../share/game { Bag, Guess, Owner, Turn, pile_count }
+import ../share/rack { Mile, Rack }
+
+// A little chance keeps a robot from being easy to read, but never makes it drop its own bag.
+pub fn choose_turn(current: Rack, own_bags: [Bag], edit rng: Rng) -> Turn {
+  var ranked = List<(Int, Turn)>()
+  for turn in legal_turns(current) {
+    ranked.push((risk(current, turn, own_bags) + rng.below(2), turn))
+  }
+
+  rng.shuffle(edit ranked)
+  (ranked.min_by(pair => pair.0) else panic("there's always a bag to move")).1
+}
+
+fn legal_turns(current: Rack) -> List<Turn> {
+  var turns = List<Turn>()
+  for from in 0..pile_count {
+    for to in 0..pile_count {
+      if from == to { continue }
+      for strap in 0..pile_count { turns.push(Turn { from, to, strap }) }
+    }
+  }
+
+  turns.filter(turn => current.allows(turn))
+}
+
+// Losing a bag now is far worse than leaving some on top for the next player.
+fn risk(take roof: Rack, turn: Turn, own_bags: [Bag]) -> Int {
+  if own_bags.has(roof.drive(turn).lost) { return 10 }
+  roof.piles.count(pile => pile.last() is some(top) and own_bags.has(top))
+}
+
+// `turn_order` has the seat that played each of the `miles`.
+pub fn choose_guesses(
+  miles: [Mile],
+  turn_order: [Int],
+  own_seat: Int,
+  own_bags: [Bag],
+  edit rng: Rng,
+) -> List<Guess> {
+  var guesses = List<Guess>()
+  for index, mile in miles {
+    if own_bags.has(mile.lost) { continue }
+
+    // Nobody drops their own bag if they can help it, but whoever moved it earlier may have cared.
+    var suspects: List<Owner> = [:hitchhiker], carer: Owner? = none
+    for other, seat in turn_order {
+      if seat == own_seat or seat == turn_order[index] { continue }
+      if not suspects.has(:player(seat)) { suspects.push(:player(seat)) }
+      if miles[other].moved == mile.lost { carer = Owner.player(seat) }
+    }
+
+    guesses.push(Guess { bag: mile.lost, owner: carer else suspects[rng.below(suspects.size)] })
+  }
+
+  guesses
+}
