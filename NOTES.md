@@ -40,3 +40,4 @@
 - Removing a player gives the trip a new code. The host can't leave, and calls the trip off instead.
 - A second player with the same name gets a number after it, as in "Sam 2".
 - A robot waits four seconds before its turn, and before it hands in.
+- Only a trip's players can read or add to its chatter, which shows the latest 100 remarks.

@@ -7,7 +7,7 @@ import server/private_rows { Private }
 import ../share/game { Bag, Guess, max_players }
 import ../share/scoring { Secrets }
 import ./codes
-import ./state { Hand, State }
+import ./state { Hand, Remark, State }
 import ./trip { Stage, Trip }
 
 // The trips that `user` has a seat on, with their ids, newest first.
@@ -19,6 +19,12 @@ pub fn own_trips(db: State, user: User) -> List<(Text, Trip)> {
 pub fn own_trip(db: State, user: User, id: Str) -> (Trip, Int) {
   if db.trips.get(id) is some(trip) and trip.seat_of(user.id) is some(seat) { return (trip, seat) }
   fail calls.not_found("You don't have a seat on that trip.")
+}
+
+// The latest things that were said on one of the user's trips, with their keys, oldest first.
+pub fn latest_remarks(db: State, user: User, id: Str, count: Int) -> List<((Text, Text), Remark)> {
+  _ = own_trip(db, user, id)
+  db.remarks.all().under(id).reversed().limit(count).to_list().reversed()
 }
 
 pub type Action = give_up_seat | arrange_seats | depart | take_turn | pencil_in | hand_in | call_off

@@ -4,6 +4,7 @@ import server/http
 import ./account
 import ./account_mail
 import ./boarding
+import ./chatter
 import ./driving
 import ./guessing
 import ./people
@@ -25,6 +26,7 @@ pub fn add(edit router: backend.Router) {
   account.add_routes(edit router)
   trips.add_routes(edit router)
   boarding.add_routes(edit router)
+  chatter.add_routes(edit router)
   driving.add_routes(edit router)
   guessing.add_routes(edit router)
   robots.add_routes(edit router)

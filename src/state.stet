@@ -32,10 +32,17 @@ pub data Hand { bags: List<Bag> }
 // One player's guesses, with at most one for each lost bag.
 pub data Sheet { guesses: List<Guess> }
 
+pub type RemarkText = Text
+  where not it.is_blank() and it.char_count() <= 200, "Say something, in up to 200 characters."
+
+// `name` is kept in case its author gives up their seat.
+pub data Remark { author_id: Text, name: Text, text: RemarkText }
+
 pub type State {
   // By user id. Show these to others, and not email addresses.
   pub names: store.Table<Text, UserName> = store.Table(),
   pub trips: store.Table<Text, Trip, store.InMemory, TripIndexes> = store.Table(),  // by id
+  pub remarks: store.Table<(Text, Text), Remark> = store.Table(),  // by trip and id
   pub hands: store.Table<(Text, Int), Private<Hand>> = store.Table(),  // by trip and seat
   pub sheets: store.Table<(Text, Int), Private<Sheet>> = store.Table(),  // by trip and seat
 }
@@ -64,7 +71,7 @@ pub State is saved_state.Stored {
   // nothing is saved. To add a rule, copy one of these, and test it in state.tests.
   fn rules(before: State, after: State, edit tx: saved_state.Tx) {
     // A new table won't compile until it's listed here. Give it a rule, or write `name: _`.
-    State { names, trips, hands, sheets } = after
+    State { names, trips, remarks, hands, sheets } = after
 
     only_own_name = names.all_changes(before.names, (member_id, _, _) => member_id == tx.user_id)
     tx.guard_rule(
@@ -99,6 +106,14 @@ pub State is saved_state.Stored {
 
     stays_ended = all_edits(before, after, trip_rules.ending_is_final)
     tx.guard_rule("a trip that has ended goes no further", stays_ended)
+
+    own_words = remarks.all_changes(before.remarks, ((id, _), earlier, later) => {
+      earlier is none
+        and later?.author_id == tx.user_id
+        and trips.get(id)?.seat_of(tx.user_id) is not none
+    })
+
+    tx.guard_rule("only a trip's players talk on it, each in their own name", own_words)
 
     dealt_once = hands.all_changes(before.hands, ((id, seat), earlier, later) => {
       earlier is none

@@ -128,3 +128,10 @@ test "a player writes only their own guesses, until they hand them in" {
   expect not is_allowed("bo", trip: guessing(), current => current.sheets.put(("1", 1), anns))
   expect not is_allowed("ann", trip: guessing(), current => current.sheets.put(("1", 0), anns))
 }
+
+test "only a trip's players talk on it, each in their own name" {
+  (user_id, author_id) = (each("bo", "mal"), each("bo", "mal"))
+  remark = Remark { author_id, name: author_id, text: "Hello" }
+  expect is_allowed(user_id, current => current.remarks.put(("1", "a"), remark))
+    == (user_id == "bo" and author_id == "bo")
+}

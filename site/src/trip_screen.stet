@@ -1,7 +1,9 @@
 // One trip, from its first seat to its scores.
 import widgets/dialog
+import ../../src/chatter
 import ../../src/driving
 import ../../src/showing { TripView }
+import ./back_seat { BackSeat }
 import ./layout { Shell }
 import ./lobby { Lobby }
 import ./lost_bags { LostBags }
@@ -12,6 +14,7 @@ import ./travel_log { MileMarkers, TravelLog }
 
 view TripScreen(id: Text) at "/trips/{id}" in Shell {
   live trip = await Server.showing.show(id)
+  live lines = await Server.chatter.lines(id)
 
   <title>
     {if @trip.allowed.has(:take_turn) { "Your turn · {@trip.title}" } else { @trip.title }}
@@ -24,6 +27,7 @@ view TripScreen(id: Text) at "/trips/{id}" in Shell {
     <div class="stack"><Board trip={@trip}/></div>
     <aside class="stack">
       <PlayerList trip={@trip}/>
+      <BackSeat id={id} lines={@lines}/>
       if @trip.load is some(load) {
         <TravelLog trip={@trip} load={load}/>
       }
