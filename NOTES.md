@@ -41,3 +41,4 @@
 - A second player with the same name gets a number after it, as in "Sam 2".
 - A robot waits four seconds before its turn, and before it hands in.
 - Only a trip's players can read or add to its chatter, which shows the latest 100 remarks.
+- The first player to press "Go again" hosts a new trip, with the same name and robots. The others join it by that button until it leaves or its code changes, and after that it starts another.

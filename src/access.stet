@@ -27,7 +27,15 @@ pub fn latest_remarks(db: State, user: User, id: Str, count: Int) -> List<((Text
   db.remarks.all().under(id).reversed().limit(count).to_list().reversed()
 }
 
-pub type Action = give_up_seat | arrange_seats | depart | take_turn | pencil_in | hand_in | call_off
+pub type Action =
+  | give_up_seat
+  | arrange_seats
+  | depart
+  | take_turn
+  | pencil_in
+  | hand_in
+  | call_off
+  | go_again
 
 // Returns a trip and the user's seat on it, if they may do `action` now. Otherwise it says why not.
 pub fn trip_to(action: Action, db: State, user: User, id: Str) -> (Trip, Int) {
@@ -57,6 +65,8 @@ fn refusal(action: Action, trip: Trip, user: User) -> Str? {
 // The first row that matches wins.
 table wrong_time(action: Action, stage: Stage) -> Str? {
   _                      | :called_off                   => "This trip has been called off."
+  :go_again              | :finished                     => none
+  :go_again              | _                             => "Finish this trip first."
   _                      | :finished                     => "This trip is over."
   :give_up_seat or :arrange_seats or :depart | :boarding => none
   :give_up_seat or :arrange_seats or :depart | _         => "The van has already left."
@@ -78,6 +88,13 @@ pub fn by_code(db: State, user: User, code: Str) -> Invited {
     else fail calls.not_found("No trip has that code. Check it with your host.")
 
   Invited { id, is_aboard: trip.seat_of(user.id) is not none, refusal: seat_refusal(trip), trip }
+}
+
+// The trip that one of this one's players has proposed next, for as long as it's boarding.
+pub fn sequel(db: State, user: User, id: Str) -> Trip? {
+  _ = own_trip(db, user, id)
+  (_, next) = try db.trips.find(it => it.code, try db.sequels.get(id))
+  if next.stage() is :boarding { next } else { none }
 }
 
 pub fn seat_refusal(trip: Trip) -> Text? {

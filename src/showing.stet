@@ -22,6 +22,7 @@ pub data TripView {
   my_bags: List<Bag>,
   my_guesses: List<Guess>,
   revealed: List<Secrets>,  // This is empty until the trip is finished.
+  going_again: List<Text>,  // The people who have a seat on the next trip.
 }
 
 export query show(user: User, db: State, id: Text) -> TripView {
@@ -40,6 +41,7 @@ export query show(user: User, db: State, id: Text) -> TripView {
     my_bags: access.own_bags(db, user, id, my_seat),
     my_guesses: access.own_guesses(db, user, id, my_seat),
     revealed: access.revealed_secrets(db, user, id),
+    going_again: access.sequel(db, user, id).map(people_on) else [],
   }
 }
 
@@ -51,4 +53,8 @@ fn players(saved: Trip) -> List<Player> {
     is_robot: saved.seats[seat].is_robot(),
     has_handed_in: saved.handed_in.has(saved.seats[seat].user_id),
   })
+}
+
+fn people_on(saved: Trip) -> List<Text> {
+  saved.seats.filter(seat => not seat.is_robot()).map(seat => seat.name)
 }

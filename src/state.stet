@@ -42,8 +42,10 @@ pub type State {
   // By user id. Show these to others, and not email addresses.
   pub names: store.Table<Text, UserName> = store.Table(),
   pub trips: store.Table<Text, Trip, store.InMemory, TripIndexes> = store.Table(),  // by id
-  pub remarks: store.Table<(Text, Text), Remark> = store.Table(),  // by trip and id
-  pub hands: store.Table<(Text, Int), Private<Hand>> = store.Table(),  // by trip and seat
+  // the next trip's code, by a finished one's id
+  pub sequels: store.Table<Text, Text> = store.Table(),
+  pub remarks: store.Table<(Text, Text), Remark> = store.Table(),        // by trip and id
+  pub hands: store.Table<(Text, Int), Private<Hand>> = store.Table(),    // by trip and seat
   pub sheets: store.Table<(Text, Int), Private<Sheet>> = store.Table(),  // by trip and seat
 }
 
@@ -71,7 +73,7 @@ pub State is saved_state.Stored {
   // nothing is saved. To add a rule, copy one of these, and test it in state.tests.
   fn rules(before: State, after: State, edit tx: saved_state.Tx) {
     // A new table won't compile until it's listed here. Give it a rule, or write `name: _`.
-    State { names, trips, remarks, hands, sheets } = after
+    State { names, trips, sequels, remarks, hands, sheets } = after
 
     only_own_name = names.all_changes(before.names, (member_id, _, _) => member_id == tx.user_id)
     tx.guard_rule(
@@ -83,7 +85,7 @@ pub State is saved_state.Stored {
       later is some(trip) and (earlier is not none or trip_rules.is_fresh(trip, tx.user_id))
     })
 
-    tx.guard_rule("a trip begins with just its host, and is never deleted", begins_fresh)
+    tx.guard_rule("a trip begins with no person but its host, and is never deleted", begins_fresh)
 
     asked_for =
       all_edits(before, after, (was, now) => trip_rules.seats_are_asked_for(was, now, tx.user_id))
@@ -106,6 +108,14 @@ pub State is saved_state.Stored {
 
     stays_ended = all_edits(before, after, trip_rules.ending_is_final)
     tx.guard_rule("a trip that has ended goes no further", stays_ended)
+
+    by_player = sequels.all_changes(before.sequels, (id, _, _) => {
+      before.trips.get(id) is some(trip)
+        and trip.stage() is :finished
+        and trip.seat_of(tx.user_id) is not none
+    })
+
+    tx.guard_rule("only a finished trip's players can propose another", by_player)
 
     own_words = remarks.all_changes(before.remarks, ((id, _), earlier, later) => {
       earlier is none

@@ -50,7 +50,7 @@ test "only staff can set someone else's name" {
   expect is_allowed("bo", Role.staff.rank(), current => current.names.put("ann", "Ann"))
 }
 
-test "a trip begins with just its host, and is never deleted" {
+test "a trip begins with no person but its host, and is never deleted" {
   anns = Trip { ..boarding(), code: "222222", seats: [seat_for("ann")] }
   expect is_allowed("ann", current => current.trips.put("2", anns))
   expect not is_allowed("bo", current => current.trips.put("2", anns))
@@ -134,4 +134,11 @@ test "only a trip's players talk on it, each in their own name" {
   remark = Remark { author_id, name: author_id, text: "Hello" }
   expect is_allowed(user_id, current => current.remarks.put(("1", "a"), remark))
     == (user_id == "bo" and author_id == "bo")
+}
+
+test "only a finished trip's players can propose another" {
+  finished = Trip { ..guessing(), handed_in: ["ann", "bo"] }
+  expect is_allowed("bo", trip: finished, current => current.sequels.put("1", "222222"))
+  expect not is_allowed("mal", trip: finished, current => current.sequels.put("1", "222222"))
+  expect not is_allowed("bo", trip: guessing(), current => current.sequels.put("1", "222222"))
 }

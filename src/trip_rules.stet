@@ -7,7 +7,7 @@ pub fn is_fresh(trip: Trip, user_id: Str) -> Bool {
     and trip.stage() is :boarding
     and trip.turns.is_empty()
     and trip.handed_in.is_empty()
-    and trip.seats.all(seat => seat.user_id == user_id)
+    and trip.seats.all(seat => seat.user_id == user_id or seat.is_robot())
 }
 
 pub fn seats_are_asked_for(before: Trip, after: Trip, user_id: Str) -> Bool {

@@ -4,6 +4,7 @@ import server/backend { After, Tx, User }
 import ./codes
 import ./access
 import ./account
+import ./boarding
 import ./state { State }
 import ./trip { Seat, Title, Trip }
 
@@ -27,11 +28,50 @@ data Plan { title: Title, code: Text }
 
 Plan is backend.Change {
   fn save(self, user: User, edit db: State, edit tx: Tx) -> Text {
-    codes.check_unused(db, @code)
-    var trip = Trip { title: @title, host_id: user.id, code: @code, changed_at: tx.now, seats: [] }
-    trip.add_seat(user.id, account.name_of(db, user.id))
-    id = tx.new_id()
-    db.trips.insert(id, trip)
-    id
+    add_trip(edit db, edit tx, user, @title, @code, robots: [])
+  }
+}
+
+fn add_trip(
+  edit db: State,
+  edit tx: Tx,
+  host: User,
+  title: Title,
+  code: Str,
+  robots: [Seat],
+) -> Text {
+  codes.check_unused(db, code)
+  var trip = Trip { title, host_id: host.id, code, changed_at: tx.now, seats: [] }
+  trip.add_seat(host.id, account.name_of(db, host.id))
+  for robot in robots { trip.add_seat(robot.user_id, robot.name) }
+
+  id = tx.new_id()
+  db.trips.insert(id, trip)
+  id
+}
+
+// Returns the next trip's id. The first player to ask hosts it, and the others take their seats.
+export mutation go_again(_user: User, id: Text) -> After<Sequel, Text> {
+  After(Sequel { id, code: codes.draw() })
+}
+
+data Sequel { id: Text, code: Text }
+
+Sequel is backend.Change {
+  fn save(self, user: User, edit db: State, edit tx: Tx) -> Text {
+    (last, _) = access.trip_to(:go_again, db, user, @id)
+    if access.sequel(db, user, @id) is some(next) {
+      return boarding.take_seat(user, edit db, next.code)
+    }
+
+    db.sequels.put(@id, @code)
+    add_trip(
+      edit db,
+      edit tx,
+      user,
+      last.title,
+      @code,
+      robots: last.seats.filter(seat => seat.is_robot()),
+    )
   }
 }

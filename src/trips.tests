@@ -1,7 +1,9 @@
+import tasks
 import test_tabs { css, open_tab }
-import server/scenarios
+import server/scenarios { becomes_true }
 import ./account { join_by_form, joined }
 import ./main { play }
+import ./parties { Party, arrived, finished }
 
 test "someone's own trips are listed, newest first" with scenarios, test_tabs {
   play(() => {
@@ -26,5 +28,29 @@ test "a sign-out clears every tab" with scenarios, test_tabs {
     expect tab.is_visible("Coast")
     open_tab("/account").click("Sign out")
     expect tab.is_visible("Sign in") and not tab.is_visible("Coast")
+  })
+}
+
+test "one player goes again, and the other is told and follows" with scenarios, test_tabs {
+  play(() => {
+    party = finished(["ann", "bo"])
+    (ann, bo) = (party.open(0), party.open(1))
+    bo.click("Go again")
+    expect bo.texts(css(".player .name")) == ["bo"]
+    expect becomes_true(2s, () => ann.is_visible("Already back in the van: bo"))
+    ann.click("Go again")
+    expect ann.address() == bo.address() and ann.texts(css(".player .name")) == ["bo", "ann"]
+  })
+}
+
+test "players who all go again at once end up in one van, but not before the end" with scenarios {
+  play(() => {
+    party = arrived(["ann", "bo", "cy"])
+    again = Server.trips.go_again(party.id)
+    expect party.players[0].send(again) fails e and e.message == "Finish this trip first."
+    for seat in 0..3 { party.hand_in(seat) }
+
+    ids = tasks.map_index(3, seat => party.players[seat].send(again))
+    expect ids.all(id => id == ids[0]) and Party { ..party, id: ids[0] }.names().size == 3
   })
 }

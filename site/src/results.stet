@@ -1,14 +1,17 @@
 // The end of a trip: the scores, and who owned what.
 import icons { Icon }
+import router
 import widgets/tabs
 import ../../share/game { Bag, Load }
 import ../../share/rack { Rack }
 import ../../share/scoring
 import ../../src/showing { TripView }
+import ../../src/trips
 import ./luggage { Luggage, Tag }
 import ./players { name_of, seat_of }
 import ./replay { Replay }
 import ./scoreboard { Scoreboard }
+import ./words
 
 table Part | title: Str {
   answers  | "Whose were the lost bags?"
@@ -20,7 +23,7 @@ pub view Results(trip: TripView, load: Load) {
   live players_tags = Bag.all.map(bag => tag_for(trip, bag)).filter(tag => tag.seat is not none)
   live lost = Rack.after(load, trip.turns).fallen
 
-  <Scoreboard trip={trip} lost={@lost}/>
+  <Scoreboard trip={trip} lost={@lost}><GoAgain trip={trip}/></Scoreboard>
   <section class="card stack">
     <tabs.Tabs
       id="results"
@@ -41,6 +44,23 @@ pub view Results(trip: TripView, load: Load) {
       }
     </tabs.Panel>
   </section>
+}
+
+view GoAgain(trip: TripView) {
+  <div class="row">
+    <button
+      class="primary"
+      on.click={
+        id = await Server.trips.go_again(trip.id)
+        router.push("/trips/{id}")
+      }
+    >
+      "Go again"
+    </button>
+    if not trip.going_again.is_empty() {
+      <p>"Already back in the van: {words.listed(trip.going_again)}"</p>
+    }
+  </div>
 }
 
 fn tag_for(trip: TripView, bag: Bag) -> Tag {

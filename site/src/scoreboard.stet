@@ -29,7 +29,7 @@ fn standings(trip: TripView, lost: [Bag]) -> List<Standing> {
   rows.sorted_by(row => row.place)
 }
 
-pub view Scoreboard(trip: TripView, lost: [Bag]) {
+pub view Scoreboard(trip: TripView, lost: [Bag], children: view()) {
   live rows = standings(trip, lost)
   live winners = @rows.filter(row => row.place == 1).map(row => row.name)
   live columns = [
@@ -65,5 +65,6 @@ pub view Scoreboard(trip: TripView, lost: [Bag]) {
     <small class="muted">
       "Each bag that arrived is worth {points_per_bag}, and each right guess {points_per_guess}."
     </small>
+    children()
   </section>
 }
