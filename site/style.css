@@ -17,7 +17,7 @@
 .brand { font-family: var(--font-heading) }
 .account { text-decoration: none }
 
-.sign-in { width: 100%; max-width: 24rem; margin-inline: auto }
+.sign-in { width: 100%; max-width: 26rem; margin-inline: auto }
 .signed-out { visibility: hidden }
 .sign-in-again { width: 26rem; border: 0; background: none; box-shadow: none }
 .sign-in-again[open] { display: grid; gap: 1rem }

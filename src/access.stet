@@ -4,15 +4,22 @@
 import calls
 import server/backend { Tx, User }
 import server/private_rows { Private }
+import server/store
 import ../share/game { Bag, Guess, max_players }
 import ../share/scoring { Secrets }
 import ./codes
 import ./state { Hand, Remark, State }
 import ./trip { Stage, Trip }
 
-// The trips that `user` has a seat on, with their ids, newest first.
-pub fn own_trips(db: State, user: User) -> List<(Text, Trip)> {
-  db.trips.all_with_key(it => it.player, user.id).reversed().to_list()
+// The trips that `user` has a seat on and that haven't ended, with their ids, newest first.
+pub fn current_trips(db: State, user: User) -> List<(Text, Trip)> {
+  db.trips.all_with_key(it => it.current_player, user.id).reversed().to_list()
+}
+
+// A page of those that have ended. The first cursor is "".
+pub fn past_trips(db: State, user: User, cursor: Str, count: Int) -> store.Page<(Text, Trip)> {
+  newest_first = db.trips.all_with_key(it => it.past_player, user.id).reversed()
+  newest_first.page(cursor, count, (id, trip) => some((copy id, copy trip)))
 }
 
 // Returns a trip and the user's seat on it. A stranger can't tell that it exists.

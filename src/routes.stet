@@ -7,6 +7,7 @@ import ./boarding
 import ./chatter
 import ./driving
 import ./guessing
+import ./home
 import ./people
 import ./reset
 import ./robots
@@ -24,15 +25,16 @@ pub fn config() -> http.Config {
 // A file's add_routes serves its queries and mutations.
 pub fn add(edit router: backend.Router) {
   account.add_routes(edit router)
-  trips.add_routes(edit router)
   boarding.add_routes(edit router)
   chatter.add_routes(edit router)
   driving.add_routes(edit router)
   guessing.add_routes(edit router)
-  robots.add_routes(edit router)
-  showing.add_routes(edit router)
+  home.add_routes(edit router)
   people.add_routes(edit router)
   reset.add_routes(edit router)
+  robots.add_routes(edit router)
+  showing.add_routes(edit router)
+  trips.add_routes(edit router)
   backend.add_sign_out(edit router, database)
   robots.add_job(edit router)
   router.background(() => account_mail.send_codes(database))

@@ -16,12 +16,24 @@ pub type UserName = Text
 // A robot waits this long, so that people can watch each bump.
 const robot_pause = 4s
 
-pub data TripIndexes { code: store.Index<Text>, player: store.Index<Text>, robot_due: store.Due }
+pub data TripIndexes {
+  code: store.Index<Text>,
+  current_player: store.Index<Text>,
+  past_player: store.Index<Text>,
+  robot_due: store.Due,
+}
 
 pub TripIndexes is store.Indexes<Text, Trip> {
   fn add_keys(edit self, _id: Text, trip: Trip) {
     @code.add_unique(trip.code)
-    for seat in trip.seats { @player.add(seat.user_id) }
+    for seat in trip.seats {
+      if trip.has_ended() {
+        @past_player.add(seat.user_id)
+      } else {
+        @current_player.add(seat.user_id)
+      }
+    }
+
     if trip.awaited_robot() is not none { @robot_due.add(trip.changed_at + robot_pause) }
   }
 }

@@ -8,7 +8,7 @@ import ../share/rack { Mile, Rack }
 pub fn choose_turn(current: Rack, own_bags: [Bag], edit rng: Rng) -> Turn {
   var ranked = List<(Int, Turn)>()
   for turn in legal_turns(current) {
-    ranked.push((risk(current, turn, own_bags) + rng.below(2), turn))
+    ranked.push((risk(copy current, turn, own_bags) + rng.below(2), turn))
   }
 
   rng.shuffle(edit ranked)

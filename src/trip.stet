@@ -42,6 +42,8 @@ pub fn Trip.stage(self) -> Stage {
   if @seats.all(seat => @handed_in.has(seat.user_id)) { :finished } else { :guessing }
 }
 
+pub fn Trip.has_ended(self) -> Bool { @stage() is :finished | :called_off }
+
 fn Trip.load(self) -> Load {
   @departure?.load else panic("the roof is loaded as the trip leaves")
 }

@@ -47,5 +47,5 @@ pub fn handing_in_is_fair(before: Trip, after: Trip, user_id: Str) -> Bool {
 }
 
 pub fn ending_is_final(before: Trip, after: Trip) -> Bool {
-  before.stage() is :boarding | :driving | :guessing or after == before
+  not before.has_ended() or after == before
 }

@@ -1,23 +1,11 @@
-// Planning a trip, and the list of someone's trips.
-import calls
+// Planning a trip, and going again after one.
 import server/backend { After, Tx, User }
-import ./codes
 import ./access
 import ./account
 import ./boarding
+import ./codes
 import ./state { State }
 import ./trip { Seat, Title, Trip }
-
-pub data Summary { key id: Text, title: Text, changed_at: Moment, players: List<Text> }
-
-export query list(user: User, db: State) -> List<Summary> {
-  access.own_trips(db, user).map(((id, trip)) => Summary {
-    id,
-    title: trip.title,
-    changed_at: trip.changed_at,
-    players: trip.seats.map(seat => seat.name),
-  })
-}
 
 // Returns the new trip's id. A transaction can't draw a random code, so that's done first.
 export mutation plan(_user: User, title: Title) -> After<Plan, Text> {

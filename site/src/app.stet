@@ -5,8 +5,10 @@ import site
 import ./layout { Layout }
 import ./account_screen
 import ./home_screen
+import ./how_to_play { HowToPlay }
 import ./join_screen
 import ./people_screen
+import ./poster { Poster }
 import ./reset_screens
 import ./sign_in { SignInForm }
 import ./trip_screen
@@ -19,7 +21,10 @@ const config = site.Config {}
 view ErrorPage(error: CallError) at else in Layout {
   // If a session has just ended, the layout is already offering a sign-in.
   if error.kind is :signed_out and not Server.session_ended {
-    <main class="flow narrow"><SignInForm/></main>
+    <main class="flow">
+      <Poster><SignInForm/></Poster>
+      <section><h2>"How to play"</h2><HowToPlay/></section>
+    </main>
   } else {
     <main class="flow narrow">
       <h1>{error.message}</h1>

@@ -4,6 +4,7 @@ import icons { Icon }
 import widgets/dialog
 import widgets/toasts
 import ../../src/account
+import ./how_to_play { HowToPlayButton }
 import ./sign_in { SignInAgain }
 
 // Goes around every screen.
@@ -29,6 +30,7 @@ pub view Shell(children: view()) in Layout {
     <header>
       <a class="brand" href="/"><Icon name={icons.luggage}/>"One Good Strap"</a>
       <div class="row end">
+        <HowToPlayButton/>
         <a class="account" href="/account" aria-label="Your account"><Avatar name={@name}/></a>
       </div>
     </header>

@@ -1,0 +1,43 @@
+// The rules, for the people who play.
+import icons { Icon }
+import widgets/dialog
+import ../../share/game { points_per_bag, points_per_guess }
+
+pub view HowToPlay() {
+  <ol class="steps">
+    <Step icon={icons.tag} title="Keep a secret">
+      "Some of the bags on the roof are yours, and only you know which. The rest belong to your friends, or to a hitchhiker who isn't playing."
+    </Step>
+    <Step icon={icons.luggage} title="Move one, strap one">
+      "On your turn, move one top bag to another pile. Then put the only strap on any pile you like."
+    </Step>
+    <Step icon={icons.zap} title="Hit the bump">
+      "The tallest pile that isn't strapped loses its top bag. In a tie, it's the one nearest the rear."
+    </Step>
+    <Step icon={icons.trophy} title="Point the finger">
+      "After ten miles, guess who owned the lost bags. Score {points_per_bag} for each of your bags that arrives, and {points_per_guess} for each right guess."
+    </Step>
+  </ol>
+}
+
+view Step(icon: icons.Drawing, title: Str, children: view()) {
+  <li>
+    <Icon name={icon} class="picture"/>
+    <div><strong>{title}</strong><p class="muted">children()</p></div>
+  </li>
+}
+
+pub view HowToPlayButton() {
+  var is_open = false
+
+  <button class="ghost" on.click={@is_open = true}>"How to play"</button>
+  if @is_open {
+    <dialog.Dialog aria-label="The rules" on.close={@is_open = false}>
+      <div class="stack">
+        <h2>"Rules of the road"</h2>
+        <HowToPlay/>
+        <button class="primary" on.click={@is_open = false}>"Got it"</button>
+      </div>
+    </dialog.Dialog>
+  }
+}

@@ -1,0 +1,58 @@
+// The lists of someone's trips.
+import server/backend { User }
+import ../share/game { trip_miles }
+import ../share/scoring
+import ./access
+import ./state { State }
+import ./trip { Trip }
+
+pub data Summary {
+  key id: Text,
+  title: Text,
+  changed_at: Moment,
+  players: List<Text>,
+  status: Text,
+  needs_me: Bool,
+}
+
+// `older` is what to pass as `before` for the next page of past trips, if there is one.
+pub data Overview { current: List<Summary>, past: List<Summary>, older: Text? }
+
+const page_size = 12
+
+export query overview(user: User, db: State, before: Text?) -> Overview {
+  past = access.past_trips(db, user, before else "", page_size)
+  Overview {
+    current: access.current_trips(db, user).map(((id, trip)) => summary(db, user, id, trip)),
+    past: past.items.map(((id, trip)) => summary(db, user, id, trip)),
+    older: past.next,
+  }
+}
+
+fn summary(db: State, user: User, id: Str, trip: Trip) -> Summary {
+  allowed = access.allowed_actions(trip, user)
+  needs_me = allowed.has(:take_turn) or allowed.has(:hand_in)
+  status: Text = match trip.stage() {
+    :boarding => "Boarding"
+    :driving if needs_me => "Your turn"
+    :driving => "Mile {trip.turns.size + 1} of {trip_miles}"
+    :guessing if needs_me => "Your guesses are due"
+    :guessing => "Waiting for guesses"
+    :finished => own_result(db, user, id)
+    :called_off => "Called off"
+  }
+
+  players = trip.seats.map(seat => seat.name)
+  Summary { id, title: trip.title, changed_at: trip.changed_at, players, status, needs_me }
+}
+
+fn own_result(db: State, user: User, id: Str) -> Text {
+  (trip, seat) = access.own_trip(db, user, id)
+  scores = scoring.scores(access.revealed_secrets(db, user, id), trip.rack().fallen)
+  points = scores[seat].points().with_noun("point", "points")
+  if scoring.place(scores[seat], scores) == 1 {
+    "You won with {points}"
+  } else {
+    "You scored {points}"
+  }
+}

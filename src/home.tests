@@ -1,0 +1,68 @@
+import test_tabs { css, open_tab }
+import server/scenarios
+import ./account { joined }
+import ./driving
+import ./main { play }
+import ./parties { Party, boarded }
+import ./trips
+
+fn status_for(party: Party, seat: Int) -> Text {
+  tab = party.players[seat].open_tab("/")
+  shown = tab.texts(css(".trip-card .badge")).join(", ")
+  tab.close()
+  shown
+}
+
+test "a trip's card says where it has got to, and whether it's waiting for you"
+    with scenarios, test_tabs {
+  play(() => {
+    party = boarded(["ann", "bo"])
+    expect status_for(party, 1) == "Boarding"
+
+    party.players[0].send(Server.driving.depart(party.id))
+    party.drive_through(2)
+    expect status_for(party, party.seat_for(3)) == "Your turn"
+    expect status_for(party, party.seat_for(4)) == "Mile 3 of 10"
+
+    party.drive_through(10)
+    party.hand_in(0, :player(1))
+    expect status_for(party, 0) == "Waiting for guesses"
+      and status_for(party, 1) == "Your guesses are due"
+
+    // Each names the other for every bag, and so gets a point for each of the other's losses.
+    party.hand_in(1, :player(0))
+    lost = party.lost_bags()
+    losses = [0, 1].map(seat => party.seen_by(seat).my_bags.count(bag => lost.has(bag)))
+    for seat in 0..2 {
+      verb = if losses[seat] <= losses[1 - seat] { "won with" } else { "scored" }
+      expect status_for(party, seat)
+        == "You {verb} {2 * (9 - losses[seat]) + losses[1 - seat]} points"
+    }
+  })
+}
+
+test "past trips come a page at a time, and never push a current one out of sight"
+    with scenarios, test_tabs {
+  play(() => {
+    ann = boarded(["ann"]).players[0]
+    for number in 1..=13 {
+      ann.send(Server.driving.call_off(ann.send(Server.trips.plan("{number}"))))
+    }
+
+    tab = ann.open_tab("/")
+    expect tab.texts(css(".trip-card h3"))[..3] == ["The seaside", "13", "12"]
+    tab.click("Older trips")
+    expect tab.texts(css(".trip-card h3")) == ["The seaside", "1"]
+  })
+}
+
+test "the rules are there for a visitor, and a press away for a player" with scenarios, test_tabs {
+  play(() => {
+    expect open_tab("/", browser: "phone").is_visible("Hit the bump")
+    tab = joined("ann").open_tab("/account")
+    tab.click("How to play")
+    expect tab.is_visible("Hit the bump")
+    tab.click("Got it")
+    expect not tab.is_visible("Hit the bump")
+  })
+}
