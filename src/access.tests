@@ -1,13 +1,19 @@
 import server/access_test { Customer }
-import server/scenarios { anonymous }
+import server/request_search
+import server/scenarios { TestClient, anonymous }
 import server/two_worlds
 import ./account { joined, signed_in }
+import ./boarding
+import ./chatter
+import ./driving
+import ./guessing
 import ./main { play }
+import ./parties { Party, arrived, departed }
+import ./trips
 import ./people { invited }
 
 // This fails if a user can see or change what's another's, or use what's only for staff. It finds
-// each export by itself, so keep it when you replace the example. If the app is meant to share
-// something, list that here.
+// each export by itself. A trip's code is meant to work for whoever has it.
 test "each route keeps users apart" with scenarios {
   set_time_limit(5m)
   access_test.run(play, set_up_users, [
@@ -15,12 +21,70 @@ test "each route keeps users apart" with scenarios {
     :shared("/_calls/reset/*"),
     :shared_input("/_calls/boarding/invitation", "code"),
     :shared_input("/_calls/boarding/take_seat", "code"),
+    // Who goes first is random, so this test can't repeat a turn. The next one covers it.
+    :untested("/_calls/driving/take_turn"),
   ])
 }
 
-// The test above lets a `:shared` route send anything. This one plays a scene twice, changing only
-// a secret, and fails if any route then sends an outsider something different. Copy it for each
-// thing that your app hides, such as a private title or a bid.
+test "neither a stranger nor an admin can play on someone else's trip" with scenarios {
+  play(() => {
+    party = departed(["ann", "bo"])
+    party.drive_through(9)
+    attempts = [
+      party.turn_call(10),
+      Server.guessing.pencil_in(party.id, party.sheet_naming(0, :hitchhiker)[0]),
+      Server.guessing.hand_in(party.id, party.sheet_naming(0, :hitchhiker)),
+      Server.driving.call_off(party.id),
+    ]
+
+    for outsider in [joined("mal"), signed_in("admin")] {
+      for attempt in attempts {
+        expect outsider.send(attempt) fails e and e.kind is :not_found
+      }
+    }
+  })
+}
+
+test "no request breaks a rule" (seed: request_search.Seed) with scenarios {
+  set_time_limit(10m)
+  request_search.run(play, seed, set_up_users)
+}
+
+// Each of the next three plays a scene twice, changing only a secret, and fails if any route then
+// sends an outsider something different.
+test "nobody can tell that a player has a hunch" with scenarios {
+  set_time_limit(5m)
+  two_worlds.run(play, worlds => {
+    party = departed(["ann", "bo"])
+    party.drive_through(8)
+    (bo, hunch) = (party.players[1], party.sheet_naming(1, :player(0))[0])
+    _ = worlds.secretly(
+      owner: bo,
+      outsiders: [party.players[0], signed_in("admin")],
+      () => bo.post_call(Server.guessing.pencil_in(party.id, hunch)),
+    )
+
+    party.drive_through(10)
+  })
+}
+
+test "nobody can tell what a player handed in while a sheet is missing" with scenarios {
+  set_time_limit(5m)
+  two_worlds.run(play, worlds => {
+    party = arrived(["ann", "bo", "cy"])
+    bo = party.players[1]
+    (first, second) = (party.sheet_naming(1, :player(0)), party.sheet_naming(1, :player(2)))
+    _ = worlds.secretly_either(
+      owner: bo,
+      outsiders: [party.players[0], signed_in("admin")],
+      () => bo.post_call(Server.guessing.hand_in(party.id, first)),
+      () => bo.post_call(Server.guessing.hand_in(party.id, second)),
+    )
+
+    party.hand_in(0)
+  })
+}
+
 test "only staff can tell what a member's email address is" with scenarios {
   set_time_limit(5m)
   two_worlds.run(play, worlds => {
@@ -47,11 +111,32 @@ fn set_up_users(name: Str) -> Customer {
   expect signed_out.post("/_calls/sign_out", "").status() == 204
   ((clerk, _), (leaver, leaver_id)) =
     (invited("clerk-{name}", :staff), invited("left-{name}", :staff))
+  friend = joined("friend-{name}")
+  travel_together(user, friend, name)
   Customer {
-    people: [user],
+    people: [user, friend],
     staff: [copy admin, copy clerk],  // They may see every user's data.
     staff_only: ["/_calls/people/*"],
     refused: [(signed_out, "/_calls/account/my_name"), (clerk, only_for_admins)],
     leavers: [(leaver, admin.new_call(Server.people.set_disabled(leaver_id, true)))],
   }
+}
+
+// Goes through every stage of a trip, and leaves a second one on the road.
+fn travel_together(host: TestClient, friend: TestClient, name: Str) {
+  party = Party { id: host.send(Server.trips.plan("To see {name}")), players: [host, friend] }
+  _ = friend.send(Server.boarding.take_seat(party.code()))
+  friend.send(Server.boarding.give_up_seat(party.id))
+  _ = friend.send(Server.boarding.take_seat(party.code()))
+  host.send(Server.boarding.remove_player(party.id, "friend-{name}"))
+  _ = friend.send(Server.boarding.take_seat(party.code()))
+  friend.send(Server.chatter.say(party.id, "Are we there yet, {name}?"))
+
+  host.send(Server.driving.depart(party.id))
+  party.drive_through(10)
+  host.send(Server.guessing.pencil_in(party.id, party.sheet_naming(0, :hitchhiker)[0]))
+  for seat in 0..2 { party.hand_in(seat) }
+
+  _ = host.send(Server.trips.go_again(party.id))
+  host.send(Server.driving.depart(friend.send(Server.trips.go_again(party.id))))
 }
