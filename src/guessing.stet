@@ -22,12 +22,7 @@ export mutation pencil_in(user: User, edit db: State, id: Text, guess: Guess) {
 // The page sends the whole sheet, so what's handed in is what the player was looking at.
 export mutation hand_in(user: User, edit db: State, edit tx: Tx, id: Text, guesses: List<Guess>) {
   var (trip, seat) = access.trip_to(:hand_in, db, user, id)
-  wanted = mysteries(trip, access.own_bags(db, user, id, seat))
-  if guesses.size != wanted.size or not wanted.all(bag => guesses.any(guess => guess.bag == bag)) {
-    fail calls.invalid("Make one guess for each lost bag that isn't yours.")
-  }
-
-  for guess in guesses { check_guess(guess, wanted, trip, seat) }
+  check_sheet(guesses, mysteries(trip, access.own_bags(db, user, id, seat)), trip, seat)
 
   trip.handed_in.push(user.id)
   trip.changed_at = tx.now
@@ -38,6 +33,14 @@ export mutation hand_in(user: User, edit db: State, edit tx: Tx, id: Text, guess
 // The bags that a player has to guess at.
 fn mysteries(trip: Trip, own_bags: [Bag]) -> List<Bag> {
   trip.rack().fallen.filter(bag => not own_bags.has(bag))
+}
+
+fn check_sheet(guesses: [Guess], wanted: [Bag], trip: Trip, own_seat: Int) {
+  if guesses.size != wanted.size or not wanted.all(bag => guesses.any(guess => guess.bag == bag)) {
+    fail calls.invalid("Make one guess for each lost bag that isn't yours.")
+  }
+
+  for guess in guesses { check_guess(guess, wanted, trip, own_seat) }
 }
 
 fn check_guess(guess: Guess, wanted: [Bag], trip: Trip, own_seat: Int) {

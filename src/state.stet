@@ -54,11 +54,12 @@ pub type State {
   // By user id. Show these to others, and not email addresses.
   pub names: store.Table<Text, UserName> = store.Table(),
   pub trips: store.Table<Text, Trip, store.InMemory, TripIndexes> = store.Table(),  // by id
-  // the next trip's code, by a finished one's id
-  pub sequels: store.Table<Text, Text> = store.Table(),
-  pub remarks: store.Table<(Text, Text), Remark> = store.Table(),        // by trip and id
-  pub hands: store.Table<(Text, Int), Private<Hand>> = store.Table(),    // by trip and seat
+  pub remarks: store.Table<(Text, Text), Remark> = store.Table(),  // by trip and id
+  pub hands: store.Table<(Text, Int), Private<Hand>> = store.Table(),  // by trip and seat
   pub sheets: store.Table<(Text, Int), Private<Sheet>> = store.Table(),  // by trip and seat
+
+  // By a finished trip's id, the code of the one that its players are going on next.
+  pub sequels: store.Table<Text, Text> = store.Table(),
 }
 
 pub State is store.Tables
@@ -82,7 +83,7 @@ pub State is saved_state.Stored {
   staff_role = Role.staff.rank()  // The lowest rank for an export that takes `Staff`.
 
   // This runs after every change, whichever mutation, job or sign-up made it. If a rule is broken,
-  // nothing is saved. To add a rule, copy one of these, and test it in state.tests.
+  // nothing is saved. Each `proved require` shows that nothing can break its rule.
   fn rules(before: State, after: State, edit tx: saved_state.Tx) {
     // A new table won't compile until it's listed here. Give it a rule, or write `name: _`.
     State { names, trips, sequels, remarks, hands, sheets } = after
@@ -97,29 +98,40 @@ pub State is saved_state.Stored {
       later is some(trip) and (earlier is not none or trip_rules.is_fresh(trip, tx.user_id))
     })
 
-    tx.guard_rule("a trip begins with no person but its host, and is never deleted", begins_fresh)
+    kept_begins_fresh =
+      tx.keeps_rule("a trip begins with no person but its host, and is never deleted", begins_fresh)
+    proved require kept_begins_fresh
 
     asked_for =
       all_edits(before, after, (was, now) => trip_rules.seats_are_asked_for(was, now, tx.user_id))
-    tx.guard_rule("nobody is given a seat without asking for it", asked_for)
+    kept_asked_for = tx.keeps_rule("nobody is given a seat without asking for it", asked_for)
+    proved require kept_asked_for
 
     by_host =
       all_edits(before, after, (was, now) => trip_rules.host_is_in_charge(was, now, tx.user_id))
-    tx.guard_rule("only the host starts a trip, calls it off or arranges its seats", by_host)
+    kept_by_host =
+      tx.keeps_rule("only the host starts a trip, calls it off or arranges its seats", by_host)
+    proved require kept_by_host
 
     stays_aboard = all_edits(before, after, trip_rules.departure_is_final)
-    tx.guard_rule("a trip leaves once, with two or more players who then stay", stays_aboard)
+    kept_stays_aboard =
+      tx.keeps_rule("a trip leaves once, with two or more players who then stay", stays_aboard)
+    proved require kept_stays_aboard
 
     in_turn =
       all_edits(before, after, (was, now) => trip_rules.turns_are_fair(was, now, tx.user_id))
-    tx.guard_rule("each player takes their own turn, which then stands", in_turn)
+    kept_in_turn = tx.keeps_rule("each player takes their own turn, which then stands", in_turn)
+    proved require kept_in_turn
 
     own_hand_in =
       all_edits(before, after, (was, now) => trip_rules.handing_in_is_fair(was, now, tx.user_id))
-    tx.guard_rule("each player hands in for themselves, after the tenth mile", own_hand_in)
+    kept_own_hand_in =
+      tx.keeps_rule("each player hands in for themselves, after the tenth mile", own_hand_in)
+    proved require kept_own_hand_in
 
     stays_ended = all_edits(before, after, trip_rules.ending_is_final)
-    tx.guard_rule("a trip that has ended goes no further", stays_ended)
+    kept_stays_ended = tx.keeps_rule("a trip that has ended goes no further", stays_ended)
+    proved require kept_stays_ended
 
     by_player = sequels.all_changes(before.sequels, (id, _, _) => {
       before.trips.get(id) is some(trip)
@@ -127,7 +139,8 @@ pub State is saved_state.Stored {
         and trip.seat_of(tx.user_id) is not none
     })
 
-    tx.guard_rule("only a finished trip's players can propose another", by_player)
+    kept_by_player = tx.keeps_rule("only a finished trip's players can propose another", by_player)
+    proved require kept_by_player
 
     own_words = remarks.all_changes(before.remarks, ((id, _), earlier, later) => {
       earlier is none
@@ -135,7 +148,9 @@ pub State is saved_state.Stored {
         and trips.get(id)?.seat_of(tx.user_id) is not none
     })
 
-    tx.guard_rule("only a trip's players talk on it, each in their own name", own_words)
+    kept_own_words =
+      tx.keeps_rule("only a trip's players talk on it, each in their own name", own_words)
+    proved require kept_own_words
 
     dealt_once = hands.all_changes(before.hands, ((id, seat), earlier, later) => {
       earlier is none
@@ -144,7 +159,9 @@ pub State is saved_state.Stored {
         and after.is_seat_of(id, seat, hand.owner)
     })
 
-    tx.guard_rule("bags are dealt as a trip leaves, and never change hands", dealt_once)
+    kept_dealt_once =
+      tx.keeps_rule("bags are dealt as a trip leaves, and never change hands", dealt_once)
+    proved require kept_dealt_once
 
     own_sheet = sheets.all_changes(before.sheets, ((id, seat), _, later) => {
       later?.owner == tx.user_id
@@ -153,7 +170,9 @@ pub State is saved_state.Stored {
         and not trip.handed_in.has(tx.user_id)
     })
 
-    tx.guard_rule("a player writes only their own guesses, until they hand them in", own_sheet)
+    kept_own_sheet =
+      tx.keeps_rule("a player writes only their own guesses, until they hand them in", own_sheet)
+    proved require kept_own_sheet
   }
 }
 

@@ -4,18 +4,20 @@ import random { Rng }
 import ../share/game { Bag, Guess, Owner, Turn, pile_count }
 import ../share/rack { Mile, Rack }
 
-// A little chance keeps a robot from being easy to read, but never makes it drop its own bag.
+// One time in three a robot bluffs, and doesn't mind leaving its bags exposed.
 pub fn choose_turn(current: Rack, own_bags: [Bag], edit rng: Rng) -> Turn {
-  var ranked = List<(Int, Turn)>()
-  for turn in legal_turns(current) {
-    ranked.push((risk(copy current, turn, own_bags) + rng.below(2), turn))
-  }
+  claim current.allows(result)
 
-  rng.shuffle(edit ranked)
-  (ranked.min_by(pair => pair.0) else panic("there's always a bag to move")).1
+  var turns = legal_turns(current)
+  rng.shuffle(edit turns)
+  is_bluffing = rng.below(3) == 0
+  turns.min_by(turn => risk(copy current, turn, own_bags, is_bluffing))
+    else panic("there's always a bag to move")
 }
 
 fn legal_turns(current: Rack) -> List<Turn> {
+  claim every turn in result { current.allows(turn) }
+
   var turns = List<Turn>()
   for from in 0..pile_count {
     for to in 0..pile_count {
@@ -28,8 +30,9 @@ fn legal_turns(current: Rack) -> List<Turn> {
 }
 
 // Losing a bag now is far worse than leaving some on top for the next player.
-fn risk(take roof: Rack, turn: Turn, own_bags: [Bag]) -> Int {
+fn risk(take roof: Rack, turn: Turn, own_bags: [Bag], is_bluffing: Bool) -> Int {
   if own_bags.has(roof.drive(turn).lost) { return 10 }
+  if is_bluffing { return 0 }
   roof.piles.count(pile => pile.last() is some(top) and own_bags.has(top))
 }
 

@@ -36,6 +36,13 @@ pub data Trip {
 pub type Stage = boarding | driving | guessing | finished | called_off
 
 pub fn Trip.stage(self) -> Stage {
+  // The rules and the mutations both call this, so only these claims would notice a mistake in it.
+  claim if result is :driving { @turns.size < 10 }
+  claim if result is :guessing | :finished { @turns.size >= 10 }
+  claim if result is :finished {
+    every seat in @seats { @handed_in.has(seat.user_id) }
+  }
+
   if @is_called_off { return :called_off }
   if @departure is none { return :boarding }
   if @turns.size < trip_miles { return :driving }
@@ -59,6 +66,12 @@ pub fn Trip.turn_order(self) -> List<Int> {
 
 // Whose turn it is, while the van is on the road.
 pub fn Trip.next_player(self) -> Seat? {
+  // The turn goes round the seats in order.
+  claim if result is some(seat) {
+    @departure is some(departure)
+      and @seats.get((departure.first_seat + @turns.size) % @seats.size) == seat
+  }
+
   if @stage() is not :driving { return none }
   @seats[@turn_order()[@turns.size]]
 }
