@@ -8,11 +8,11 @@
 }
 
 /* A player has the same color wherever they appear. */
-.seat-0 { --seat: #c2410c }
+.seat-0 { --seat: #b8500a }
 .seat-1 { --seat: #1d5fd1 }
 .seat-2 { --seat: #15803d }
 .seat-3 { --seat: #8b2fc9 }
-.seat-4 { --seat: #be185d }
+.seat-4 { --seat: #d0217f }
 
 .brand { font-family: var(--font-heading) }
 .account { text-decoration: none }

@@ -145,6 +145,7 @@ test "the host clears a seat and sets off, and each player sees tags on just the
     ann.click("Load up and go")
     expect becomes_true(2s, () => bo.count(css(".bag")) == 28)
     expect party.names() == ["ann", "bo"]
+    expect bo.is_visible("You each packed 9 bags. The other 10 are a hitchhiker's.")
 
     for seat, tab in [ann, bo] {
       own = party.seen_by(seat).my_bags.map(bag => Text(bag.name))

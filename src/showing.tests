@@ -138,3 +138,11 @@ test "the replay steps through the miles with every player's tags showing"
     expect tab.count(css(".bag:not(.falling)")) == 18 and tab.is_disabled("Next mile")
   })
 }
+
+test "a long name doesn't push the results off a phone" with scenarios, test_tabs {
+  play(() => {
+    tab = finished(["ann", "bartholomew-fitzgerald-montgomery-wellington"]).open(0)
+    tab.resize(360, 700)
+    expect not tab.overflows_horizontally(css("html"))
+  })
+}

@@ -2,12 +2,14 @@
 import router
 import ../../src/boarding
 import ./layout { Shell }
+import ./scene { Driveway }
 
 view JoinScreen(code: Text) at "/join/{code}" in Shell {
   live invitation = await Server.boarding.invitation(code)
 
   <title>"Join {@invitation.title}"</title>
   <main class="flow narrow">
+    <Driveway riders={1}/>
     <div class="card stack">
       <hgroup>
         <h1>{@invitation.title}</h1>

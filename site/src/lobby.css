@@ -9,5 +9,4 @@
   user-select: all;
 }
 
-.open-sky { height: 5rem }
 hr { width: 100%; margin: 0 }

@@ -3,14 +3,15 @@ import browser { window }
 import icons { Icon }
 import router
 import widgets/toasts
-import ../../share/game { min_players }
+import ../../share/game { max_players, min_players }
 import ../../src/boarding
 import ../../src/driving
+import ../../src/robots
 import ../../src/showing { TripView }
-import ./scene { Scene }
+import ./scene { Driveway }
 
 pub view Lobby(trip: TripView) {
-  <Scene riders={trip.players.size}><div class="open-sky"></div></Scene>
+  <Driveway riders={trip.players.size}/>
   <section class="card stack">
     <h2>"Who's coming?"</h2>
     <p class="muted">"There's room for two to five. Read out the code, or send the link."</p>
@@ -33,6 +34,11 @@ view SetOff(trip: TripView) {
       <button class="primary" disabled={@is_alone} on.click={await Server.driving.depart(trip.id)}>
         "Load up and go"
       </button>
+      if trip.players.size < max_players {
+        <button on.click={await Server.robots.add(trip.id)}>
+          <Icon name={icons.bot}/>"Add a robot"
+        </button>
+      }
       if @is_alone {
         <p class="muted">"You need one more player. A robot will do."</p>
       }

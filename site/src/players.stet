@@ -1,7 +1,6 @@
 // The people in the van.
 import avatar { Avatar }
-import icons { Icon }
-import ../../share/game { Owner, max_players }
+import ../../share/game { Owner, bag_count }
 import ../../src/boarding
 import ../../src/robots
 import ../../src/showing { Player, TripView }
@@ -25,10 +24,11 @@ pub view PlayerList(trip: TripView) {
     <ul class="players" tabindex="-1">
       for player in trip.players { <PlayerRow trip={trip} player={player}/> }
     </ul>
-    if trip.allowed.has(:arrange_seats) and trip.players.size < max_players {
-      <button on.click={await Server.robots.add(trip.id)}>
-        <Icon name={icons.bot}/>"Add a robot"
-      </button>
+    if not trip.my_bags.is_empty() {
+      share = trip.my_bags.size
+      <small class="muted">
+        "You each packed {share} bags. The other {bag_count - share * trip.players.size} are a hitchhiker's."
+      </small>
     }
   </section>
 }

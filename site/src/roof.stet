@@ -8,7 +8,8 @@ import ./picture { Picture, letter }
 pub view Roof(shown: Picture, tags: [Tag] = [], choice: Choice? = none, on.press: Pile) {
   live row_percent = 100.0 / F64(shown.levels())
 
-  <div class="roof">
+  // Bags are squeezed as a pile grows, but only so far. After that the drawing gets taller.
+  <div class="roof" style.min-height="{shown.levels() * 28}px">
     <div class="bags" aria-hidden="true">
       for placed in shown.placed() {
         <div

@@ -21,6 +21,7 @@
 .road { height: 3.1rem; background: linear-gradient(90deg, #ffe58a 50%, #0000 0) 0 80% / 6.25% 4px repeat-x var(--road) }
 
 .van { position: relative; container-type: inline-size; max-width: 37rem; margin-inline: auto }
+.open-sky { height: 5rem }
 .body { display: block; width: 100%; height: auto }
 .outlined { stroke: #3a2a20; stroke-width: 3; stroke-linecap: round; stroke-linejoin: round }
 .rider { fill: var(--seat) }

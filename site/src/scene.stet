@@ -12,6 +12,11 @@ pub view Scene(riders: Int, is_moving: Bool = false, bumps: Int = 0, children: v
   </div>
 }
 
+// The van before it's loaded.
+pub view Driveway(riders: Int) {
+  <Scene riders={riders}><div class="open-sky"></div></Scene>
+}
+
 // Each layer is drawn twice over, side by side, so that it can scroll without a seam.
 view Landscape() {
   <div class="sun"></div>

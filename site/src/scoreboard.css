@@ -1,4 +1,4 @@
-h2 { display: flex; align-items: center; gap: 0.75rem; font: 700 1.6rem / 1.2 var(--font-heading); overflow-wrap: anywhere }
+h2 { outline: none; scroll-margin-top: 10rem; display: flex; align-items: center; gap: 0.75rem; font: 700 1.6rem / 1.2 var(--font-heading); overflow-wrap: anywhere }
 h2 :global(svg) { flex: none; box-sizing: content-box; padding: 0.6rem; border-radius: 50%; background: #ffc61a; color: #2b1d14 }
 
 .standing { display: flex; align-items: center; gap: 0.5rem }

@@ -41,7 +41,8 @@ pub view Scoreboard(trip: TripView, lost: [Bag], children: view()) {
   live table = data_table.table(@rows, row => row.name, @columns)
 
   <section class="card stack scoreboard">
-    <h2>
+    // The focus brings the winner into view for someone who was at the foot of their guesses.
+    <h2 tabindex="-1" autofocus>
       <Icon name={icons.trophy}/>
       if @winners is [winner] {
         "{winner} wins!"
@@ -63,7 +64,7 @@ pub view Scoreboard(trip: TripView, lost: [Bag], children: view()) {
       }
     </data_table.Table>
     <small class="muted">
-      "Each bag that arrived is worth {points_per_bag}, and each right guess {points_per_guess}."
+      "{points_per_bag} points for each bag that arrived, and {points_per_guess} for each right guess."
     </small>
     children()
   </section>
