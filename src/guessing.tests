@@ -127,6 +127,8 @@ test "the scores and the answers agree with what each player was dealt" with sce
     expect becomes_true(2s, () => tab.count(css(".scoreboard")) == 1)
 
     order = [0, 1, 2].sorted_by(seat => -points[seat])
+    expect tab.texts(css(".standing .place"))
+      == order.map(seat => "{1 + points.count(it => it > points[seat])}")
     expect tab.texts(css(".standing .name")) == order.map(seat => names[seat])
     expect tab.texts(css(".scoreboard td:nth-child(2)")) == order.map(seat => "{7 - losses[seat]}")
     expect tab.texts(css(".scoreboard td:nth-child(3)")) == order.map(seat => "{right[seat]}")

@@ -3,6 +3,7 @@ import server/scenarios { becomes_true, kill, start, wait }
 import ./driving
 import ./main { play }
 import ./parties { Party, boarded }
+import ./trips
 
 fn with_robots(count: Int) -> Party {
   party = boarded(["ann"])
@@ -36,6 +37,10 @@ test "robots take their turns and hand in, but wait for a person's" with scenari
     }
 
     expect party.seen_by(0).revealed.size == robot_count + 1
+
+    // They come along on the next trip too.
+    next = party.players[0].send(Server.trips.go_again(party.id))
+    expect Party { ..party, id: next }.names() == party.names()
   })
 }
 

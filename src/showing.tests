@@ -45,12 +45,17 @@ test "a player sees which bag will fall, and then everyone sees it go" with scen
   })
 }
 
-test "the log has the latest mile first, under the right name" with scenarios, test_tabs {
+test "the log, the mile markers and the lost bags all name the right players"
+    with scenarios, test_tabs {
   play(() => {
     party = departed(["ann", "bo", "cy"])
     party.drive_through(2)
     (bags, tab) = (loaded(party), party.open(0))
     (first, second) = (party.names()[party.seat_for(1)], party.names()[party.seat_for(2)])
+    expect tab.texts(css(".lost small"))
+      == ["Mile 1, on {first}'s turn", "Mile 2, on {second}'s turn"]
+    expect tab.texts(css(".player:has(.badge) .name")) == [party.names()[party.seat_for(3)]]
+    expect tab.count(css(".markers .passed")) == 2
     expect tab.texts(css(".log .marker")) == ["2", "1"]
     expect tab.texts(css(".log p")) == [
       "{second} moved the {bags[6]} from B to C and strapped C. The {bags[13]} fell off B.",
