@@ -1,7 +1,7 @@
 # Notes
 
 ## Open questions
-- **What if someone never hands in their guesses?** The brief hides the owners until all are in, so the trip waits, with no time limit. Its host can call it off, and then the owners are never shown.
+- **What if someone never takes their turn, or never hands in?** The brief hides the owners until all the guesses are in, so the trip waits, with no time limit. Its host can call it off, and then the owners are never shown. If it's the host who has gone, the trip stays under way.
 - **Is a mile one turn, or one round?** It's one turn here. So with three or four players, some get one turn more than the rest. Who goes first is drawn at random.
 - **What if every bag is under the strap?** A bump has to remove a bag, so the van starts with 28, in four piles of seven. Ten turns are too few to gather those in one pile.
 - **Does every bag belong to a player?** With two players there would be nothing to guess. So some belong to a hitchhiker, who takes no turns and has no score.
