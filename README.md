@@ -8,7 +8,9 @@ Friends join by a code or a link, and robots can fill empty seats. There's chatt
     stet test           # checks the code and runs its tests
     stet prove          # proves its claims
 
-It needs no settings. Create an account with the code that the server prints in place of a mail, plan a trip, and add a robot to try it alone. Staff invite and disable members, and admins give roles and can demote or disable each other. Neither can see a trip that they aren't on.
+It needs no settings. Create an account with the code that the server prints in place of a mail, plan a trip, and add a robot to try it alone. A server from `stet build` starts with no settings too, but nobody can join until it has a mail relay (below), or `SMTP=log` to print the mail.
+
+Staff invite and disable members, and admins give roles and can demote or disable each other. Neither can see a trip that they aren't on.
 
 ## What's proved
 - **The bump** (share/rack.stet). Every legal turn moves one top bag, and then exactly one bag falls: the top one of the tallest unstrapped pile, and the rearmost in a tie. There's always one to take. The strapped pile loses nothing to it, and no bag vanishes or is doubled.
