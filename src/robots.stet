@@ -42,7 +42,9 @@ fn act(edit db: State, tx: Tx, id: Str) {
   seat = trip.seat_of(tx.user_id) else panic("the robot has a seat")
   hand = db.hands.get((id, seat)) else panic("every seat was dealt a hand")
   bags = access.actors_bags(tx, hand) else panic("that hand is the robot's")
-  var rng = random.new(tx.now.ms())
+
+  // Anyone who knew the seed could try each possible hand against what the robot then does.
+  var rng = random.new(Random.bytes(8).load_le64(0))
 
   if trip.stage() is :driving {
     trip.turns.push(tactics.choose_turn(trip.rack(), bags, edit rng))
