@@ -28,3 +28,11 @@ test "nothing is earned by naming yourself, a bag that didn't fall, or one bag t
 
   expect scores([cheat], [:anchor, :tent])[0].points() == 1
 }
+
+test "players who are all level all win, even with no points" {
+  all = scores(
+    [Secrets { bags: [:anchor], guesses: [] }, Secrets { bags: [:tent], guesses: [] }],
+    [:tent, :anchor],
+  )
+  expect all.map(score => (score.points(), place(score, all))) == [(0, 1), (0, 1)]
+}
