@@ -1,5 +1,6 @@
 // Loading the roof, and deciding who owns what.
 import ../share/game { Bag, Load, max_players, min_players, pile_count, starting_height }
+import ./trip_rules
 
 // Bags in the top three rows are far likelier to fall, so those are shared out by themselves.
 const exposed_rows = 3
@@ -55,7 +56,27 @@ pub fn Deal.first_seat(self, players: Int) -> Int {
   @lot % players
 }
 
-pub fn Deal.bags_for(self, seat: Int, players: Int) -> List<Bag> {
+// Each seat's bags.
+pub fn Deal.hands(self, players: Int) -> List<List<Bag>> {
+  require min_players <= players <= max_players
+  claim result.size == players and trip_rules.hands_are_fair(result)
+  claim every hand in result {
+    hand.count(bag => top_three_rows(@load).has(bag)) == 12 / (players + 1)
+  }
+
+  hands = List.filled_by(players, seat => @bags_for(seat, players))
+  prove every seat in 0..players {
+    every other in 0..seat {
+      every bag in hands[seat] { not hands[other].has(bag) }
+    }
+  } by {
+    no_bag_has_two_owners(self, other, seat, players, bag)
+  }
+
+  hands
+}
+
+fn Deal.bags_for(self, seat: Int, players: Int) -> List<Bag> {
   require min_players <= players <= max_players and 0 <= seat < players
 
   // Neither number depends on the seat.
@@ -83,7 +104,7 @@ pub fn Deal.bags_for(self, seat: Int, players: Int) -> List<Bag> {
   bags.sorted_by(bag => Int(bag))
 }
 
-pub proof fn no_bag_has_two_owners(deal: Deal, seat: Int, other: Int, players: Int, bag: Bag) {
+proof fn no_bag_has_two_owners(deal: Deal, seat: Int, other: Int, players: Int, bag: Bag) {
   require min_players <= players <= max_players and 0 <= seat < other < players
   claim not (deal.bags_for(seat, players).has(bag) and deal.bags_for(other, players).has(bag))
 

@@ -2,11 +2,11 @@
 import calls
 import server/backend { After, Tx, User }
 import server/private_rows { Private }
-import ../share/game { Turn, min_players }
+import ../share/game { Bag, Turn, min_players }
 import ./access
 import ./deal { Deal }
 import ./state { Hand, State }
-import ./trip { Departure }
+import ./trip { Departure, Seat }
 
 export mutation depart(_user: User, id: Text) -> After<Departing, ()> {
   After(Departing { id, deal: Deal.draw() })
@@ -20,14 +20,21 @@ Departing is backend.Change {
     players = trip.seats.size
     if players < min_players { fail calls.invalid("A trip needs at least two players.") }
 
-    for position, seat in trip.seats {
-      hand = Hand { bags: @deal.bags_for(position, players) }
-      db.hands.insert((@id, position), Private(seat.user_id, hand))
-    }
-
+    hand_out(edit db, @id, trip.seats, @deal.hands(players))
     trip.departure = Departure { load: @deal.load, first_seat: @deal.first_seat(players) }
     trip.changed_at = tx.now
     db.trips.put(@id, trip)
+  }
+}
+
+fn hand_out(edit db: State, id: Str, seats: [Seat], hands: [List<Bag>]) {
+  require hands.size == seats.size
+  claim db.hands_on(id, seats) == hands
+
+  for position, seat in seats {
+    invariant every done in 0..position { db.bags_of(seats[done].user_id, id, done) == hands[done] }
+
+    db.hands.insert((id, position), Private(seat.user_id, Hand { bags: hands[position] }))
   }
 }
 

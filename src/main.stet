@@ -19,7 +19,12 @@ import ./secrecy
 import ./state { database }
 
 // Nothing else can look inside a player's hand or their sheet of guesses.
-claim never uses private_rows.read_as except [access.own, access.actors_bags, access.unseal]
+claim never uses private_rows.read_as except [
+  access.own,
+  access.actors_bags,
+  access.unseal,
+  state.State.rules,
+]
 
 fn main() {
   system.private_file_modes()  // so that this machine's other users can't read what it saves

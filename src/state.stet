@@ -6,7 +6,7 @@ import server/saved_state
 import server/store
 import ../share/game { Bag, Guess }
 import ./roles { Role }
-import ./trip { Trip }
+import ./trip { Seat, Trip }
 import ./trip_rules
 
 // A form shows the message that follows each `where`.
@@ -155,6 +155,7 @@ pub State is saved_state.Stored {
     dealt_once = hands.all_changes(before.hands, ((id, seat), earlier, later) => {
       earlier is none
         and before.trips.get(id)?.stage() == :boarding
+        and trips.get(id)?.departure is not none
         and later is some(hand)
         and after.is_seat_of(id, seat, hand.owner)
     })
@@ -162,6 +163,19 @@ pub State is saved_state.Stored {
     kept_dealt_once =
       tx.keeps_rule("bags are dealt as a trip leaves, and never change hands", dealt_once)
     proved require kept_dealt_once
+
+    dealt_fairly = trips.all_changes(before.trips, (id, earlier, later) => {
+      (none, some(trip)) = (earlier?.departure, later) else return true
+      departure = trip.departure else return true
+      trip_rules.has_each_bag_once(departure.load)
+        and trip_rules.hands_are_fair(after.hands_on(id, trip.seats))
+    })
+
+    kept_dealt_fairly = tx.keeps_rule(
+      "a trip leaves with each bag once, and with equal hands that share no bag",
+      dealt_fairly,
+    )
+    proved require kept_dealt_fairly
 
     own_sheet = sheets.all_changes(before.sheets, ((id, seat), _, later) => {
       later?.owner == tx.user_id
@@ -186,4 +200,15 @@ fn all_edits(before: State, after: State, is_fair: pure fn(Trip, Trip) -> Bool) 
 
 fn State.is_seat_of(self, id: Str, seat: Int, user_id: Str) -> Bool {
   @trips.get(id) is some(trip) and trip.seats.get(seat)?.user_id == user_id
+}
+
+// The rest of these open private rows, so main.stet lets only `rules` and claims call them.
+
+pub fn State.hands_on(self, id: Str, seats: [Seat]) -> List<List<Bag>> {
+  List.filled_by(seats.size, seat => @bags_of(seats[seat].user_id, id, seat))
+}
+
+pub fn State.bags_of(self, user_id: Str, id: Str, seat: Int) -> List<Bag> {
+  stored = @hands.get((id, seat)) else return []
+  stored.read(private_rows.read_as(user_id))?.bags else []
 }

@@ -1,7 +1,7 @@
 // These tests break each rule in `State.rules` on purpose. The mutations never do, so nothing else
 // would notice if a rule were weakened or removed. The same works for a rule that you add.
 
-import ../share/game { Turn }
+import ../share/game { Load, Turn }
 import ./trip { Departure, Seat }
 
 fn seat_for(user_id: Str) -> Seat { Seat { user_id, name: user_id } }
@@ -22,11 +22,21 @@ fn guessing() -> Trip {
   Trip { ..driving(), turns, handed_in: ["ann"] }
 }
 
-// Returns whether the rules let `user_id` make this edit to `trip`.
+// Returns whether the rules let `user_id` make this edit to `trip`. If it sets off, it's dealt
+// fairly, so that only the edit is judged.
 fn may_change(user_id: Str, trip: Trip, make_edit: fn(edit Trip)) -> Bool {
   var changed = copy trip
   make_edit(edit changed)
-  is_allowed(user_id, trip: trip, current => current.trips.put("1", changed))
+  is_allowed(user_id, trip: trip, current => {
+    current.trips.put("1", changed)
+    if trip.departure is none and changed.departure is not none { deal(edit current, "1", changed) }
+  })
+}
+
+fn deal(edit current: State, id: Str, trip: Trip) {
+  for position, seat in trip.seats {
+    current.hands.put((id, position), hand_of(seat.user_id, [Bag.all[position]]))
+  }
 }
 
 // Returns whether the rules let `user_id` make this edit, to a State whose trip "1" is `trip`.
@@ -54,7 +64,11 @@ test "a trip begins with no person but its host, and is never deleted" {
   anns = Trip { ..boarding(), code: "222222", seats: [seat_for("ann")] }
   expect is_allowed("ann", current => current.trips.put("2", anns))
   expect not is_allowed("bo", current => current.trips.put("2", anns))
-  expect not is_allowed("ann", current => current.trips.put("2", Trip { ..anns, departure }))
+  expect not is_allowed("ann", current => {
+    current.trips.put("2", Trip { ..anns, departure })
+    deal(edit current, "2", anns)
+  })
+
   expect not is_allowed("ann", current => current.trips.put("2", Trip { ..boarding(), code: "2" }))
   expect not is_allowed("ann", current => current.trips.remove("1"))
 }
@@ -107,11 +121,35 @@ test "a trip that has ended goes no further" {
   expect not may_change("ann", called_off, trip => { trip.departure = departure })
 }
 
+// Returns whether the rules let Ann set off with these hands, which are in the order of the seats.
+fn may_deal(hands: [Private<Hand>], load: Load = departure.load) -> Bool {
+  is_allowed("ann", current => {
+    current.trips.put("1", Trip { ..boarding(), departure: Departure { ..departure, load } })
+    for seat, hand in hands { current.hands.put(("1", seat), hand) }
+  })
+}
+
+fn hand_of(user_id: Str, bags: List<Bag>) -> Private<Hand> { Private(user_id, Hand { bags }) }
+
 test "bags are dealt as a trip leaves, and never change hands" {
-  bos_hand = Private("bo", Hand { bags: [:tent] })
-  expect is_allowed("ann", current => current.hands.put(("1", 1), bos_hand))
-  expect not is_allowed("ann", current => current.hands.put(("1", 0), bos_hand))
-  expect not is_allowed("ann", trip: driving(), current => current.hands.put(("1", 1), bos_hand))
+  (anns, bos) = (hand_of("ann", [:drum]), hand_of("bo", [:tent]))
+  expect may_deal([anns, bos])
+  expect not may_deal([bos, anns])
+  expect not may_deal([anns, bos, hand_of("cy", [:fern])])
+  expect not is_allowed(
+    "ann",
+    trip: each(boarding(), driving()),
+    current => current.hands.put(("1", 1), bos),
+  )
+}
+
+test "a trip leaves with each bag once, and with equal hands that share no bag" {
+  (anns, bos) = (hand_of("ann", [:drum, :fern]), hand_of("bo", [:tent, :cake]))
+  expect may_deal([anns, bos], load: Bag.all.reversed())
+  expect not may_deal([anns, bos], load: Bag.all[1..] + [Bag.tent])
+  expect not may_deal([anns]) and not may_deal([])
+  expect not may_deal([anns, hand_of("bo", [:tent])])
+  expect not may_deal([anns, hand_of("bo", [:tent, :fern])])
 }
 
 test "each player hands in for themselves, after the tenth mile" {

@@ -1,5 +1,5 @@
 // The ways in which a trip may change. `State.rules` holds every mutation and job to these.
-import ../share/game { min_players }
+import ../share/game { Bag, Load, min_players }
 import ./trip { Trip }
 
 pub fn is_fresh(trip: Trip, user_id: Str) -> Bool {
@@ -48,4 +48,21 @@ pub fn handing_in_is_fair(before: Trip, after: Trip, user_id: Str) -> Bool {
 
 pub fn ending_is_final(before: Trip, after: Trip) -> Bool {
   not before.has_ended() or after == before
+}
+
+pub fn has_each_bag_once(load: Load) -> Bool {
+  claim result == every bag: Bag { load.count_of(bag) == 1 }
+
+  prove every bag: Bag { Bag.all.has(bag) }
+  prove every bag: Bag { load.count_of(bag) == load.count(other => other == bag) }
+  Bag.all.all(bag => load.count(other => other == bag) == 1)
+}
+
+// `hands` has the bags of each seat.
+pub fn hands_are_fair(hands: [List<Bag>]) -> Bool {
+  every seat, hand in hands {
+    not hand.is_empty() and every other in 0..seat {
+      hands[other].size == hand.size and hand.all(bag => not hands[other].has(bag))
+    }
+  }
 }
