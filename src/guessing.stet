@@ -7,6 +7,7 @@ import ../share/game { Bag, Guess }
 import ./access
 import ./state { Sheet, State }
 import ./trip { Trip }
+import ./trip_rules
 
 // Saves a guess that can still be changed.
 export mutation pencil_in(user: User, edit db: State, id: Text, guess: Guess) {
@@ -22,7 +23,7 @@ export mutation pencil_in(user: User, edit db: State, id: Text, guess: Guess) {
 // The page sends the whole sheet, so what's handed in is what the player was looking at.
 export mutation hand_in(user: User, edit db: State, edit tx: Tx, id: Text, guesses: List<Guess>) {
   var (trip, seat) = access.trip_to(:hand_in, db, user, id)
-  check_sheet(guesses, mysteries(trip, access.own_bags(db, user, id, seat)), trip, seat)
+  check_sheet(guesses, access.own_bags(db, user, id, seat), trip, seat)
 
   trip.handed_in.push(user.id)
   trip.changed_at = tx.now
@@ -35,7 +36,11 @@ fn mysteries(trip: Trip, own_bags: [Bag]) -> List<Bag> {
   trip.rack().fallen.filter(bag => not own_bags.has(bag))
 }
 
-fn check_sheet(guesses: [Guess], wanted: [Bag], trip: Trip, own_seat: Int) {
+pub fn check_sheet(guesses: [Guess], own_bags: [Bag], trip: Trip, own_seat: Int) {
+  claim succeeds
+    == trip_rules.sheet_is_whole(guesses, trip.rack().fallen, own_bags, own_seat, trip.seats.size)
+
+  wanted = mysteries(trip, own_bags)
   if guesses.size != wanted.size or not wanted.all(bag => guesses.any(guess => guess.bag == bag)) {
     fail calls.invalid("Make one guess for each lost bag that isn't yours.")
   }

@@ -5,6 +5,7 @@ import server/backend { Tx, User }
 import server/jobs
 import server/private_rows { Private }
 import ./access
+import ./guessing
 import ./state { database, Sheet, State }
 import ./tactics
 import ./trip { Seat, robot_prefix }
@@ -50,6 +51,7 @@ fn act(edit db: State, tx: Tx, id: Str) {
     trip.turns.push(tactics.choose_turn(trip.rack(), bags, edit rng))
   } else {
     guesses = tactics.choose_guesses(trip.miles(), trip.turn_order(), seat, bags, edit rng)
+    guessing.check_sheet(guesses, bags, trip, seat) catch _ { panic("a robot's sheet is whole") }
     db.sheets.put((id, seat), Private(tx.user_id, Sheet { guesses }))
     trip.handed_in.push(tx.user_id)
   }

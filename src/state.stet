@@ -187,6 +187,14 @@ pub State is saved_state.Stored {
     kept_own_sheet =
       tx.keeps_rule("a player writes only their own guesses, until they hand them in", own_sheet)
     proved require kept_own_sheet
+
+    whole_sheet = trips.all_changes(before.trips, (id, earlier, later) => {
+      (some(was), some(now)) = (earlier, later) else return true
+      now.handed_in == was.handed_in or after.has_whole_sheet(tx.user_id, id, was)
+    })
+
+    kept_whole_sheet = tx.keeps_rule("a player who hands in has a whole, valid sheet", whole_sheet)
+    proved require kept_whole_sheet
   }
 }
 
@@ -211,4 +219,16 @@ pub fn State.hands_on(self, id: Str, seats: [Seat]) -> List<List<Bag>> {
 pub fn State.bags_of(self, user_id: Str, id: Str, seat: Int) -> List<Bag> {
   stored = @hands.get((id, seat)) else return []
   stored.read(private_rows.read_as(user_id))?.bags else []
+}
+
+pub fn State.guesses_of(self, user_id: Str, id: Str, seat: Int) -> List<Guess>? {
+  stored = try @sheets.get((id, seat))
+  stored.read(private_rows.read_as(user_id))?.guesses
+}
+
+fn State.has_whole_sheet(self, user_id: Str, id: Str, trip: Trip) -> Bool {
+  seat = trip.seat_of(user_id) else return false
+  guesses = @guesses_of(user_id, id, seat) else return false
+  own_bags = @bags_of(user_id, id, seat)
+  trip_rules.sheet_is_whole(guesses, trip.rack().fallen, own_bags, seat, trip.seats.size)
 }

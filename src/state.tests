@@ -39,7 +39,8 @@ fn deal(edit current: State, id: Str, trip: Trip) {
   }
 }
 
-// Returns whether the rules let `user_id` make this edit, to a State whose trip "1" is `trip`.
+// Returns whether the rules let `user_id` make this edit, to a State whose trip "1" is `trip`. If
+// that has left, everyone has a whole sheet ready to hand in.
 fn is_allowed(
   user_id: Str,
   role: Int = 0,
@@ -48,6 +49,17 @@ fn is_allowed(
 ) -> Bool {
   var before = State {}
   before.trips.insert("1", trip)
+  if trip.departure is not none {
+    guesses = trip.rack().fallen.map(bag => Guess { bag, owner: :hitchhiker })
+    for position, seat in trip.seats {
+      before.sheets.insert(("1", position), Private(seat.user_id, Sheet { guesses }))
+    }
+  }
+
+  passes_rules(before, user_id, role, make_edit)
+}
+
+fn passes_rules(before: State, user_id: Str, role: Int = 0, make_edit: fn(edit State)) -> Bool {
   var after = copy before, tx = saved_state.fake_tx(user_id, Moment.epoch(), role)
   make_edit(edit after)
   saved_state.run_rules(before, after, edit tx)
@@ -157,6 +169,36 @@ test "each player hands in for themselves, after the tenth mile" {
   expect not may_change("ann", guessing(), trip => trip.handed_in.push("bo"))
   expect not may_change("ann", guessing(), trip => trip.handed_in.clear())
   expect not may_change("bo", driving(), trip => trip.handed_in.push("bo"))
+}
+
+// Returns whether the rules let the player in the second seat hand in this sheet.
+fn may_hand_in(user_id: Str, guesses: List<Guess>?, own_bag: Bag) -> Bool {
+  trip = Trip { ..guessing(), seats: [seat_for("ann"), seat_for(user_id)] }
+  var before = State {}
+  before.trips.insert("1", trip)
+  before.hands.insert(("1", 1), hand_of(user_id, [own_bag]))
+  passes_rules(before, user_id, current => {
+    current.trips.put("1", Trip { ..trip, handed_in: ["ann", user_id] })
+    if guesses is some(sent) {
+      current.sheets.put(("1", 1), Private(user_id, Sheet { guesses: sent }))
+    }
+  })
+}
+
+test "a player who hands in has a whole, valid sheet" {
+  (user_id, lost) = (each("bo", "robot:Rusty"), guessing().rack().fallen)
+  (own, mystery, safe) = (lost[0], lost[1], Bag.anchor)
+  rest = lost[2..].map(bag => Guess { bag, owner: :hitchhiker })
+  expect may_hand_in(user_id, rest + [Guess { bag: mystery, owner: :player(0) }], own)
+  expect not may_hand_in(user_id, none, own) and not may_hand_in(user_id, rest, own)
+  expect not may_hand_in(user_id, rest + [Guess { bag: mystery, owner: :player(0) }, rest[0]], own)
+  for bag in [own, safe, lost[2]] {
+    expect not may_hand_in(user_id, rest + [Guess { bag, owner: :player(0) }], own)
+  }
+
+  for seat in [-1, 1, 2] {
+    expect not may_hand_in(user_id, rest + [Guess { bag: mystery, owner: :player(seat) }], own)
+  }
 }
 
 test "a player writes only their own guesses, until they hand them in" {

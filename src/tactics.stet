@@ -44,13 +44,22 @@ pub fn choose_guesses(
   own_bags: [Bag],
   edit rng: Rng,
 ) -> List<Guess> {
+  claim result.map(guess => guess.bag)
+    == miles.map(mile => mile.lost).filter(bag => not own_bags.has(bag))
+  claim every guess in result { is_someone_else(guess.owner, turn_order, own_seat) }
+
   var guesses = List<Guess>()
   for index, mile in miles {
+    invariant every guess in guesses { is_someone_else(guess.owner, turn_order, own_seat) }
+
     if own_bags.has(mile.lost) { continue }
 
     // Nobody drops their own bag if they can help it, but whoever moved it earlier may have cared.
     var suspects: List<Owner> = [:hitchhiker], carer: Owner? = none
     for other, seat in turn_order {
+      invariant every owner in suspects { is_someone_else(owner, turn_order, own_seat) }
+      invariant if carer is some(owner) { is_someone_else(owner, turn_order, own_seat) }
+
       if seat == own_seat or seat == turn_order[index] { continue }
       if not suspects.has(:player(seat)) { suspects.push(:player(seat)) }
       if miles[other].moved == mile.lost { carer = Owner.player(seat) }
@@ -60,4 +69,8 @@ pub fn choose_guesses(
   }
 
   guesses
+}
+
+spec fn is_someone_else(owner: Owner, turn_order: [Int], own_seat: Int) -> Bool {
+  if owner is :player(seat) { seat != own_seat and turn_order.has(seat) } else { true }
 }
