@@ -3,10 +3,11 @@ import calls
 import server/backend { After, Tx, User }
 import server/private_rows { Private }
 import ../share/game { Bag, Turn, min_players }
+import ../share/rulebook
 import ./access
 import ./deal { Deal }
 import ./state { Hand, State }
-import ./trip { Departure, Seat }
+import ./trip { Departure, Seat, Trip }
 
 export mutation depart(_user: User, id: Text) -> After<Departing, ()> {
   After(Departing { id, deal: Deal.draw() })
@@ -48,6 +49,18 @@ export mutation take_turn(
   mile: Int,
   turn: Turn,
 ) {
+  claim succeeds == ((old db).trips.row(id) is some(was) and is_legal(turn, mile, was, user.id))
+  claim if succeeds and (old db).trips.row(id) is some(was) {
+    db.trips.row(id) is some(now)
+      and now.turns == was.turns + [turn]
+      and now == Trip { ..was, turns: now.turns, changed_at: tx.now }
+  }
+
+  claim if succeeds {
+    db.trips.differs_only_at((old db).trips, id)
+      and identical(db, State { ..old db, trips: db.trips })
+  }
+
   var (trip, _) = access.trip_to(:take_turn, db, user, id)
   if mile != trip.turns.size + 1 {
     fail calls.invalid("The van has moved on since you chose that. Take another look at the roof.")
@@ -57,6 +70,16 @@ export mutation take_turn(
   trip.turns.push(turn)
   trip.changed_at = tx.now
   db.trips.put(id, trip)
+}
+
+spec fn is_legal(turn: Turn, mile: Int, trip: Trip, user_id: Str) -> Bool {
+  departure = trip.departure else return false
+  not trip.is_called_off
+    and mile == trip.turns.size + 1
+    and mile <= 10
+    and trip.seats.size > 0
+    and trip.seats.get((departure.first_seat + mile - 1) % trip.seats.size)?.user_id == user_id
+    and rulebook.piles_after(departure.load, trip.turns)[turn.from].size > 0
 }
 
 export mutation call_off(user: User, edit db: State, id: Text) {

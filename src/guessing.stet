@@ -11,6 +11,26 @@ import ./trip_rules
 
 // Saves a guess that can still be changed.
 export mutation pencil_in(user: User, edit db: State, id: Text, guess: Guess) {
+  claim succeeds
+    == (still_guessing(old db, user, id) is some((was, own_seat))
+      and trip_rules.guess_is_valid(
+        guess,
+        was.rack().fallen,
+        (old db).bags_of(user.id, id, own_seat),
+        own_seat,
+        was.seats.size,
+      ))
+
+  // It takes the place of any earlier guess at that bag, and the player's other guesses stay.
+  claim if succeeds and still_guessing(old db, user, id) is some((_, own_seat)) {
+    spec earlier = (old db).guesses_of(user.id, id, own_seat) else []
+    db.guesses_of(user.id, id, own_seat) is some(saved)
+      and saved == earlier.filter(other => other.bag != guess.bag) + [guess]
+  }
+
+  // Nothing that another player can see is touched, not even the trip's time.
+  claim identical(db, State { ..old db, sheets: db.sheets })
+
   (trip, seat) = access.trip_to(:pencil_in, db, user, id)
   check_guess(guess, mysteries(trip, access.own_bags(db, user, id, seat)), trip, seat)
 
@@ -22,6 +42,29 @@ export mutation pencil_in(user: User, edit db: State, id: Text, guess: Guess) {
 
 // The page sends the whole sheet, so what's handed in is what the player was looking at.
 export mutation hand_in(user: User, edit db: State, edit tx: Tx, id: Text, guesses: List<Guess>) {
+  claim succeeds
+    == (still_guessing(old db, user, id) is some((was, own_seat))
+      and was.turns.size >= 10
+      and trip_rules.sheet_is_whole(
+        guesses,
+        was.rack().fallen,
+        (old db).bags_of(user.id, id, own_seat),
+        own_seat,
+        was.seats.size,
+      ))
+
+  claim if succeeds and still_guessing(old db, user, id) is some((was, own_seat)) {
+    db.guesses_of(user.id, id, own_seat) == guesses
+      and db.trips.row(id) is some(now)
+      and now.handed_in == was.handed_in + [user.id]
+      and now == Trip { ..was, handed_in: now.handed_in, changed_at: tx.now }
+  }
+
+  claim if succeeds {
+    db.trips.differs_only_at((old db).trips, id)
+      and identical(db, State { ..old db, trips: db.trips, sheets: db.sheets })
+  }
+
   var (trip, seat) = access.trip_to(:hand_in, db, user, id)
   check_sheet(guesses, access.own_bags(db, user, id, seat), trip, seat)
 
@@ -29,6 +72,13 @@ export mutation hand_in(user: User, edit db: State, edit tx: Tx, id: Text, guess
   trip.changed_at = tx.now
   db.sheets.put((id, seat), Private(user.id, Sheet { guesses }))
   db.trips.put(id, trip)
+}
+
+// The trip and the user's seat, if it's under way and they have yet to hand in.
+spec fn still_guessing(db: State, user: User, id: Str) -> (Trip, Int)? {
+  trip = try db.trips.row(id)
+  if trip.departure is none or trip.is_called_off or trip.handed_in.has(user.id) { return none }
+  (trip, try trip.seats.find_where(seat => seat.user_id == user.id))
 }
 
 // The bags that a player has to guess at.
