@@ -11,25 +11,41 @@ import ./codes
 import ./state { Hand, Remark, State }
 import ./trip { Stage, Trip }
 
+pub spec fn is_aboard(db: State, user: User, id: Str) -> Bool {
+  db.trips.row(id) is some(trip) and any seat in trip.seats { seat.user_id == user.id }
+}
+
 // The trips that `user` has a seat on and that haven't ended, with their ids, newest first.
 pub fn current_trips(db: State, user: User) -> List<(Text, Trip)> {
+  claim every listed in result { is_aboard(db, user, listed.0) }
+
   db.trips.all_with_key(it => it.current_player, user.id).reversed().to_list()
 }
 
 // A page of those that have ended. The first cursor is "".
 pub fn past_trips(db: State, user: User, cursor: Str, count: Int) -> store.Page<(Text, Trip)> {
+  claim if succeeds {
+    every listed in result.items { is_aboard(db, user, listed.0) }
+  }
+
   newest_first = db.trips.all_with_key(it => it.past_player, user.id).reversed()
   newest_first.page(cursor, count, (id, trip) => some((copy id, copy trip)))
 }
 
 // Returns a trip and the user's seat on it. A stranger can't tell that it exists.
 pub fn own_trip(db: State, user: User, id: Str) -> (Trip, Int) {
+  claim succeeds == is_aboard(db, user, id)
+
   if db.trips.get(id) is some(trip) and trip.seat_of(user.id) is some(seat) { return (trip, seat) }
   fail calls.not_found("You don't have a seat on that trip.")
 }
 
 // The latest things that were said on one of the user's trips, with their keys, oldest first.
 pub fn latest_remarks(db: State, user: User, id: Str, count: Int) -> List<((Text, Text), Remark)> {
+  claim if succeeds {
+    is_aboard(db, user, id) and every remark in result { remark.0.0 == id }
+  }
+
   _ = own_trip(db, user, id)
   db.remarks.all().under(id).reversed().limit(count).to_list().reversed()
 }

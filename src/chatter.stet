@@ -11,6 +11,8 @@ pub data Line { key id: Text, seat: Int?, name: Text, text: Text }
 const lines_shown = 100
 
 export query lines(user: User, db: State, id: Text) -> List<Line> {
+  claim succeeds == access.is_aboard(db, user, id)
+
   (trip, _) = access.own_trip(db, user, id)
   access.latest_remarks(db, user, id, lines_shown).map(((key, remark)) => Line {
     id: key.1,

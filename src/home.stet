@@ -21,6 +21,10 @@ pub data Overview { current: List<Summary>, past: List<Summary>, older: Text? }
 const page_size = 12
 
 export query overview(user: User, db: State, before: Text?) -> Overview {
+  claim if succeeds {
+    every listed in result.current + result.past { access.is_aboard(db, user, listed.id) }
+  }
+
   past = access.past_trips(db, user, before else "", page_size)
   Overview {
     current: access.current_trips(db, user).map(((id, trip)) => summary(db, user, id, trip)),

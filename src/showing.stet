@@ -26,6 +26,29 @@ pub data TripView {
 }
 
 export query show(user: User, db: State, id: Text) -> TripView {
+  claim succeeds == access.is_aboard(db, user, id)
+
+  // A player is sent the trip as it was saved, and the bags that they were dealt.
+  claim if succeeds and db.trips.row(id) is some(trip) {
+    result.load == trip.departure?.load
+      and result.turns == trip.turns
+      and trip.seats.get(result.my_seat)?.user_id == user.id
+      and result.my_bags == db.bags_of(user.id, id, result.my_seat)
+  }
+
+  // The secrets come out once everyone has handed in, each under its own seat.
+  claim if succeeds and db.trips.row(id) is some(trip) {
+    result.revealed.size == if trip.stage() is :finished { trip.seats.size } else { 0 }
+  }
+
+  claim if succeeds {
+    every seat, secrets in result.revealed {
+      db.hands.row((id, seat)) is some(hand)
+        and secrets.bags == db.bags_of(hand.owner, id, seat)
+        and secrets.guesses == db.guesses_of(hand.owner, id, seat)
+    }
+  }
+
   (saved, my_seat) = access.own_trip(db, user, id)
   TripView {
     id,

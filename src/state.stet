@@ -25,6 +25,18 @@ pub data TripIndexes {
 
 pub TripIndexes is store.Indexes<Text, Trip> {
   fn add_keys(edit self, _id: Text, trip: Trip) {
+    claim every user_id: Text {
+      @current_player.has(user_id)
+        == ((old @current_player).has(user_id)
+          or (not trip.has_ended() and any seat in trip.seats { seat.user_id == user_id }))
+    }
+
+    claim every user_id: Text {
+      @past_player.has(user_id)
+        == ((old @past_player).has(user_id)
+          or (trip.has_ended() and any seat in trip.seats { seat.user_id == user_id }))
+    }
+
     @code.add_unique(trip.code)
     for seat in trip.seats {
       if trip.has_ended() {

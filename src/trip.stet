@@ -43,6 +43,13 @@ pub fn Trip.stage(self) -> Stage {
     every seat in @seats { @handed_in.has(seat.user_id) }
   }
 
+  claim if @departure is not none and not @is_called_off and @turns.size >= 10 {
+    (result is :finished) == every seat in @seats { @handed_in.has(seat.user_id) }
+  }
+
+  claim (result is :called_off) == @is_called_off
+  claim (result is :boarding) == (@departure is none and not @is_called_off)
+
   if @is_called_off { return :called_off }
   if @departure is none { return :boarding }
   if @turns.size < trip_miles { return :driving }
