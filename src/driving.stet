@@ -17,6 +17,22 @@ data Departing { id: Text, deal: Deal }
 
 Departing is backend.Change {
   fn save(self, user: User, edit db: State, edit tx: Tx) {
+    claim succeeds
+      == ((old db).trips.row(@id) is some(was)
+        and was.host_id == user.id
+        and access.is_aboard(old db, user, @id)
+        and was.stage() is :boarding
+        and was.seats.size >= 2)
+
+    // What's saved is the deal that was drawn, and each seat's hand is its own player's.
+    claim if succeeds {
+      db.trips.row(@id) is some(now)
+        and now.departure is some(departure)
+        and departure.load == @deal.load
+        and 0 <= departure.first_seat < now.seats.size
+        and db.hands_on(@id, now.seats) == @deal.hands(now.seats.size)
+    }
+
     var (trip, _) = access.trip_to(:depart, db, user, @id)
     players = trip.seats.size
     if players < min_players { fail calls.invalid("A trip needs at least two players.") }

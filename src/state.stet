@@ -125,6 +125,14 @@ pub State is saved_state.Stored {
       tx.keeps_rule("only the host starts a trip, calls it off or arranges its seats", by_host)
     proved require kept_by_host
 
+    host_aboard = trips.all_changes(before.trips, (_, earlier, later) => {
+      trip = later else return true
+      trip_rules.host_stays_aboard(earlier, trip)
+    })
+
+    kept_host_aboard = tx.keeps_rule("the host has a seat, and keeps it", host_aboard)
+    proved require kept_host_aboard
+
     stays_aboard = all_edits(before, after, trip_rules.departure_is_final)
     kept_stays_aboard =
       tx.keeps_rule("a trip leaves once, with two or more players who then stay", stays_aboard)

@@ -101,6 +101,12 @@ test "only the host starts a trip, calls it off or arranges its seats" {
   expect not may_change(user_id, full, trip => { trip.host_id = "cy" })
 }
 
+test "the host has a seat, and keeps it" {
+  empty = Trip { ..boarding(), code: "222222", seats: [] }
+  expect not is_allowed("ann", current => current.trips.put("2", empty))
+  expect not may_change("ann", boarding(), trip => { _ = trip.seats.remove(0) })
+}
+
 test "a trip leaves once, with two or more players who then stay" {
   alone = Trip { ..boarding(), seats: [seat_for("ann")] }
   expect not may_change("ann", alone, trip => { trip.departure = departure })

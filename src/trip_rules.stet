@@ -24,6 +24,12 @@ pub fn host_is_in_charge(before: Trip, after: Trip, user_id: Str) -> Bool {
     and after.seats.all(seat => seat.user_id == user_id or before.seats.has(seat))
 }
 
+// Nobody else could start the trip or call it off.
+pub fn host_stays_aboard(before: Trip?, after: Trip) -> Bool {
+  after.seat_of(after.host_id) is not none
+    or (before is some(was) and was.seat_of(was.host_id) is none)
+}
+
 pub fn departure_is_final(before: Trip, after: Trip) -> Bool {
   if before.departure is none {
     return after.departure is none or after.seats.size >= min_players
