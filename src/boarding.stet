@@ -42,9 +42,9 @@ export mutation remove_player(_user: User, id: Text, name: Text) -> After<Remova
   After(Removal { id, name, new_code: codes.draw() })
 }
 
-data Removal { id: Text, name: Text, new_code: Text }
+pub type Removal { id: Text, name: Text, new_code: Text }
 
-Removal is backend.Change {
+pub Removal is backend.Change {
   fn save(self, user: User, edit db: State, edit _tx: Tx) {
     var (trip, host_seat) = access.trip_to(:arrange_seats, db, user, @id)
     seat =

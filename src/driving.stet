@@ -13,9 +13,9 @@ export mutation depart(_user: User, id: Text) -> After<Departing, ()> {
   After(Departing { id, deal: Deal.draw() })
 }
 
-data Departing { id: Text, deal: Deal }
+pub type Departing { id: Text, deal: Deal }
 
-Departing is backend.Change {
+pub Departing is backend.Change {
   fn save(self, user: User, edit db: State, edit tx: Tx) {
     claim succeeds
       == ((old db).trips.row(@id) is some(was)
@@ -47,6 +47,13 @@ Departing is backend.Change {
 fn hand_out(edit db: State, id: Str, seats: [Seat], hands: [List<Bag>]) {
   require hands.size == seats.size
   claim db.hands_on(id, seats) == hands
+  claim every key: (Text, Int) {
+    if key.0 == id and 0 <= key.1 < seats.size {
+      db.hands.row(key) == Private(seats[key.1].user_id, Hand { bags: hands[key.1] })
+    } else {
+      db.hands.row(key) == (old db).hands.row(key)
+    }
+  }
 
   for position, seat in seats {
     invariant every done in 0..position { db.bags_of(seats[done].user_id, id, done) == hands[done] }

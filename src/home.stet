@@ -33,7 +33,7 @@ export query overview(user: User, db: State, before: Text?) -> Overview {
   }
 }
 
-fn summary(db: State, user: User, id: Str, trip: Trip) -> Summary {
+pub fn summary(db: State, user: User, id: Str, trip: Trip) -> Summary {
   allowed = access.allowed_actions(trip, user)
   needs_me = allowed.has(:take_turn) or allowed.has(:hand_in)
   status: Text = match trip.stage() {
@@ -42,7 +42,7 @@ fn summary(db: State, user: User, id: Str, trip: Trip) -> Summary {
     :driving => "Mile {trip.turns.size + 1} of {trip_miles}"
     :guessing if needs_me => "Your guesses are due"
     :guessing => "Waiting for guesses"
-    :finished => own_result(db, user, id)
+    :finished => own_result(db, user, id) catch _ { panic("only the user's own trips are listed") }
     :called_off => "Called off"
   }
 

@@ -13,9 +13,13 @@ import server/http
 import server/private_rows
 import server/saved_state
 import ./access
+import ./guessing
+import ./home
 import ./people
+import ./robots
 import ./routes
 import ./secrecy
+import ./showing
 import ./state { database }
 
 // Nothing else can look inside a player's hand or their sheet of guesses.
@@ -25,6 +29,13 @@ claim never uses private_rows.read_as except [
   access.unseal,
   state.State.rules,
 ]
+
+claim never uses private_rows.Private.read_for_index
+
+// Only these use a hand or a sheet at all. Give any that you add a proof in secrecy.stet.
+claim never uses access.own except [showing.show, guessing.pencil_in, guessing.hand_in]
+claim never uses access.unseal except [showing.show, home.summary]
+claim never uses access.actors_bags except [robots.act_with_luck]
 
 fn main() {
   system.private_file_modes()  // so that this machine's other users can't read what it saves

@@ -39,13 +39,16 @@ pub fn add_job(edit router: backend.Router) {
 
 // Takes a turn or hands in guesses, as the robot that `tx` is for.
 fn act(edit db: State, tx: Tx, id: Str) {
+  // Anyone who knew the seed could try each possible hand against what the robot then does.
+  act_with_luck(edit db, tx, id, seed: Random.bytes(8).load_le64(0))
+}
+
+pub fn act_with_luck(edit db: State, tx: Tx, id: Str, seed: u64) {
   var trip = db.trips.get(id) else panic("a trip that's due is there")
   seat = trip.seat_of(tx.user_id) else panic("the robot has a seat")
   hand = db.hands.get((id, seat)) else panic("every seat was dealt a hand")
   bags = access.actors_bags(tx, hand) else panic("that hand is the robot's")
-
-  // Anyone who knew the seed could try each possible hand against what the robot then does.
-  var rng = random.new(Random.bytes(8).load_le64(0))
+  var rng = random.new(seed)
 
   if trip.stage() is :driving {
     trip.turns.push(tactics.choose_turn(trip.rack(), bags, edit rng))

@@ -2,20 +2,29 @@
 // player's bags and guesses for any others, and claims that the call then ends in the same way.
 import server/backend { Tx, User }
 import server/private_rows { Private }
-import ../share/game { Guess }
+import ../share/game { Guess, Turn }
+import ./access
+import ./account
+import ./boarding { Removal }
+import ./chatter
+import ./driving { Departing }
 import ./guessing
+import ./home
+import ./robots
 import ./showing
-import ./state { Hand, Sheet, State }
+import ./state { Hand, RemarkText, Sheet, State }
+import ./trip { Trip }
+import ./trips { Plan, Sequel }
 
 // Other bags and guesses for one seat of one trip.
 pub data Swap { id: Text, seat: Int, hand: Private<Hand>, sheet: Private<Sheet> }
 
 // Whether the swap is of someone else's secrets, on a trip where someone has yet to hand in.
-fn Swap.is_hidden_from(self, user: User, db: State) -> Bool {
-  @hand.owner != user.id
-    and @sheet.owner != user.id
-    and db.hands.get((@id, @seat))?.owner != user.id
-    and db.sheets.get((@id, @seat))?.owner != user.id
+fn Swap.is_hidden_from(self, user_id: Str, db: State) -> Bool {
+  @hand.owner != user_id
+    and @sheet.owner != user_id
+    and db.hands.get((@id, @seat))?.owner != user_id
+    and db.sheets.get((@id, @seat))?.owner != user_id
     and db.trips.get(@id) is some(trip)
     and trip.seats.any(seat => not trip.handed_in.has(seat.user_id))
 }
@@ -31,50 +40,237 @@ fn outcome<T, E>(call: fn() -> T fails E) -> Outcome<T, E> {
   :replied(call() catch failure { return :refused(failure) })
 }
 
-pub fn the_screen_tells_nothing(edit db: State, user: User, swap: Swap) -> ProofOnly<Bool>
+// ## Queries
+
+pub fn the_screen_tells_nothing(edit db: State, user: User, swap: Swap, id: Text) -> ProofOnly<Bool>
     fails nothing {
   claim result
 
-  if not swap.is_hidden_from(user, db) { return proof_only(true) }
-  before = outcome(() => showing.show(user, db, swap.id))
+  if not swap.is_hidden_from(user.id, db) { return proof_only(true) }
+  before = outcome(() => showing.show(user, db, id))
   swap.make(edit db)
-  after = outcome(() => showing.show(user, db, swap.id))
+  after = outcome(() => showing.show(user, db, id))
   proof_only(identical(before, after))
 }
 
-pub fn a_trial_guess_tells_nothing(
+pub fn the_home_screen_tells_nothing(
   edit db: State,
   user: User,
   swap: Swap,
+  cursor: Text?,
+) -> ProofOnly<Bool> fails nothing {
+  claim result
+
+  if not swap.is_hidden_from(user.id, db) { return proof_only(true) }
+  before = outcome(() => home.overview(user, db, cursor))
+  swap.make(edit db)
+  prove every id: Text, trip: Trip {
+    if access.is_aboard(db, user, id)
+        and home.summary(db, user, id, trip) returns now
+        and home.summary(old db, user, id, trip) returns was {
+      identical(was, now)
+    }
+  }
+
+  prove identical(access.current_trips(db, user), access.current_trips(old db, user))
+  prove if access.past_trips(db, user, cursor else "", 12) returns a
+      and access.past_trips(old db, user, cursor else "", 12) returns b {
+    identical(a, b)
+  }
+
+  after = outcome(() => home.overview(user, db, cursor))
+  proof_only(identical(before, after))
+}
+
+pub fn the_chatter_tells_nothing(
+  edit db: State,
+  user: User,
+  swap: Swap,
+  id: Text,
+) -> ProofOnly<Bool> fails nothing {
+  claim result
+
+  if not swap.is_hidden_from(user.id, db) { return proof_only(true) }
+  before = outcome(() => chatter.lines(user, db, id))
+  swap.make(edit db)
+  after = outcome(() => chatter.lines(user, db, id))
+  proof_only(identical(before, after))
+}
+
+pub fn an_invitation_tells_nothing(
+  edit db: State,
+  user: User,
+  swap: Swap,
+  code: Text,
+) -> ProofOnly<Bool> fails nothing {
+  claim result
+
+  if not swap.is_hidden_from(user.id, db) { return proof_only(true) }
+  before = outcome(() => boarding.invitation(user, db, code))
+  swap.make(edit db)
+  after = outcome(() => boarding.invitation(user, db, code))
+  proof_only(identical(before, after))
+}
+
+// ## Mutations
+
+// A Tx can't be copied, so each run has its own.
+pub type Trial { db: State, swap: Swap, tx: Tx, same_tx: Tx }
+
+// Whether `change` ends in the same way with the swap as without it. It has to save the same rows
+// too, or it could copy a secret to where a later query would show it.
+fn Trial.tells_nothing<T, E>(
+  edit self,
+  user: User,
+  change: fn(edit State, edit Tx) -> T fails E,
+) -> ProofOnly<Bool> fails nothing {
+  if not @swap.is_hidden_from(user.id, @db) { return proof_only(true) }
+  spec start_alike = identical(@tx, @same_tx)
+  var swapped = copy @db
+
+  // allow(lost-edit): the copy is only there to be compared.
+  @swap.make(edit swapped)
+  before = outcome(() => change(edit @db, edit @tx))
+  after = outcome(() => change(edit swapped, edit @same_tx))
+  proof_only(
+    if start_alike {
+      identical(before, after) and @swap.is_all_that_differs(@db, swapped)
+    }
+  )
+}
+
+pub fn planning_tells_nothing(edit trial: Trial, user: User, plan: Plan) -> ProofOnly<Bool>
+    fails nothing {
+  claim result
+
+  trial.tells_nothing(user, (db, tx) => plan.save(user, edit db, edit tx))
+}
+
+pub fn going_again_tells_nothing(edit trial: Trial, user: User, sequel: Sequel) -> ProofOnly<Bool>
+    fails nothing {
+  claim result
+
+  trial.tells_nothing(user, (db, tx) => sequel.save(user, edit db, edit tx))
+}
+
+pub fn taking_a_seat_tells_nothing(edit trial: Trial, user: User, code: Text) -> ProofOnly<Bool>
+    fails nothing {
+  claim result
+
+  trial.tells_nothing(user, (db, _) => boarding.take_seat(user, edit db, code))
+}
+
+pub fn leaving_tells_nothing(edit trial: Trial, user: User, id: Text) -> ProofOnly<Bool>
+    fails nothing {
+  claim result
+
+  trial.tells_nothing(user, (db, _) => boarding.give_up_seat(user, edit db, id))
+}
+
+pub fn a_removal_tells_nothing(edit trial: Trial, user: User, removal: Removal) -> ProofOnly<Bool>
+    fails nothing {
+  claim result
+
+  trial.tells_nothing(user, (db, tx) => removal.save(user, edit db, edit tx))
+}
+
+pub fn adding_a_robot_tells_nothing(edit trial: Trial, user: User, id: Text) -> ProofOnly<Bool>
+    fails nothing {
+  claim result
+
+  trial.tells_nothing(user, (db, _) => robots.add(user, edit db, id))
+}
+
+pub fn setting_off_tells_nothing(
+  edit trial: Trial,
+  user: User,
+  departing: Departing,
+) -> ProofOnly<Bool> fails nothing {
+  claim result
+
+  trial.tells_nothing(user, (db, tx) => departing.save(user, edit db, edit tx))
+}
+
+pub fn a_turn_tells_nothing(
+  edit trial: Trial,
+  user: User,
+  id: Text,
+  mile: Int,
+  turn: Turn,
+) -> ProofOnly<Bool> fails nothing {
+  claim result
+
+  trial.tells_nothing(user, (db, tx) => driving.take_turn(user, edit db, edit tx, id, mile, turn))
+}
+
+pub fn calling_off_tells_nothing(edit trial: Trial, user: User, id: Text) -> ProofOnly<Bool>
+    fails nothing {
+  claim result
+
+  trial.tells_nothing(user, (db, _) => driving.call_off(user, edit db, id))
+}
+
+pub fn a_remark_tells_nothing(
+  edit trial: Trial,
+  user: User,
+  id: Text,
+  text: RemarkText,
+) -> ProofOnly<Bool> fails nothing {
+  claim result
+
+  trial.tells_nothing(user, (db, tx) => chatter.say(user, edit db, edit tx, id, text))
+}
+
+pub fn a_trial_guess_tells_nothing(
+  edit trial: Trial,
+  user: User,
+  id: Text,
   guess: Guess,
 ) -> ProofOnly<Bool> fails nothing {
   claim result
 
-  if not swap.is_hidden_from(user, db) { return proof_only(true) }
-  var swapped = copy db
-
-  // allow(lost-edit): only how the call ends is compared.
-  swap.make(edit swapped)
-  before = outcome(() => guessing.pencil_in(user, edit db, swap.id, guess))
-  after = outcome(() => guessing.pencil_in(user, edit swapped, swap.id, guess))
-  proof_only(identical(before, after))
+  trial.tells_nothing(user, (db, _) => guessing.pencil_in(user, edit db, id, guess))
 }
 
 pub fn handing_in_tells_nothing(
-  edit db: State,
-  edit tx: Tx,
+  edit trial: Trial,
   user: User,
-  swap: Swap,
+  id: Text,
   guesses: List<Guess>,
 ) -> ProofOnly<Bool> fails nothing {
   claim result
 
-  if not swap.is_hidden_from(user, db) { return proof_only(true) }
+  trial.tells_nothing(user, (db, tx) => guessing.hand_in(user, edit db, edit tx, id, guesses))
+}
+
+// ## Robots
+
+// A robot with the same luck plays the same way, whatever anyone else's secrets are.
+pub fn a_robot_does_not_peek(
+  edit db: State,
+  tx: Tx,
+  swap: Swap,
+  id: Text,
+  seed: u64,
+) -> ProofOnly<Bool> fails nothing {
+  claim result
+
+  if not swap.is_hidden_from(tx.user_id, db) { return proof_only(true) }
   var swapped = copy db
 
-  // allow(lost-edit): only how the call ends is compared.
+  // allow(lost-edit): the copy is only there to be compared.
   swap.make(edit swapped)
-  before = outcome(() => guessing.hand_in(user, edit db, edit tx, swap.id, guesses))
-  after = outcome(() => guessing.hand_in(user, edit swapped, edit tx, swap.id, guesses))
-  proof_only(identical(before, after))
+  robots.act_with_luck(edit db, tx, id, seed)
+  robots.act_with_luck(edit swapped, tx, id, seed)
+  proof_only(swap.is_all_that_differs(db, swapped))
+}
+
+spec fn Swap.is_all_that_differs(self, db: State, swapped: State) -> Bool {
+  identical(db, State { ..swapped, trips: db.trips, hands: db.hands, sheets: db.sheets })
+    and (every id: Text { db.trips.row(id) == swapped.trips.row(id) })
+    and every key: (Text, Int) {
+      key == (@id, @seat)
+        or (identical(db.hands.row(key), swapped.hands.row(key))
+          and identical(db.sheets.row(key), swapped.sheets.row(key)))
+    }
 }

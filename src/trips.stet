@@ -12,9 +12,9 @@ export mutation plan(_user: User, title: Title) -> After<Plan, Text> {
   After(Plan { title, code: codes.draw() })
 }
 
-data Plan { title: Title, code: Text }
+pub type Plan { title: Title, code: Text }
 
-Plan is backend.Change {
+pub Plan is backend.Change {
   fn save(self, user: User, edit db: State, edit tx: Tx) -> Text {
     add_trip(edit db, edit tx, user, @title, @code, robots: [])
   }
@@ -29,13 +29,17 @@ fn add_trip(
   robots: [Seat],
 ) -> Text {
   codes.check_unused(db, code)
-  var trip = Trip { title, host_id: host.id, code, changed_at: tx.now, seats: [] }
-  trip.add_seat(host.id, account.name_of(db, host.id))
-  for robot in robots { trip.add_seat(robot.user_id, robot.name) }
-
   id = tx.new_id()
-  db.trips.insert(id, trip)
+  host_seat = Seat { user_id: host.id, name: account.name_of(db, host.id) }
+  db.trips.insert(id, new_trip(title, code, tx.now, host_seat, robots))
   id
+}
+
+fn new_trip(title: Title, code: Str, now: Moment, host: Seat, robots: [Seat]) -> Trip {
+  var trip = Trip { title, host_id: host.user_id, code, changed_at: now, seats: [] }
+  trip.add_seat(host.user_id, host.name)
+  for robot in robots { trip.add_seat(robot.user_id, robot.name) }
+  trip
 }
 
 // Returns the next trip's id. The first player to ask hosts it, and the others take their seats.
@@ -43,9 +47,9 @@ export mutation go_again(_user: User, id: Text) -> After<Sequel, Text> {
   After(Sequel { id, code: codes.draw() })
 }
 
-data Sequel { id: Text, code: Text }
+pub type Sequel { id: Text, code: Text }
 
-Sequel is backend.Change {
+pub Sequel is backend.Change {
   fn save(self, user: User, edit db: State, edit tx: Tx) -> Text {
     (last, _) = access.trip_to(:go_again, db, user, @id)
     if access.sequel(db, user, @id) is some(next) {
