@@ -5,6 +5,7 @@ import server/two_worlds
 import ./account { joined, signed_in }
 import ./boarding
 import ./chatter
+import ./deal { Dice, LoadedDice }
 import ./driving
 import ./guessing
 import ./main { play }
@@ -14,15 +15,13 @@ import ./people { invited }
 
 // This fails if a user can see or change what's another's, or use what's only for staff. It finds
 // each export by itself. A trip's code is meant to work for whoever has it.
-test "each route keeps users apart" with scenarios {
+test "each route keeps users apart" with scenarios, Dice = LoadedDice { seed: 1 } {
   set_time_limit(5m)
   access_test.run(play, set_up_users, [
     :shared("/_calls/account/join"),
     :shared("/_calls/reset/*"),
     :shared_input("/_calls/boarding/invitation", "code"),
     :shared_input("/_calls/boarding/take_seat", "code"),
-    // Who goes first is random, so this test can't repeat a turn. The next one covers it.
-    :untested("/_calls/driving/take_turn"),
   ])
 }
 
@@ -47,7 +46,7 @@ test "neither a stranger nor an admin can play on someone else's trip" with scen
 
 test "no request breaks a rule" (seed: request_search.Seed) with scenarios {
   set_time_limit(10m)
-  request_search.run(play, seed, set_up_users)
+  with Dice = LoadedDice { seed: Int(seed) } { request_search.run(play, seed, set_up_users) }
 }
 
 // Each of the next three plays a scene twice, changing only a secret, and fails if any route then

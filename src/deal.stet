@@ -8,6 +8,22 @@ const exposed_rows = 3
 // Every possible number of players divides this, so each player is as likely to go first.
 const lot_count = 60
 
+// A deal's random numbers. They have a port of their own, so that a test can fix the deal and leave
+// codes and sessions random.
+pub port Dice {
+  below(limit: Int) -> Int
+    require limit > 0
+    guarded claim 0 <= result < limit
+}
+
+type FairDice {}
+
+FairDice is Dice {
+  fn below(self, limit: Int) -> Int { Random.below(limit) }
+}
+
+default Dice = FairDice {}
+
 // All the luck in a trip. It's drawn before the transaction, so it suits any number of players.
 pub type Deal { pub readonly load: Load, exposed: List<Bag>, buried: List<Bag>, lot: Int }
   claim every bag: Bag { @load.count_of(bag) == 1 }
@@ -36,7 +52,7 @@ pub fn Deal.draw() -> Deal {
     prove load[..top] == load[..bottom] + load[bottom..top - 3] + load[top - 3..top]
   }
 
-  Deal { load, exposed: shuffled(exposed), buried: shuffled(buried), lot: Random.below(lot_count) }
+  Deal { load, exposed: shuffled(exposed), buried: shuffled(buried), lot: Dice.below(lot_count) }
 }
 
 // This doesn't use a seeded generator, since the load, which everyone sees, could give its seed
@@ -45,7 +61,7 @@ fn shuffled(bags: [Bag]) -> List<Bag> {
   claim is_permutation(result, bags)
 
   var order = bags.list()
-  for last in reverse 1..order.size { order.swap(last, Random.below(last + 1)) }
+  for last in reverse 1..order.size { order.swap(last, Dice.below(last + 1)) }
   order
 }
 

@@ -1,3 +1,15 @@
+import random
+
+// With these, every trip gets the same deal, so a turn or a sheet that worked once can be replayed.
+pub data LoadedDice { seed: Int }
+
+pub LoadedDice is Dice {
+  fn below(self, limit: Int) -> Int {
+    var rng = random.stream(@seed, limit)
+    rng.below(limit)
+  }
+}
+
 test "players get equal shares, equally exposed, and no bag has two owners" {
   (players, owned, exposed) = each((2, 9, 4), (3, 7, 3), (4, 5, 2), (5, 4, 2))
   for _ in 0..20 {
