@@ -1,15 +1,15 @@
 import server/access_test { Customer }
 import server/request_search
-import server/scenarios { TestClient, anonymous }
+import server/scenarios { Reply, TestClient, anonymous }
 import server/two_worlds
 import ./account { joined, signed_in }
 import ./boarding
 import ./chatter
-import ./deal { Dice, LoadedDice }
+import ./deal { Dice, LoadedDice, fix_next_deal }
 import ./driving
 import ./guessing
 import ./main { play }
-import ./parties { Party, arrived, departed }
+import ./parties { Party, arrived, boarded, departed }
 import ./trips
 import ./people { invited }
 
@@ -49,8 +49,31 @@ test "no request breaks a rule" (seed: request_search.Seed) with scenarios {
   with Dice = LoadedDice { seed: Int(seed) } { request_search.run(play, seed, set_up_users) }
 }
 
-// Each of the next three plays a scene twice, changing only a secret, and fails if any route then
+// Each of the next four plays a scene twice, changing only a secret, and fails if any route then
 // sends an outsider something different.
+test "nobody can tell who owns a bag that isn't theirs" with scenarios {
+  set_time_limit(5m)
+  (miles, handed_in, is_called_off) = each((6, 0, false), (10, 2, false), (10, 2, true))
+  two_worlds.run(play, worlds => {
+    party = boarded(["ann", "bo", "cy"])
+    (ann, bo) = (party.players[0], party.players[1])
+    _ = worlds.secretly_either(
+      owner: bo,
+      outsiders: [ann, signed_in("admin")],
+      () => set_off(party, is_traded: false),
+      () => set_off(party, is_traded: true),
+    )
+
+    party.drive_through(miles)
+    for guess in party.sheet_naming(0, :player(1)) {
+      ann.send(Server.guessing.pencil_in(party.id, guess))
+    }
+
+    for seat in 0..handed_in { party.hand_in(seat, :player(2)) }
+    if is_called_off { ann.send(Server.driving.call_off(party.id)) }
+  })
+}
+
 test "nobody can tell that a player has a hunch" with scenarios {
   set_time_limit(5m)
   two_worlds.run(play, worlds => {
@@ -95,6 +118,11 @@ test "only staff can tell what a member's email address is" with scenarios {
       () => admin.post_call(Server.people.invite("Ann", "amy@example.com", :member)),
     )
   })
+}
+
+fn set_off(party: Party, is_traded: Bool) -> Reply {
+  fix_next_deal(is_traded)
+  party.players[0].post_call(Server.driving.depart(party.id))
 }
 
 // List what a lower role may use after `except`, so that a route that's added later is refused too.

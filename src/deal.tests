@@ -10,6 +10,20 @@ pub LoadedDice is Dice {
   }
 }
 
+// Fixes the next deal, for three players. `is_traded` changes who owns the second and third seats'
+// bags and the hitchhiker's. The load, the first seat's bags and who goes first stay the same.
+pub fn fix_next_deal(is_traded: Bool) {
+  fix_shuffle(28, kept: 28)
+  fix_shuffle(12, kept: if is_traded { 3 } else { 12 })
+  fix_shuffle(16, kept: if is_traded { 4 } else { 16 })
+  Dice.below.answer_next(0)
+}
+
+// The shuffle leaves its first `kept` bags where they are, and reverses the rest.
+fn fix_shuffle(size: Int, kept: Int) {
+  for last in reverse 1..size { Dice.below.answer_next(min(last, kept + size - 1 - last)) }
+}
+
 test "players get equal shares, equally exposed, and no bag has two owners" {
   (players, owned, exposed) = each((2, 9, 4), (3, 7, 3), (4, 5, 2), (5, 4, 2))
   for _ in 0..20 {
