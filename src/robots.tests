@@ -61,6 +61,19 @@ test "a robot's turn can't be taken for it, and is still played after a restart"
   })
 }
 
+test "a robot waits four seconds before its turn" with scenarios {
+  play(() => {
+    party = with_robots(1)
+    wait(10s)
+    mile = party.seen_by(0).turns.size + 1
+    party.players[0].send(party.turn_call(mile))
+    wait(3.8s)
+    expect party.seen_by(0).turns.size == mile
+    wait(1s)
+    expect party.seen_by(0).turns.size == mile + 1
+  })
+}
+
 test "the host fills the empty seats with robots, and can take one out" with scenarios, test_tabs {
   play(() => {
     party = boarded(["ann", "bo"])

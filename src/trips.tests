@@ -2,6 +2,8 @@ import tasks
 import test_tabs { css, open_tab }
 import server/scenarios { becomes_true }
 import ./account { join_by_form, joined }
+import ./boarding
+import ./driving
 import ./main { play }
 import ./parties { Party, arrived, finished }
 
@@ -52,5 +54,25 @@ test "players who all go again at once end up in one van, but not before the end
 
     ids = tasks.map_index(3, seat => party.players[seat].send(again))
     expect ids.all(id => id == ids[0]) and Party { ..party, id: ids[0] }.names().size == 3
+  })
+}
+
+test "going again doesn't get round a removal, or onto a van that has left" with scenarios {
+  is_removed = each(true, false)
+  play(() => {
+    party = finished(["ann", "bo", "cy"])
+    (ann, bo, cy, again) =
+      (party.players[0], party.players[1], party.players[2], Server.trips.go_again(party.id))
+    next = Party { ..party, id: ann.send(again) }
+    expect bo.send(again) == next.id
+    if is_removed {
+      expect cy.send(again) == next.id
+      ann.send(Server.boarding.remove_player(next.id, "cy"))
+    } else {
+      ann.send(Server.driving.depart(next.id))
+    }
+
+    expect Party { id: cy.send(again), players: [cy] }.names() == ["cy"]
+    expect next.names() == ["ann", "bo"]
   })
 }
