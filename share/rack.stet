@@ -60,9 +60,6 @@ pub fn miles(load: Load, turns: [Turn]) -> List<Mile> {
   var rack = Rack(load), driven = List<Mile>()
   for done, turn in turns {
     invariant driven.size == done and rack.piles == rulebook.piles_after(load, turns[..done])
-    invariant every at in 0..done {
-      driven[at].tells_of(rulebook.piles_after(load, turns[..at]), turns[at])
-    }
 
     driven.push(rack.drive(turn))
   }

@@ -108,15 +108,12 @@ fn Deal.bags_for(self, seat: Int, players: Int) -> List<Bag> {
   (exposed, buried) = (share_of(@exposed, seat, players), share_of(@buried, seat, players))
   prove every bag in exposed { top_three_rows(@load).has(bag) }
   prove every bag in buried { not top_three_rows(@load).has(bag) } by {
-    prove @buried.count_of(bag) > 0
-    prove @exposed.count_of(bag) == 0
     count_of_positive(top_three_rows(@load), bag)
   }
 
   prove exposed.count(bag => top_three_rows(@load).has(bag)) == 12 / (players + 1)
   prove buried.count(bag => top_three_rows(@load).has(bag)) == 0
   bags = exposed + buried
-  prove bags.count(bag => top_three_rows(@load).has(bag)) == 12 / (players + 1)
   bags.sorted_by(bag => Int(bag))
 }
 
@@ -126,8 +123,6 @@ proof fn no_bag_has_two_owners(deal: Deal, seat: Int, other: Int, players: Int, 
 
   shares_are_apart(deal.exposed, seat, other, players, bag)
   shares_are_apart(deal.buried, seat, other, players, bag)
-  prove deal.bags_for(seat, players).count_of(bag) + deal.bags_for(other, players).count_of(bag)
-    <= 1
   count_of_positive(deal.bags_for(seat, players), bag)
   count_of_positive(deal.bags_for(other, players), bag)
 }

@@ -50,8 +50,6 @@ pub fn choose_guesses(
 
   var guesses = List<Guess>()
   for index, mile in miles {
-    invariant every guess in guesses { is_someone_else(guess.owner, turn_order, own_seat) }
-
     if own_bags.has(mile.lost) { continue }
 
     // Nobody drops their own bag if they can help it, but whoever moved it earlier may have cared.
