@@ -19,6 +19,7 @@
 
 ### The trip
 - A trip leaves with two to five players. Nobody has two seats, and nobody is given one without asking for it.
+- A trip leaves with each bag loaded once, and with a hand for every seat. No bag has two owners.
 - Once a trip has left, its players, their order and the owners of its bags never change.
 - Nobody takes another person's turn, and a turn is never changed or taken back.
 - A turn moves one top bag to another pile, and puts the only strap on one pile.
@@ -30,7 +31,8 @@
 ### Secrets
 - Until everyone's final guesses are in, nobody is shown who owns a bag that isn't theirs, even one that has fallen. Nor are they shown another player's guesses, or any score.
 - Nobody writes or hands in another person's guesses.
-- Guesses are handed in only after the tenth mile, and can't be changed afterward.
+- Guesses are handed in only after the tenth mile, as a whole sheet, and can't be changed afterward. That goes for a robot too.
+- A robot's luck is secret: it doesn't come from anything that a player is sent.
 
 ## Other rules
 - Everyone is dealt as many bags as each other player, and as many in the top three rows, where most of the danger is.

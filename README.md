@@ -13,17 +13,35 @@ It needs no settings. Create an account with the code that the server prints in 
 Staff invite and disable members, and admins give roles and can demote or disable each other. Neither can see a trip that they aren't on.
 
 ## What's proved
-- **The bump** (share/rack.stet). Every legal turn moves one top bag, and then exactly one bag falls: the top one of the tallest unstrapped pile, and the rearmost in a tie. There's always one to take. The strapped pile loses nothing to it, and no bag vanishes or is doubled.
-- **How a trip may change** (src/state.stet), for every mutation and for the robots. Each player takes only their own turns, which go round the seats and are never undone. Once the van leaves, its players and their bags are fixed. Each player writes only their own guesses, hands them in after the tenth mile, and can't then change them. Only the host starts a trip, calls it off or removes someone. These are also checked on every write. That a fair request is accepted, and saved as it was sent, is only tested.
-- **The secrets** (src/access.stet, src/secrecy.stet). Another player's saved bags and guesses can only be opened for someone on that trip, once everyone on it has handed in. Until then, swapping them changes neither the reply that shows you the trip, nor whether a guess of yours is refused.
+- **The bump** (share/rack.stet, share/rulebook.stet). Every legal turn moves one top bag, and then exactly one bag falls: the top one of the tallest unstrapped pile, and the rearmost in a tie. There's always one to take. The strapped pile loses nothing to it, and no bag vanishes or is doubled. The piles, the lost bags and the log follow that rule for a whole trip.
+- **The deal** (src/deal.stet, src/driving.stet). A trip leaves with each bag loaded once. Every seat gets a hand, no bag has two owners, and all get as many bags, and as many in the top three rows.
+- **The scores** (share/scoring.stet). You get two points for each of your bags that wasn't lost, and one for each other lost bag whose owner you named. Your place is one more than the number who beat you, so ties share a place and someone always wins.
+- **How a trip may change** (src/state.stet), for every mutation and for the robots. Each player takes only their own turns, which go round the seats and are never undone. Once the van leaves, its players and their bags are fixed. Each player writes only their own guesses, hands in a whole, valid sheet after the tenth mile, and can't then change it. Only the host starts a trip, calls it off or removes someone, and the host keeps their seat. Only a trip's players talk on it. These are also checked on every write.
+- **Fair requests** (src/driving.stet, src/guessing.stet). Setting off, a turn, a guess and a sheet are each accepted exactly when they're legal. The last three are saved as they were sent.
+- **Who sees a trip** (src/showing.stet, src/chatter.stet, src/home.stet). Its screen and its chatter are sent to its players and nobody else, and your home screen lists no one else's trips. You're sent the saved load and turns and your own bags, and everyone's bags and guesses once all have handed in.
+- **The secrets** (src/access.stet, src/secrecy.stet). Another player's saved bags and guesses can only be opened for someone on that trip, once everyone on it has handed in. Until then, swapping them changes no reply or refusal that the game sends you, and nothing that your requests save. Nor does it change what a robot does with the same luck.
 
-The proofs take Stet's store and sign-in on trust. Whoever runs the server can read its data files.
+### Where the proofs stop
+- They take Stet's store, sign-in and random numbers on trust. Whoever runs the server can read its data files.
+- Apart from the bump's, they say nothing of a request that panics. None says how long a reply takes.
+- The store's rules are about changes, so trips that were saved before a rule was added aren't checked against it.
+- The count of right guesses supposes that no bag has two owners, and that no sheet has a bag twice. Each of those is proved by itself, but no one claim runs from the deal to the scoreboard.
+- src/secrecy.stet names the game's exports one by one, and leaves out those for accounts. A new export isn't covered until it's added there, though the compiler won't let it open a hand or a sheet by itself until src/main.stet lists it.
+- How someone plays can still hint at their bags, and that goes for a robot too. That's the game.
 
 ## What's only tested
-The scores, the fairness of the deal, keeping strangers out of a trip and its chatter, how robots play, and all that the page shows. The tests also cover old screens, simultaneous requests, lost replies, crashes and restarts. The animations have no tests.
+- That the shuffle can give any bag to anyone, and that a robot's luck doesn't come from the time. Nothing measures whether the shuffle is even.
+- That a fair request to plan, join, leave or call off a trip, arrange its seats, talk or go again is accepted.
+- That the home screen lists all of your trips, and the status and result that it gives for each.
+- How well robots play, and that they do play when they're due.
+- That the exports for accounts give away no secret. Scenes are played twice, with different owners or guesses, and the replies are compared. They don't reach the export that resets a password.
+- All that the page shows, which is also compared with a plain model over whole trips. The animations have no tests.
+- Old screens, simultaneous requests, lost replies, crashes and restarts.
+
+That only staff can set someone else's name is checked on every write, and isn't proved.
 
 ## Where things are
-- share/ has the game itself, which both sides use: its terms, the roof rack and the scoring.
+- share/ has the game itself, which both sides use: its terms, the roof rack and the scoring. Its rulebook.stet is only for proofs.
 - src/ is the server. Start at trip.stet and state.stet, which have the data and its rules, and access.stet, which says who may see and do what.
 - site/ is the page. site/src/trip_screen.stet puts a trip together.
 

@@ -168,7 +168,7 @@ pub fn revealed_secrets(db: State, user: User, id: Str) -> List<Secrets> {
   })
 }
 
-// This is the only way to another player's hand or sheet.
+// This is an export's only way to another player's hand or sheet.
 pub fn unseal(db: State, user: User, id: Str, seat: Int) -> Secrets? {
   claim if result is not none {
     db.trips.row(id) is some(saved)

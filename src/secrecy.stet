@@ -64,6 +64,8 @@ pub fn the_home_screen_tells_nothing(
   if not swap.is_hidden_from(user.id, db) { return proof_only(true) }
   before = outcome(() => home.overview(user, db, cursor))
   swap.make(edit db)
+
+  // The same trips are listed, and each has the same summary.
   prove every id: Text, trip: Trip {
     if access.is_aboard(db, user, id)
         and home.summary(db, user, id, trip) returns now
