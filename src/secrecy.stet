@@ -4,7 +4,6 @@ import server/backend { Tx, User }
 import server/private_rows { Private }
 import ../share/game { Guess, Turn }
 import ./access
-import ./account
 import ./boarding { Removal }
 import ./chatter
 import ./driving { Departing }
