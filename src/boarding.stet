@@ -3,7 +3,7 @@ import calls
 import server/backend { After, Tx, User }
 import ./access
 import ./account
-import ./codes
+import ./codes { NewCode }
 import ./state { State }
 
 // `trip_id` is only given to someone who already has a seat.
@@ -42,7 +42,7 @@ export mutation remove_player(_user: User, id: Text, name: Text) -> After<Remova
   After(Removal { id, name, new_code: codes.draw() })
 }
 
-pub type Removal { id: Text, name: Text, new_code: Text }
+pub type Removal { id: Text, name: Text, new_code: NewCode }
 
 pub Removal is backend.Change {
   fn save(self, user: User, edit db: State, edit _tx: Tx) {

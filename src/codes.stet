@@ -1,12 +1,15 @@
 // The code that lets someone take a seat. It's short enough to read out across a room.
 import calls
 import ./state { State }
+import ./trip_rules
 
 // There are no vowels, so that a code spells nothing, and no 0, 1 or L, which are easily misread.
 const alphabet = "23456789BCDFGHJKMNPQRSTVWXYZ"
 const length = 6
 
-pub fn draw() -> Text {
+pub type NewCode = Text where trip_rules.is_too_long_to_guess(it)
+
+pub fn draw() -> NewCode {
   var code = ""
   for _ in 0..length { code.push(alphabet[Random.below(alphabet.size)]) }
   code

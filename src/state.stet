@@ -114,6 +114,14 @@ pub State is saved_state.Stored {
       tx.keeps_rule("a trip begins with no person but its host, and is never deleted", begins_fresh)
     proved require kept_begins_fresh
 
+    long_code = trips.all_new_values(
+      before.trips,
+      trip => trip.code,
+      code => trip_rules.is_too_long_to_guess(code),
+    )
+    kept_long_code = tx.keeps_rule("a trip's new code is too long to guess", long_code)
+    proved require kept_long_code
+
     asked_for =
       all_edits(before, after, (was, now) => trip_rules.seats_are_asked_for(was, now, tx.user_id))
     kept_asked_for = tx.keeps_rule("nobody is given a seat without asking for it", asked_for)

@@ -73,7 +73,7 @@ test "only staff can set someone else's name" {
 }
 
 test "a trip begins with no person but its host, and is never deleted" {
-  anns = Trip { ..boarding(), code: "222222", seats: [seat_for("ann")] }
+  anns = Trip { ..boarding(), code: "222222222222", seats: [seat_for("ann")] }
   expect is_allowed("ann", current => current.trips.put("2", anns))
   expect not is_allowed("bo", current => current.trips.put("2", anns))
   expect not is_allowed("ann", current => {
@@ -81,8 +81,20 @@ test "a trip begins with no person but its host, and is never deleted" {
     deal(edit current, "2", anns)
   })
 
-  expect not is_allowed("ann", current => current.trips.put("2", Trip { ..boarding(), code: "2" }))
+  expect not is_allowed("ann", current => current.trips.put("2", Trip {
+    ..boarding(),
+    code: anns.code,
+  }))
+
   expect not is_allowed("ann", current => current.trips.remove("1"))
+}
+
+test "a trip's new code is too long to guess, though an older trip may keep a short one" {
+  (code, is_long) = each(("22222222222", false), ("222222222222", true))
+  anns = Trip { ..boarding(), code, seats: [seat_for("ann")] }
+  expect is_allowed("ann", current => current.trips.put("2", anns)) == is_long
+  expect may_change("ann", boarding(), trip => { trip.code = code }) == is_long
+  expect may_change("ann", boarding(), trip => { trip.is_called_off = true })
 }
 
 test "nobody is given a seat without asking for it" {
@@ -102,7 +114,7 @@ test "only the host starts a trip, calls it off or arranges its seats" {
 }
 
 test "the host has a seat, and keeps it" {
-  empty = Trip { ..boarding(), code: "222222", seats: [] }
+  empty = Trip { ..boarding(), code: "222222222222", seats: [] }
   expect not is_allowed("ann", current => current.trips.put("2", empty))
   expect not may_change("ann", boarding(), trip => { _ = trip.seats.remove(0) })
 }

@@ -10,6 +10,9 @@ pub fn is_fresh(trip: Trip, user_id: Str) -> Bool {
     and trip.seats.all(seat => seat.user_id == user_id or seat.is_robot())
 }
 
+// Anyone can create accounts, so a limit on each one's tries wouldn't protect a shorter code.
+pub fn is_too_long_to_guess(code: Str) -> Bool { code.size >= 12 }
+
 pub fn seats_are_asked_for(before: Trip, after: Trip, user_id: Str) -> Bool {
   after.seats.all(seat => seat.user_id == user_id or seat.is_robot() or before.seats.has(seat))
 }

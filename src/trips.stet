@@ -3,7 +3,7 @@ import server/backend { After, Tx, User }
 import ./access
 import ./account
 import ./boarding
-import ./codes
+import ./codes { NewCode }
 import ./state { State }
 import ./trip { Seat, Title, Trip }
 
@@ -12,7 +12,7 @@ export mutation plan(_user: User, title: Title) -> After<Plan, Text> {
   After(Plan { title, code: codes.draw() })
 }
 
-pub type Plan { title: Title, code: Text }
+pub type Plan { title: Title, code: NewCode }
 
 pub Plan is backend.Change {
   fn save(self, user: User, edit db: State, edit tx: Tx) -> Text {
@@ -47,7 +47,7 @@ export mutation go_again(_user: User, id: Text) -> After<Sequel, Text> {
   After(Sequel { id, code: codes.draw() })
 }
 
-pub type Sequel { id: Text, code: Text }
+pub type Sequel { id: Text, code: NewCode }
 
 pub Sequel is backend.Change {
   fn save(self, user: User, edit db: State, edit tx: Tx) -> Text {
