@@ -1,11 +1,11 @@
-// The code that lets someone take a seat. It's short enough to read out across a room.
+// The code that lets someone take a seat. It can be read out across a room, but not guessed.
 import calls
 import ./state { State }
 import ./trip_rules
 
 // There are no vowels, so that a code spells nothing, and no 0, 1 or L, which are easily misread.
 const alphabet = "23456789BCDFGHJKMNPQRSTVWXYZ"
-const length = 6
+const length = 12
 
 pub type NewCode = Text where trip_rules.is_too_long_to_guess(it)
 

@@ -60,7 +60,7 @@ view CodeForm() {
       <Field
         label="Trip code"
         name="code"
-        placeholder="K7M2XQ"
+        placeholder="K7M2 XQ4B 9TDR"
         required
         autocomplete="off"
         autocapitalize="characters"
