@@ -1,0 +1,1 @@
+// How much one person may add to the store in a day.
