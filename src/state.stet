@@ -1,10 +1,12 @@
 // What the server saves, and the rules that it follows. Rows are held in memory, and each change is
 // synced to a log on disk before the reply is sent.
+import time
 import server/members
 import server/private_rows { Private }
 import server/saved_state
 import server/store
 import ../share/game { Bag, Guess }
+import ./allowance { Usage }
 import ./roles { Role }
 import ./trip { Seat, Trip }
 import ./trip_rules
@@ -72,9 +74,17 @@ pub type State {
 
   // By a finished trip's id, the code of the one that its players are going on next.
   pub sequels: store.Table<Text, Text> = store.Table(),
+
+  // By user id, for the latest day on which they added anything.
+  pub usage: store.Table<Text, Usage> = store.Table(),
 }
 
 pub State is store.Tables
+
+pub fn State.used_today(self, user_id: Str, now: Moment) -> Usage {
+  day = time.date(now)
+  if @usage.get(user_id) is some(used) and used.day == day { used } else { Usage { day } }
+}
 
 pub const database = saved_state.Database<State>.new()
 
@@ -98,7 +108,7 @@ pub State is saved_state.Stored {
   // nothing is saved. Each `proved require` shows that nothing can break its rule.
   fn rules(before: State, after: State, edit tx: saved_state.Tx) {
     // A new table won't compile until it's listed here. Give it a rule, or write `name: _`.
-    State { names, trips, sequels, remarks, hands, sheets } = after
+    State { names, trips, sequels, remarks, hands, sheets, usage } = after
 
     only_own_name = names.all_changes(before.names, (member_id, _, _) => member_id == tx.user_id)
     tx.guard_rule(
@@ -223,7 +233,33 @@ pub State is saved_state.Stored {
 
     kept_whole_sheet = tx.keeps_rule("a player who hands in has a whole, valid sheet", whole_sheet)
     proved require kept_whole_sheet
+
+    // The other tables have at most a few rows for each account or trip.
+    (had_used, has_used) =
+      (before.used_today(tx.user_id, tx.now), after.used_today(tx.user_id, tx.now))
+    within_allowance = usage.all_changes(before.usage, (user_id, _, _) => user_id == tx.user_id)
+      and is_counted(
+        trips.size() - before.trips.size(),
+        had_used.trips,
+        has_used.trips,
+        allowance.daily_trips,
+      )
+      and is_counted(
+        remarks.size() - before.remarks.size(),
+        had_used.remarks,
+        has_used.remarks,
+        allowance.daily_remarks,
+      )
+    kept_within_allowance = tx.keeps_rule(
+      "each new trip or remark comes out of its maker's daily allowance",
+      within_allowance,
+    )
+    proved require kept_within_allowance
   }
+}
+
+fn is_counted(new_rows: Int, old_count: Int, new_count: Int, limit: Int) -> Bool {
+  new_count >= old_count + new_rows and (new_rows <= 0 or new_count <= limit)
 }
 
 // Tests each trip that a change has edited, as it was and as it is now.

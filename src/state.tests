@@ -12,6 +12,7 @@ fn boarding() -> Trip {
   Trip { title: "Coast", host_id: "ann", code: "K7M2XQ", changed_at: Moment.epoch(), seats }
 }
 
+const today = time.date(Moment.epoch())
 const departure = Departure { load: Bag.all.list(), first_seat: 0 }
 
 fn driving() -> Trip { Trip { ..boarding(), departure } }
@@ -31,6 +32,12 @@ fn may_change(user_id: Str, trip: Trip, make_edit: fn(edit Trip)) -> Bool {
     current.trips.put("1", changed)
     if trip.departure is none and changed.departure is not none { deal(edit current, "1", changed) }
   })
+}
+
+// Adds a trip, and counts it against this person's allowance.
+fn add_trip(edit current: State, user_id: Str, trip: Trip) {
+  current.trips.put("2", trip)
+  current.usage.put(user_id, Usage { day: today, trips: 1 })
 }
 
 fn deal(edit current: State, id: Str, trip: Trip) {
@@ -74,14 +81,14 @@ test "only staff can set someone else's name" {
 
 test "a trip begins with no person but its host, and is never deleted" {
   anns = Trip { ..boarding(), code: "222222222222", seats: [seat_for("ann")] }
-  expect is_allowed("ann", current => current.trips.put("2", anns))
-  expect not is_allowed("bo", current => current.trips.put("2", anns))
+  expect is_allowed("ann", current => add_trip(edit current, "ann", anns))
+  expect not is_allowed("bo", current => add_trip(edit current, "bo", anns))
   expect not is_allowed("ann", current => {
-    current.trips.put("2", Trip { ..anns, departure })
+    add_trip(edit current, "ann", Trip { ..anns, departure })
     deal(edit current, "2", anns)
   })
 
-  expect not is_allowed("ann", current => current.trips.put("2", Trip {
+  expect not is_allowed("ann", current => add_trip(edit current, "ann", Trip {
     ..boarding(),
     code: anns.code,
   }))
@@ -92,7 +99,7 @@ test "a trip begins with no person but its host, and is never deleted" {
 test "a trip's new code is too long to guess, though an older trip may keep a short one" {
   (code, is_long) = each(("22222222222", false), ("222222222222", true))
   anns = Trip { ..boarding(), code, seats: [seat_for("ann")] }
-  expect is_allowed("ann", current => current.trips.put("2", anns)) == is_long
+  expect is_allowed("ann", current => add_trip(edit current, "ann", anns)) == is_long
   expect may_change("ann", boarding(), trip => { trip.code = code }) == is_long
   expect may_change("ann", boarding(), trip => { trip.is_called_off = true })
 }
@@ -115,7 +122,7 @@ test "only the host starts a trip, calls it off or arranges its seats" {
 
 test "the host has a seat, and keeps it" {
   empty = Trip { ..boarding(), code: "222222222222", seats: [] }
-  expect not is_allowed("ann", current => current.trips.put("2", empty))
+  expect not is_allowed("ann", current => add_trip(edit current, "ann", empty))
   expect not may_change("ann", boarding(), trip => { _ = trip.seats.remove(0) })
 }
 
@@ -230,8 +237,12 @@ test "a player writes only their own guesses, until they hand them in" {
 test "only a trip's players talk on it, each in their own name" {
   (user_id, author_id) = (each("bo", "mal"), each("bo", "mal"))
   remark = Remark { author_id, name: author_id, text: "Hello" }
-  expect is_allowed(user_id, current => current.remarks.put(("1", "a"), remark))
-    == (user_id == "bo" and author_id == "bo")
+  may_talk = is_allowed(user_id, current => {
+    current.remarks.put(("1", "a"), remark)
+    current.usage.put(user_id, Usage { day: today, remarks: 1 })
+  })
+
+  expect may_talk == (user_id == "bo" and author_id == "bo")
 }
 
 test "only a finished trip's players can propose another" {
@@ -239,4 +250,22 @@ test "only a finished trip's players can propose another" {
   expect is_allowed("bo", trip: finished, current => current.sequels.put("1", "222222"))
   expect not is_allowed("mal", trip: finished, current => current.sequels.put("1", "222222"))
   expect not is_allowed("bo", trip: guessing(), current => current.sequels.put("1", "222222"))
+}
+
+test "each new trip or remark comes out of its maker's daily allowance" {
+  (trips, remarks, counted) = (each(199, 200), each(1999, 2000), each((1, 1), (0, 1), (1, 0)))
+  var before = State {}
+  before.usage.insert("ann", Usage { day: today, trips, remarks })
+  may_add = passes_rules(before, "ann", current => {
+    current.trips.put("1", Trip { ..boarding(), code: "222222222222", seats: [seat_for("ann")] })
+    current.remarks.put(("1", "a"), Remark { author_id: "ann", name: "ann", text: "Hello" })
+    current.usage.put("ann", Usage {
+      day: today,
+      trips: trips + counted.0,
+      remarks: remarks + counted.1,
+    })
+  })
+
+  expect may_add == (trips == 199 and remarks == 1999 and counted == (1, 1))
+  expect not passes_rules(before, each("ann", "bo"), current => current.usage.remove("ann"))
 }
