@@ -42,6 +42,7 @@
 - A trip's code has 12 characters, so that a stranger can't guess it. A trip that was saved with one of six keeps it.
 - Removing a player gives the trip a new code. The host can't leave, and calls the trip off instead.
 - A second player with the same name gets a number after it, as in "Sam 2".
+- In one day, by UTC, a person can host 200 new trips and make 2,000 remarks. After that they can still join trips and play.
 - A robot waits four seconds before its turn, and before it hands in.
 - Only a trip's players can read or add to its chatter, which shows the latest 100 remarks.
 - The first player to press "Go again" hosts a new trip, with the same name and robots. The others join it by that button until it leaves or its code changes, and after that it starts another.

@@ -1,6 +1,7 @@
 // Table talk, for friends who aren't in the same room.
 import server/backend { Tx, User }
 import ./access
+import ./allowance
 import ./state { Remark, State }
 
 pub type RemarkText = state.RemarkText
@@ -24,6 +25,7 @@ export query lines(user: User, db: State, id: Text) -> List<Line> {
 
 export mutation say(user: User, edit db: State, edit tx: Tx, id: Text, text: RemarkText) {
   (trip, seat) = access.own_trip(db, user, id)
+  allowance.spend_on_remark(edit db, tx)
   db.remarks.insert((id, tx.new_id()), Remark {
     author_id: user.id,
     name: trip.seats[seat].name,

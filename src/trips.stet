@@ -2,6 +2,7 @@
 import server/backend { After, Tx, User }
 import ./access
 import ./account
+import ./allowance
 import ./boarding
 import ./codes { NewCode }
 import ./state { State }
@@ -29,6 +30,7 @@ fn add_trip(
   robots: [Seat],
 ) -> Text {
   codes.check_unused(db, code)
+  allowance.spend_on_trip(edit db, tx)
   id = tx.new_id()
   host_seat = Seat { user_id: host.id, name: account.name_of(db, host.id) }
   db.trips.insert(id, new_trip(title, code, tx.now, host_seat, robots))
