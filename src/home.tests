@@ -66,3 +66,11 @@ test "the rules are there for a visitor, and a press away for a player" with sce
     expect not tab.is_visible("Hit the bump")
   })
 }
+
+test "a home screen doesn't grow with the number of trips under way" with scenarios {
+  play(() => {
+    mal = joined("mal")
+    for _ in 0..200 { _ = mal.send(Server.trips.plan("Nowhere")) }
+    expect mal.send(Server.home.overview(none)).current.size == 24
+  })
+}
