@@ -25,6 +25,9 @@ export query overview(user: User, db: State, before: Text?) -> Overview {
     every listed in result.current + result.past { access.is_aboard(db, user, listed.id) }
   }
 
+  // This runs again after anyone's save, so it mustn't grow with the user's trips.
+  claim if succeeds { result.current.size + result.past.size <= 36 }
+
   past = access.past_trips(db, user, before else "", page_size)
   Overview {
     current: access.current_trips(db, user).map(((id, trip)) => summary(db, user, id, trip)),
