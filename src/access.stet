@@ -15,14 +15,18 @@ pub spec fn is_aboard(db: State, user: User, id: Str) -> Bool {
   db.trips.row(id) is some(trip) and any seat in trip.seats { seat.user_id == user.id }
 }
 
-// The trips that `user` has a seat on and that haven't ended, with their ids, newest first.
-pub fn current_trips(db: State, user: User) -> List<(Text, Trip)> {
-  claim every listed in result { is_aboard(db, user, listed.0) }
+// A page of the trips that `user` has a seat on and that haven't ended, with their ids, newest
+// first. The first cursor is "".
+pub fn current_trips(db: State, user: User, cursor: Str, count: Int) -> store.Page<(Text, Trip)> {
+  claim if succeeds {
+    every listed in result.items { is_aboard(db, user, listed.0) }
+  }
 
-  db.trips.all_with_key(it => it.current_player, user.id).reversed().to_list()
+  newest_first = db.trips.all_with_key(it => it.current_player, user.id).reversed()
+  newest_first.page(cursor, count, (id, trip) => some((copy id, copy trip)))
 }
 
-// A page of those that have ended. The first cursor is "".
+// The same, for those that have ended.
 pub fn past_trips(db: State, user: User, cursor: Str, count: Int) -> store.Page<(Text, Trip)> {
   claim if succeeds {
     every listed in result.items { is_aboard(db, user, listed.0) }

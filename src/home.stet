@@ -15,12 +15,19 @@ pub data Summary {
   needs_me: Bool,
 }
 
-// `older` is what to pass as `before` for the next page of past trips, if there is one.
-pub data Overview { current: List<Summary>, past: List<Summary>, older: Text? }
+// `older` is what to pass as `before` for the next page of past trips, if there is one. Likewise,
+// `older_current` is for `current_before`.
+pub data Overview {
+  current: List<Summary>,
+  past: List<Summary>,
+  older: Text?,
+  older_current: Text?,
+}
 
-const page_size = 12
+const current_page_size = 24
+const past_page_size = 12
 
-export query overview(user: User, db: State, before: Text?) -> Overview {
+export query overview(user: User, db: State, before: Text?, current_before: Text?) -> Overview {
   claim if succeeds {
     every listed in result.current + result.past { access.is_aboard(db, user, listed.id) }
   }
@@ -28,11 +35,13 @@ export query overview(user: User, db: State, before: Text?) -> Overview {
   // This runs again after anyone's save, so it mustn't grow with the user's trips.
   claim if succeeds { result.current.size + result.past.size <= 36 }
 
-  past = access.past_trips(db, user, before else "", page_size)
+  current = access.current_trips(db, user, current_before else "", current_page_size)
+  past = access.past_trips(db, user, before else "", past_page_size)
   Overview {
-    current: access.current_trips(db, user).map(((id, trip)) => summary(db, user, id, trip)),
+    current: current.items.map(((id, trip)) => summary(db, user, id, trip)),
     past: past.items.map(((id, trip)) => summary(db, user, id, trip)),
     older: past.next,
+    older_current: current.next,
   }
 }
 

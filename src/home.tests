@@ -71,6 +71,19 @@ test "a home screen doesn't grow with the number of trips under way" with scenar
   play(() => {
     mal = joined("mal")
     for _ in 0..200 { _ = mal.send(Server.trips.plan("Nowhere")) }
-    expect mal.send(Server.home.overview(none)).current.size == 24
+    expect mal.send(Server.home.overview(none, none)).current.size == 24
+  })
+}
+
+test "the trips under way that don't fit are a link away" with scenarios, test_tabs {
+  play(() => {
+    ann = joined("ann")
+    for number in 1..=26 { _ = ann.send(Server.trips.plan("{number}")) }
+
+    tab = ann.open_tab("/")
+    expect tab.texts(css(".trip-card h3")) == List.filled_by(24, index => "{26 - index}")
+    tab.click("More trips under way")
+    expect tab.texts(css(".trip-card h3")) == ["2", "1"]
+    expect not tab.is_visible("More trips under way")
   })
 }

@@ -57,11 +57,12 @@ pub fn the_home_screen_tells_nothing(
   user: User,
   swap: Swap,
   cursor: Text?,
+  current_cursor: Text?,
 ) -> ProofOnly<Bool> fails nothing {
   claim result
 
   if not swap.is_hidden_from(user.id, db) { return proof_only(true) }
-  before = outcome(() => home.overview(user, db, cursor))
+  before = outcome(() => home.overview(user, db, cursor, current_cursor))
   swap.make(edit db)
 
   // The same trips are listed, and each has the same summary.
@@ -73,13 +74,17 @@ pub fn the_home_screen_tells_nothing(
     }
   }
 
-  prove identical(access.current_trips(db, user), access.current_trips(old db, user))
+  prove if access.current_trips(db, user, current_cursor else "", 24) returns a
+      and access.current_trips(old db, user, current_cursor else "", 24) returns b {
+    identical(a, b)
+  }
+
   prove if access.past_trips(db, user, cursor else "", 12) returns a
       and access.past_trips(old db, user, cursor else "", 12) returns b {
     identical(a, b)
   }
 
-  after = outcome(() => home.overview(user, db, cursor))
+  after = outcome(() => home.overview(user, db, cursor, current_cursor))
   proof_only(identical(before, after))
 }
 

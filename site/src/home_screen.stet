@@ -9,13 +9,16 @@ import ./layout { Field, Shell }
 import ./poster { Poster }
 import ./words
 
-view HomeScreen(before: Text? = none) at "/" in Shell {
-  live overview = await Server.home.overview(before)
+view HomeScreen(before: Text? = none, current_before: Text? = none) at "/" in Shell {
+  live overview = await Server.home.overview(before, current_before)
 
   <main class="flow">
     if not @overview.current.is_empty() {
       <div class="stack under-way">
         <h2>"Under way"</h2><TripCards summaries={@overview.current}/>
+        if @overview.older_current is some(cursor) {
+          <a href="/?current_before={cursor}">"More trips under way"</a>
+        }
       </div>
     }
     if before is none { <Poster><PlanForm/><CodeForm/></Poster> }

@@ -17,7 +17,9 @@ pub view Lobby(trip: TripView) {
     <p class="muted">"There's room for two to five. Read out the code, or send the link."</p>
     <div class="row">
       <strong class="license-plate">
-        for index, group in trip.code.bytes.chunks(4) key index { <span>{group.utf8_lossy()}</span> }
+        for index, group in trip.code.bytes.chunks(4) key index {
+          <span>{group.utf8_lossy()}</span>
+        }
       </strong>
       <button on.click={await copy_link(trip.code)}>
         <Icon name={icons.link}/>"Copy the invitation link"
