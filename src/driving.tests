@@ -167,3 +167,22 @@ test "calling a trip off asks first, and then tells everyone" with scenarios, te
     expect becomes_true(2s, () => bo.has_text(css("main"), "The host called this trip off"))
   })
 }
+
+test "the van doesn't leave if the seats change while the host's press is on its way"
+    with scenarios, test_tabs {
+  play(() => {
+    (party, mal) = (boarded(["ann", "bo"]), joined("mal"))
+    tab = party.open(0)
+    tab.set_network(:late_request(1.5s))
+    tab.click("Load up and go")
+    party.players[1].send(Server.boarding.give_up_seat(party.id))
+    _ = mal.send(Server.boarding.take_seat(party.code()))
+    tab.set_network(:ok)
+    wait(10s)
+    expect party.seen_by(0).stage is :boarding
+    expect tab.screen().contains("Someone has got in or out.")
+
+    tab.click("Load up and go")
+    expect party.seen_by(0).stage is :driving
+  })
+}
