@@ -122,7 +122,7 @@ test "only staff can tell what a member's email address is" with scenarios {
 
 fn set_off(party: Party, is_traded: Bool) -> Reply {
   fix_next_deal(is_traded)
-  party.players[0].post_call(Server.driving.depart(party.id))
+  party.players[0].post_call(party.depart_call())
 }
 
 // List what a lower role may use after `except`, so that a route that's added later is refused too.
@@ -159,11 +159,12 @@ fn travel_together(host: TestClient, friend: TestClient, name: Str) {
   _ = friend.send(Server.boarding.take_seat(party.code()))
   friend.send(Server.chatter.say(party.id, "Are we there yet, {name}?"))
 
-  host.send(Server.driving.depart(party.id))
+  host.send(party.depart_call())
   party.drive_through(10)
   host.send(Server.guessing.pencil_in(party.id, party.sheet_naming(0, :hitchhiker)[0]))
   for seat in 0..2 { party.hand_in(seat) }
 
   _ = host.send(Server.trips.go_again(party.id))
-  host.send(Server.driving.depart(friend.send(Server.trips.go_again(party.id))))
+  next = Party { ..party, id: friend.send(Server.trips.go_again(party.id)) }
+  host.send(next.depart_call())
 }

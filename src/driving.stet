@@ -9,11 +9,12 @@ import ./deal { Deal }
 import ./state { Hand, State }
 import ./trip { Departure, Seat, Trip }
 
-export mutation depart(_user: User, id: Text) -> After<Departing, ()> {
-  After(Departing { id, deal: Deal.draw() })
+// `names` are the players that the host was looking at, since seats can't be changed afterward.
+export mutation depart(_user: User, id: Text, names: List<Text>) -> After<Departing, ()> {
+  After(Departing { id, names, deal: Deal.draw() })
 }
 
-pub type Departing { id: Text, deal: Deal }
+pub type Departing { id: Text, names: List<Text>, deal: Deal }
 
 pub Departing is backend.Change {
   fn save(self, user: User, edit db: State, edit tx: Tx) {
@@ -22,7 +23,8 @@ pub Departing is backend.Change {
         and was.host_id == user.id
         and access.is_aboard(old db, user, @id)
         and was.stage() is :boarding
-        and was.seats.size >= 2)
+        and was.seats.size >= 2
+        and was.seats.map(seat => seat.name) == @names)
 
     // What's saved is the deal that was drawn, and each seat's hand is its own player's.
     claim if succeeds {

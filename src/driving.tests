@@ -20,10 +20,10 @@ test "as the van leaves, each player learns of their own bags" with scenarios {
 test "only the host sets off, once, and not alone" with scenarios {
   play(() => {
     alone = boarded(["cy"])
-    expect alone.refusal(0, Server.driving.depart(alone.id)) == "A trip needs at least two players."
+    expect alone.refusal(0, alone.depart_call()) == "A trip needs at least two players."
 
     party = boarded(["ann", "bo"])
-    setting_off = Server.driving.depart(party.id)
+    setting_off = party.depart_call()
     expect party.refusal(1, setting_off) == "Only the host can do that."
     party.players[0].send(setting_off)
     expect party.refusal(0, setting_off) == "The van has already left."
@@ -45,7 +45,7 @@ test "only the host calls a trip off, and then it goes nowhere" with scenarios {
     (party, ended) = (boarded(["ann", "bo"]), "This trip has been called off.")
     expect party.refusal(1, Server.driving.call_off(party.id)) == "Only the host can do that."
     party.players[0].send(Server.driving.call_off(party.id))
-    expect party.refusal(0, Server.driving.depart(party.id)) == ended
+    expect party.refusal(0, party.depart_call()) == ended
     expect joined("cy").send(Server.boarding.take_seat(party.code())) fails e and e.message == ended
   })
 }
@@ -54,7 +54,7 @@ test "the turn goes round the seats for ten miles, and nobody can jump in" with 
   play(() => {
     party = boarded(["ann", "bo", "cy"])
     expect party.refusal(0, party.turn_call(1)) == "The van hasn't left yet."
-    party.players[0].send(Server.driving.depart(party.id))
+    party.players[0].send(party.depart_call())
 
     var seat = party.seat_for(1)
     for mile in 1..=10 {

@@ -19,7 +19,7 @@ test "a trip's card says where it has got to, and whether it's waiting for you"
     party = boarded(["ann", "bo"])
     expect status_for(party, 1) == "Boarding"
 
-    party.players[0].send(Server.driving.depart(party.id))
+    party.players[0].send(party.depart_call())
     party.drive_through(2)
     expect status_for(party, party.seat_for(3)) == "Your turn"
     expect status_for(party, party.seat_for(4)) == "Mile 3 of 10"

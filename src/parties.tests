@@ -34,9 +34,11 @@ pub fn Party.refusal(self, seat: Int, call: ExportCall<()>) -> Text {
   panic("the call wasn't refused")
 }
 
+pub fn Party.depart_call(self) -> ExportCall<()> { Server.driving.depart(@id, @names()) }
+
 pub fn departed(names: [Str]) -> Party {
   party = boarded(names)
-  party.players[0].send(Server.driving.depart(party.id))
+  party.players[0].send(party.depart_call())
   party
 }
 

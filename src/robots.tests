@@ -2,7 +2,6 @@ import test_tabs { css }
 import server/saved_state
 import server/scenarios { becomes_true, kill, start, wait }
 import ../share/game { Bag }
-import ./driving
 import ./main { play }
 import ./parties { Party, boarded, usual_turn }
 import ./state { Hand }
@@ -12,7 +11,7 @@ import ./trips
 fn with_robots(count: Int) -> Party {
   party = boarded(["ann"])
   for _ in 0..count { party.players[0].send(Server.robots.add(party.id)) }
-  party.players[0].send(Server.driving.depart(party.id))
+  party.players[0].send(party.depart_call())
   party
 }
 

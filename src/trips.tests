@@ -3,7 +3,6 @@ import test_tabs { css, open_tab }
 import server/scenarios { becomes_true }
 import ./account { join_by_form, joined }
 import ./boarding
-import ./driving
 import ./main { play }
 import ./parties { Party, arrived, finished }
 
@@ -69,7 +68,7 @@ test "going again doesn't get round a removal, or onto a van that has left" with
       expect cy.send(again) == next.id
       ann.send(Server.boarding.remove_player(next.id, "cy"))
     } else {
-      ann.send(Server.driving.depart(next.id))
+      ann.send(next.depart_call())
     }
 
     expect Party { id: cy.send(again), players: [cy] }.names() == ["cy"]

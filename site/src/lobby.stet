@@ -32,10 +32,15 @@ pub view Lobby(trip: TripView) {
 
 view SetOff(trip: TripView) {
   live is_alone = trip.players.size < min_players
+  live names = trip.players.map(player => player.name)
 
   <div class="row">
     if trip.allowed.has(:depart) {
-      <button class="primary" disabled={@is_alone} on.click={await Server.driving.depart(trip.id)}>
+      <button
+        class="primary"
+        disabled={@is_alone}
+        on.click={await Server.driving.depart(trip.id, @names)}
+      >
         "Load up and go"
       </button>
       if trip.players.size < max_players {
