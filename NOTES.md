@@ -39,6 +39,7 @@
 - The strap may stay on the pile where it was. A bag has to be moved on every turn.
 - A guess can be penciled in as soon as a bag falls. Handing in takes one for every lost bag that isn't your own. Your own lost bags earn nothing.
 - Players with the same score share a place, so a trip can have several winners.
+- The van doesn't leave if the names in its seats aren't those that the host was looking at.
 - A trip's code has 12 characters, so that a stranger can't guess it. A trip that was saved with one of six keeps it.
 - Removing a player gives the trip a new code. The host can't leave, and calls the trip off instead.
 - A second player with the same name gets a number after it, as in "Sam 2".

@@ -36,6 +36,10 @@ pub Departing is backend.Change {
     }
 
     var (trip, _) = access.trip_to(:depart, db, user, @id)
+    if trip.seats.map(seat => seat.name) != @names {
+      fail calls.invalid("Someone has got in or out. Take another look at who's in the van.")
+    }
+
     players = trip.seats.size
     if players < min_players { fail calls.invalid("A trip needs at least two players.") }
 
