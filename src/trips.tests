@@ -75,3 +75,12 @@ test "going again doesn't get round a removal, or onto a van that has left" with
     expect next.names() == ["ann", "bo"]
   })
 }
+
+test "the last trip's players aren't told who else is on the next" with scenarios {
+  play(() => {
+    party = finished(["ann", "bo"])
+    next = Party { ..party, id: party.players[0].send(Server.trips.go_again(party.id)) }
+    _ = joined("zed").send(Server.boarding.take_seat(next.code()))
+    expect party.seen_by(1).going_again == ["ann"]
+  })
+}
