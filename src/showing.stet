@@ -49,6 +49,14 @@ export query show(user: User, db: State, id: Text) -> TripView {
     }
   }
 
+  // The screen names nobody but this trip's own players.
+  claim if succeeds and db.trips.row(id) is some(trip) {
+    result.players.map(player => player.name) == trip.seats.map(seat => seat.name)
+      and every name in result.going_again {
+        any seat in trip.seats { seat.name == name }
+      }
+  }
+
   (saved, my_seat) = access.own_trip(db, user, id)
   TripView {
     id,
