@@ -22,7 +22,7 @@ pub data TripView {
   my_bags: List<Bag>,
   my_guesses: List<Guess>,
   revealed: List<Secrets>,  // This is empty until the trip is finished.
-  going_again: List<Text>,  // The people who have a seat on the next trip.
+  going_again: List<Text>,  // Those of its people who have a seat on the next trip.
 }
 
 export query show(user: User, db: State, id: Text) -> TripView {
@@ -72,7 +72,7 @@ export query show(user: User, db: State, id: Text) -> TripView {
     my_bags: access.own_bags(db, user, id, my_seat),
     my_guesses: access.own_guesses(db, user, id, my_seat),
     revealed: access.revealed_secrets(db, user, id),
-    going_again: access.sequel(db, user, id).map(people_on) else [],
+    going_again: access.sequel(db, user, id).map(next => people_on_both(saved, next)) else [],
   }
 }
 
@@ -86,6 +86,8 @@ fn players(saved: Trip) -> List<Player> {
   })
 }
 
-fn people_on(saved: Trip) -> List<Text> {
-  saved.seats.filter(seat => not seat.is_robot()).map(seat => seat.name)
+fn people_on_both(saved: Trip, next: Trip) -> List<Text> {
+  returning =
+    saved.seats.filter(seat => not seat.is_robot() and next.seat_of(seat.user_id) is not none)
+  returning.map(seat => seat.name)
 }
