@@ -146,3 +146,17 @@ test "the scores and the answers agree with what each player was dealt" with sce
     expect verdicts.count(text => text == "ann said bo") == 10 - losses[0] - right[0]
   })
 }
+
+test "on a phone, a guess shows the whole of a long name, since only its end may differ"
+    with scenarios, test_tabs {
+  play(() => {
+    long_name = "bartholomew-fitzgerald-montgomery-wellington"
+    party = arrived(["ann", long_name])
+    tab = party.open(0)
+    tab.resize(360, 700)
+    expect not tab.overflows_horizontally(
+      choice_of(party.sheet_naming(0, :player(1))[0], long_name)
+    )
+    expect not tab.overflows_horizontally(css("html"))
+  })
+}
