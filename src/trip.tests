@@ -21,3 +21,43 @@ test "a name that only differs in what the page doesn't show is numbered too" {
 test "a name can be seen, and doesn't turn the rest of its line backward" {
   expect seated(["\u{3164}", "Sam\u{202e}"]) == ["Player", "Sam"]
 }
+
+const plain_names: List<Text> = ["Sam", "sam 2", "Mary Ann", "Hitchhiker", "Player", ""]
+const gaps: List<Text> = [" ", "  ", "\t", "\n", "\u{a0}", "\u{2003} "]
+
+const unseen: List<Text> = [
+  "\u{1}",
+  "\u{ad}",
+  "\u{200b}",
+  "\u{200d}",
+  "\u{200e}",
+  "\u{202e}",
+  "\u{2067}",
+  "\u{3164}",
+  "\u{fe0f}",
+  "\u{feff}",
+]
+
+data Disguise { name: u8, gap: u8, mark: u8, place: u8 }
+
+fn pick(choices: [Text], number: u8) -> Text { choices[Int(number) % choices.size] }
+
+fn Disguise.text(self) -> Text {
+  name = pick(plain_names, @name)
+  at = Int(@place) % (name.size + 1)
+  "{name[..at]}{pick(unseen, @mark)}{name[at..]} ".replace(" ", pick(gaps, @gap))
+}
+
+fn as_seen(name: Str) -> Text {
+  var seen = Text(name)
+  for mark in unseen { seen = seen.replace(mark, "") }
+  seen.lower_ascii()
+}
+
+test "however names are spaced or padded, each suspect on a sheet looks different" (
+  disguises: [Disguise; 5],
+) {
+  seen = seated(disguises.map(disguise => disguise.text())).map(name => as_seen(name))
+  expect Set.of(seen + ["hitchhiker", ""]).size == 7
+  expect seen == seated(disguises.map(it => pick(plain_names, it.name))).map(name => as_seen(name))
+}
