@@ -42,7 +42,7 @@
 - The van doesn't leave if the names in its seats aren't those that the host was looking at.
 - A trip's code has 12 characters, so that a stranger can't guess it. A trip that was saved with one of six keeps it.
 - Removing a player gives the trip a new code. The host can't leave, and calls the trip off instead.
-- A second player with the same name gets a number after it, as in "Sam 2".
+- A second player with the same name gets a number after it, as in "Sam 2". Case, extra spaces and invisible characters don't make a name different, and one with nothing to see is shown as "Player".
 - In one day, by UTC, a person can host 200 new trips and make 2,000 remarks. After that they can still join trips and play.
 - A robot waits four seconds before its turn, and before it hands in.
 - Only a trip's players can read or add to its chatter, which shows the latest 100 remarks.

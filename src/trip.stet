@@ -103,12 +103,30 @@ pub fn Trip.add_seat(edit self, user_id: Str, name: Str) {
 
 // A guess names a player, so a second Sam on the same trip is called "Sam 2".
 fn Trip.unused_name(self, wanted: Str) -> Text {
-  taken = @seats.map(seat => unicode.name_key(seat.name)) + [Text("hitchhiker")]
-  var name = Text(unicode.trim(wanted)), number = 1
-  while taken.has(unicode.name_key(name)) {
+  taken = @seats.map(seat => appearance(seat.name)) + [Text("hitchhiker")]
+  var name = readable(wanted), number = 1
+  while taken.has(appearance(name)) {
     number += 1
-    name = "{unicode.trim(wanted)} {number}"
+    name = "{readable(wanted)} {number}"
   }
 
   name
+}
+
+// The page shows a run of spaces as one, and a change of direction would spill into the sentence
+// that the name is in. Other invisible characters stay, since some scripts and emoji need them.
+fn readable(name: Str) -> Text {
+  words = unicode
+    .split_where(name, c => c.is_space())
+    .map(word => without(word, c => c.is_unsafe_to_print()))
+    .filter(word => not appearance(word).is_empty())
+  if words.is_empty() { "Player" } else { words.join(" ") }
+}
+
+fn appearance(name: Str) -> Text {
+  unicode.name_key(without(name, unicode.is_default_ignorable))
+}
+
+fn without(text: Str, is_dropped: fn(Char) -> Bool) -> Text {
+  unicode.split_where(text, is_dropped).join("")
 }

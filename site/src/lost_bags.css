@@ -4,5 +4,5 @@
 .lost p { margin: 0 }
 
 .suspects { display: flex; flex-wrap: wrap; gap: 0.25rem }
-.suspects button { display: block; max-width: 100%; overflow: hidden; padding-inline: 0.55rem; text-overflow: ellipsis; white-space: nowrap }
+.suspects button { display: block; max-width: 100%; height: auto; padding-inline: 0.55rem; overflow-wrap: anywhere; white-space: normal }
 .suspects [aria-pressed=true] { background: var(--seat, #57534e); color: white; opacity: 1 }
