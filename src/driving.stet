@@ -35,6 +35,14 @@ pub Departing is backend.Change {
         and db.hands_on(@id, now.seats) == @deal.hands(now.seats.size)
     }
 
+    // This sees every hand, so nothing else that it saves may come from one.
+    claim if succeeds and (old db).trips.row(@id) is some(was) {
+      spec departure = Departure { load: @deal.load, first_seat: @deal.first_seat(was.seats.size) }
+      db.trips.row(@id) == Trip { ..was, departure, changed_at: tx.now }
+        and db.trips.differs_only_at((old db).trips, @id)
+        and identical(db, State { ..old db, trips: db.trips, hands: db.hands })
+    }
+
     var (trip, _) = access.trip_to(:depart, db, user, @id)
     if trip.seats.map(seat => seat.name) != @names {
       fail calls.invalid("Someone has got in or out. Take another look at who's in the van.")

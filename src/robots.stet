@@ -8,7 +8,7 @@ import ./access
 import ./guessing
 import ./state { database, Sheet, State }
 import ./tactics
-import ./trip { Seat, robot_prefix }
+import ./trip { Seat, Trip, robot_prefix }
 
 const names: List<Text> = ["Rusty", "Sprocket", "Dynamo", "Gasket"]
 
@@ -44,6 +44,13 @@ fn act(edit db: State, tx: Tx, id: Str) {
 }
 
 pub fn act_with_luck(edit db: State, tx: Tx, id: Str, seed: u64) {
+  // All that the other players see of its hand is the turn that it chooses.
+  claim (old db).trips.row(id) is some(was)
+    and db.trips.row(id) is some(now)
+    and now == Trip { ..was, turns: now.turns, handed_in: now.handed_in, changed_at: tx.now }
+  claim db.trips.differs_only_at((old db).trips, id)
+  claim identical(db, State { ..old db, trips: db.trips, sheets: db.sheets })
+
   var trip = db.trips.get(id) else panic("a trip that's due is there")
   seat = trip.seat_of(tx.user_id) else panic("the robot has a seat")
   hand = db.hands.get((id, seat)) else panic("every seat was dealt a hand")
