@@ -111,6 +111,10 @@ table wrong_time(action: Action, stage: Stage) -> Str? {
 pub data Invited { id: Text, trip: Trip, is_aboard: Bool, refusal: Text? }
 
 pub fn by_code(db: State, user: User, code: Str) -> Invited {
+  claim if succeeds {
+    db.trips.row(result.id) == result.trip and result.trip.code == codes.tidy(code)
+  }
+
   (id, trip) = db.trips.find(it => it.code, codes.tidy(code))
     else fail calls.not_found("No trip has that code. Check it with your host.")
 

@@ -21,6 +21,11 @@ export query invitation(user: User, db: State, code: Text) -> Invitation {
 
 // Returns the trip's id. Someone who already has a seat keeps it.
 export mutation take_seat(user: User, edit db: State, code: Text) -> Text {
+  claim if succeeds {
+    (old db).trips.row(result)?.code == codes.tidy(code)
+      and db.trips.differs_only_at((old db).trips, result)
+  }
+
   invited = access.by_code(db, user, code)
   if invited.is_aboard { return invited.id }
   if invited.refusal is some(reason) { fail calls.forbidden(reason) }
@@ -46,6 +51,10 @@ pub type Removal { id: Text, name: Text, new_code: NewCode }
 
 pub Removal is backend.Change {
   fn save(self, user: User, edit db: State, edit _tx: Tx) {
+    claim if succeeds and (old db).trips.row(@id) is some(was) and db.trips.row(@id) is some(now) {
+      now.code == @new_code or every seat in was.seats { seat.is_robot() or now.seats.has(seat) }
+    }
+
     var (trip, host_seat) = access.trip_to(:arrange_seats, db, user, @id)
     seat =
       trip.seats.find_where(it => it.name == @name) else fail calls.invalid("They've already left.")

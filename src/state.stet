@@ -39,6 +39,10 @@ pub TripIndexes is store.Indexes<Text, Trip> {
           or (trip.has_ended() and any seat in trip.seats { seat.user_id == user_id }))
     }
 
+    claim every code: Text {
+      @code.has(code) == ((old @code).has(code) or code == trip.code)
+    }
+
     @code.add_unique(trip.code)
     for seat in trip.seats {
       if trip.has_ended() {

@@ -114,6 +114,8 @@ test "only the host starts a trip, calls it off or arranges its seats" {
   full = Trip { ..boarding(), seats: [seat_for("ann"), seat_for("bo"), seat_for("cy")] }
   expect may_change(user_id, full, trip => { trip.departure = departure }) == is_host
   expect may_change(user_id, full, trip => { trip.is_called_off = true }) == is_host
+  expect may_change(user_id, full, trip => { trip.code = "222222222222" }) == is_host
+  expect may_change(user_id, full, trip => { trip.title = "Lakes" }) == is_host
   expect may_change(user_id, full, trip => { _ = trip.seats.remove(1) }) == is_host
   expect may_change(user_id, full, trip => trip.seats.push(seat_for("robot:1"))) == is_host
   expect may_change(user_id, full, trip => { _ = trip.seats.remove(2) })

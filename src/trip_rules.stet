@@ -23,6 +23,8 @@ pub fn host_is_in_charge(before: Trip, after: Trip, user_id: Str) -> Bool {
 
   after.departure == before.departure
     and after.is_called_off == before.is_called_off
+    and after.code == before.code
+    and after.title == before.title
     and before.seats.all(seat => seat.user_id == user_id or after.seats.has(seat))
     and after.seats.all(seat => seat.user_id == user_id or before.seats.has(seat))
 }
