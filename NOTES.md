@@ -1,18 +1,23 @@
 # Notes
 
 ## Open questions
-- **What if someone never takes their turn, or never hands in?** The brief hides the owners until all the guesses are in, so the trip waits, with no time limit. Its host can call it off, and then the owners are never shown. If it's the host who has gone, the trip stays under way.
-- **Is a mile one turn, or one round?** It's one turn here. So with three or four players, some get one turn more than the rest. Who goes first is drawn at random.
+- **What if someone never takes their turn, or never hands in?** The brief hides the owners until all the guesses are in, so the trip waits, with no time limit. Its host can call it off, and then the owners are never shown. If it's the host who has gone, or been disabled, the trip stays under way for good, and not even an admin can end it. The alternative is to let any player call off a trip that has stood still for some days.
+- **May a host who is losing call the trip off?** They can, until the last sheet is in, and then nobody gets a score. The alternative is to allow that only once the trip has stood still.
+- **Is a mile one turn, or one round?** It's one turn here. So with three or four players, some get one turn more than the rest. Who goes first is drawn at random. Among robots, the best place in the order loses about a quarter of a bag less than the worst.
 - **What if every bag is under the strap?** A bump has to remove a bag, so the van starts with 28, in four piles of seven. Ten turns are too few to gather those in one pile.
 - **Does every bag belong to a player?** With two players there would be nothing to guess. So some belong to a hitchhiker, who takes no turns and has no score.
 - **What is each thing worth?** Two points for each of your bags that arrives, and one for each right guess.
+- **Should "Go again" still find the next trip after a removal?** It doesn't, which keeps the removed player out. But the next press then starts a rival trip, even for someone who already has a seat, and those who come later join that one. The alternative is to save who was removed, and turn only them away.
+- **Are 12 characters too many for a code?** Six could be found by trying them. A shorter code would take a limit on wrong tries, and on who may create an account.
+- **How much may one person store or send?** The daily limits below are a guess, and come to about 3 MB for an account. Trips and chatter are never deleted, and nothing limits how fast an account sends requests, whose writes each add to the log. The alternatives are to delete old trips, and to set `calls_per_tenant_per_second`.
+- **Should letters that look alike make two names the same?** They don't, so "Sam" with a Cyrillic a gets no number.
 
 ## Rules that always hold
 
 ### Who may see and do what
 - A **visitor** can read how to play, create an account and sign in.
 - **Anyone who is signed in** can plan a trip, and is then its host. With a trip's code, they can see its name and its host's, and take a seat until it leaves.
-- A **player** sees the trips that they have a seat on, and no others. They can give up their seat until the trip leaves.
+- A **player** sees the trips that they have a seat on, and no others, apart from which of a finished trip's players are on the next. They can give up their seat until the trip leaves.
 - Only the **host** can start a trip, call it off, add a robot or remove another player.
 - A **robot** is a player that the server plays for. It knows only what a person in its seat would.
 - **Staff and admins** look after accounts. They see no more of a trip than anyone else.
