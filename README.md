@@ -18,7 +18,7 @@ Staff invite and disable members, and admins give roles and can demote or disabl
 - **The scores** (share/scoring.stet). You get two points for each of your bags that wasn't lost, and one for each other lost bag whose owner you named. Your place is one more than the number who beat you, so ties share a place and someone always wins.
 - **How a trip may change** (src/state.stet), for every mutation and for the robots. Each player takes only their own turns, which go round the seats and are never undone. Once the van leaves, its players and their bags are fixed. Each player writes only their own guesses, hands in a whole, valid sheet after the tenth mile, and can't then change it. Only the host starts a trip, calls it off, removes someone or changes its code, and the host keeps their seat. Only a trip's players talk on it. These are also checked on every write.
 - **Fair requests** (src/driving.stet, src/guessing.stet). Setting off, a turn, a guess and a sheet are each accepted exactly when they're legal. The last three are saved as they were sent. Setting off is legal only if the host sends the names that are in the seats.
-- **Codes** (src/boarding.stet, src/state.stet). Joining by a code only works for the trip that has it now. Removing a person replaces it with one that's just been drawn, and each new code has at least 12 characters.
+- **Codes** (src/boarding.stet, src/state.stet). Joining by a code only works for the trip that has it now. Removing a person changes it, and each new code has at least 12 characters.
 - **Limits** (src/state.stet, src/home.stet). Each new trip or remark is counted against its maker, who gets at most 200 and 2,000 a day. That's also checked on every write. A home screen lists at most 36 trips at a time.
 - **Who sees a trip** (src/showing.stet, src/chatter.stet, src/home.stet). Its screen and its chatter are sent to its players and nobody else, only they are listed as going again, and your home screen lists no one else's trips. You're sent the saved load and turns and your own bags, and everyone's bags and guesses once all have handed in.
 - **The secrets** (src/access.stet, src/secrecy.stet). Another player's saved bags and guesses can only be opened for someone on that trip, once everyone on it has handed in. Until then, swapping them changes no reply or refusal that the game sends you, and nothing that your requests save. Nor does it change what a robot does with the same luck. Setting off publishes only the load and who was drawn to go first, and a robot only its turn or that it has handed in.

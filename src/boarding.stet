@@ -52,7 +52,8 @@ pub type Removal { id: Text, name: Text, new_code: NewCode }
 pub Removal is backend.Change {
   fn save(self, user: User, edit db: State, edit _tx: Tx) {
     claim if succeeds and (old db).trips.row(@id) is some(was) and db.trips.row(@id) is some(now) {
-      now.code == @new_code or every seat in was.seats { seat.is_robot() or now.seats.has(seat) }
+      (now.code == @new_code and now.code != was.code)
+        or every seat in was.seats { seat.is_robot() or now.seats.has(seat) }
     }
 
     var (trip, host_seat) = access.trip_to(:arrange_seats, db, user, @id)
