@@ -1,8 +1,9 @@
 import tasks
 import test_tabs { css, open_tab }
-import server/scenarios { becomes_true }
+import server/scenarios { TestClient, becomes_true }
 import ./account { join_by_form, joined }
 import ./boarding
+import ./home
 import ./main { play }
 import ./parties { Party, arrived, finished }
 
@@ -82,5 +83,33 @@ test "the last trip's players aren't told who else is on the next" with scenario
     next = Party { ..party, id: party.players[0].send(Server.trips.go_again(party.id)) }
     _ = joined("zed").send(Server.boarding.take_seat(next.code()))
     expect party.seen_by(1).going_again == ["ann"]
+  })
+}
+
+fn trips_under_way(player: TestClient) -> List<Text> {
+  player.send(Server.home.overview(none, none)).current.map(summary => summary.id)
+}
+
+// The first two players go again. Zed joins them by the code, and the host removes him.
+fn go_again_and_remove_zed(party: Party) -> Party {
+  again = Server.trips.go_again(party.id)
+  next = Party { ..party, id: party.players[0].send(again) }
+  _ = party.players[1].send(again)
+  _ = joined("zed").send(Server.boarding.take_seat(next.code()))
+  party.players[0].send(Server.boarding.remove_player(next.id, "zed"))
+  next
+}
+
+test "the party stays in one van after a removal" with scenarios {
+  play(() => {
+    party = finished(["ann", "bo", "cy"])
+    next = go_again_and_remove_zed(party)
+    expect party.seen_by(2).going_again == ["ann", "bo"]
+    for seat in [2, 1] {
+      expect party.players[seat].send(Server.trips.go_again(party.id)) == next.id
+    }
+
+    expect next.names() == ["ann", "bo", "cy"]
+    for player in party.players { expect trips_under_way(player) == [next.id] }
   })
 }
