@@ -107,7 +107,8 @@ table wrong_time(action: Action, stage: Stage) -> Str? {
 
 // ## Codes
 
-// A trip, as it stands for someone who has its code. `refusal` says why they can't take a seat.
+// A trip, as it stands for someone who has its code or is going again. `refusal` says why they
+// can't take a seat.
 pub data Invited { id: Text, trip: Trip, is_aboard: Bool, refusal: Text? }
 
 pub fn by_code(db: State, user: User, code: Str) -> Invited {
@@ -122,10 +123,18 @@ pub fn by_code(db: State, user: User, code: Str) -> Invited {
 }
 
 // The trip that one of this one's players has proposed next, for as long as it's boarding.
-pub fn sequel(db: State, user: User, id: Str) -> Trip? {
+pub fn sequel(db: State, user: User, id: Str) -> Invited? {
   _ = own_trip(db, user, id)
-  (_, next) = try db.trips.find(it => it.code, try db.sequels.get(id))
-  if next.stage() is :boarding { next } else { none }
+  (next_id, next) = try db.trips.find(it => it.first_code, try db.sequels.get(id))
+  if next.stage() is not :boarding { return none }
+
+  reason: Text? = if next.removed.has(user.id) {
+    "The host removed you from the next trip."
+  } else {
+    seat_refusal(next)
+  }
+
+  Invited { id: next_id, is_aboard: next.seat_of(user.id) is not none, refusal: reason, trip: next }
 }
 
 pub fn seat_refusal(trip: Trip) -> Text? {

@@ -1,7 +1,7 @@
 // Who gets into the van before it leaves.
 import calls
 import server/backend { After, Tx, User }
-import ./access
+import ./access { Invited }
 import ./account
 import ./codes { NewCode }
 import ./state { State }
@@ -19,14 +19,18 @@ export query invitation(user: User, db: State, code: Text) -> Invitation {
   }
 }
 
-// Returns the trip's id. Someone who already has a seat keeps it.
+// Returns the trip's id.
 export mutation take_seat(user: User, edit db: State, code: Text) -> Text {
   claim if succeeds {
     (old db).trips.row(result)?.code == codes.tidy(code)
       and db.trips.differs_only_at((old db).trips, result)
   }
 
-  invited = access.by_code(db, user, code)
+  accept(edit db, user, access.by_code(db, user, code))
+}
+
+// Returns the trip's id. Someone who already has a seat keeps it.
+pub fn accept(edit db: State, user: User, invited: Invited) -> Text {
   if invited.is_aboard { return invited.id }
   if invited.refusal is some(reason) { fail calls.forbidden(reason) }
 
@@ -42,7 +46,8 @@ export mutation give_up_seat(user: User, edit db: State, id: Text) {
   db.trips.put(id, trip)
 }
 
-// The trip gets a new code, so that a person can't climb back in with the old one.
+// The trip gets a new code, so that a person can't climb back in with the old one, and
+// remembers them, so that they can't by going again.
 export mutation remove_player(_user: User, id: Text, name: Text) -> After<Removal, ()> {
   After(Removal { id, name, new_code: codes.draw() })
 }
@@ -63,8 +68,11 @@ pub Removal is backend.Change {
       fail calls.forbidden("The host can't leave, but can call the trip off.")
     }
 
-    if not trip.seats.remove(seat).is_robot() {
+    player = trip.seats.remove(seat)
+    if not player.is_robot() {
       codes.check_unused(db, @new_code)
+      if not trip.removed.has(player.user_id) { trip.removed.push(player.user_id) }
+      trip.original_code = trip.first_code()
       trip.code = @new_code
     }
 

@@ -72,7 +72,7 @@ export query show(user: User, db: State, id: Text) -> TripView {
     my_bags: access.own_bags(db, user, id, my_seat),
     my_guesses: access.own_guesses(db, user, id, my_seat),
     revealed: access.revealed_secrets(db, user, id),
-    going_again: access.sequel(db, user, id).map(next => people_on_both(saved, next)) else [],
+    going_again: access.sequel(db, user, id).map(next => people_on_both(saved, next.trip)) else [],
   }
 }
 

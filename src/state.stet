@@ -20,6 +20,7 @@ const robot_pause = 4s
 
 pub data TripIndexes {
   code: store.Index<Text>,
+  first_code: store.Index<Text>,
   current_player: store.Index<Text>,
   past_player: store.Index<Text>,
   robot_due: store.Due,
@@ -43,7 +44,12 @@ pub TripIndexes is store.Indexes<Text, Trip> {
       @code.has(code) == ((old @code).has(code) or code == trip.code)
     }
 
+    claim every code: Text {
+      @first_code.has(code) == ((old @first_code).has(code) or code == trip.first_code())
+    }
+
     @code.add_unique(trip.code)
+    @first_code.add_unique(trip.first_code())
     for seat in trip.seats {
       if trip.has_ended() {
         @past_player.add(seat.user_id)
@@ -76,7 +82,7 @@ pub type State {
   pub hands: store.Table<(Text, Int), Private<Hand>> = store.Table(),  // by trip and seat
   pub sheets: store.Table<(Text, Int), Private<Sheet>> = store.Table(),  // by trip and seat
 
-  // By a finished trip's id, the code of the one that its players are going on next.
+  // By a finished trip's id, the first code of the one that its players are going on next.
   pub sequels: store.Table<Text, Text> = store.Table(),
 
   // By user id, for the latest day on which they added anything.

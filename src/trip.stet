@@ -31,7 +31,12 @@ pub data Trip {
   turns: List<Turn> = [],
   handed_in: List<Text> = [],  // The ids of the players whose guesses are final.
   is_called_off: Bool = false,
+  removed: List<Text> = [],  // The ids of the people whom the host has ever removed.
+  original_code: Text? = none,  // It's none until a removal changes the code.
 }
+
+// A finished trip knows the next one by this, since it outlasts a removal.
+pub fn Trip.first_code(self) -> Text { @original_code else @code }
 
 pub type Stage = boarding | driving | guessing | finished | called_off
 

@@ -1,11 +1,13 @@
 import tasks
 import test_tabs { css, open_tab }
-import server/scenarios { TestClient, becomes_true }
+import server/scenarios { TestClient, becomes_true, kill, start }
 import ./account { join_by_form, joined }
 import ./boarding
+import ./driving
 import ./home
 import ./main { play }
 import ./parties { Party, arrived, finished }
+import ./showing
 
 test "someone's own trips are listed, newest first" with scenarios, test_tabs {
   play(() => {
@@ -57,20 +59,15 @@ test "players who all go again at once end up in one van, but not before the end
   })
 }
 
-test "going again doesn't get round a removal, or onto a van that has left" with scenarios {
-  is_removed = each(true, false)
+test "once the next trip has left or been called off, going again starts another" with scenarios {
+  is_called_off = each(true, false)
   play(() => {
     party = finished(["ann", "bo", "cy"])
     (ann, bo, cy, again) =
       (party.players[0], party.players[1], party.players[2], Server.trips.go_again(party.id))
     next = Party { ..party, id: ann.send(again) }
     expect bo.send(again) == next.id
-    if is_removed {
-      expect cy.send(again) == next.id
-      ann.send(Server.boarding.remove_player(next.id, "cy"))
-    } else {
-      ann.send(next.depart_call())
-    }
+    ann.send(if is_called_off { Server.driving.call_off(next.id) } else { next.depart_call() })
 
     expect Party { id: cy.send(again), players: [cy] }.names() == ["cy"]
     expect next.names() == ["ann", "bo"]
@@ -111,5 +108,52 @@ test "the party stays in one van after a removal" with scenarios {
 
     expect next.names() == ["ann", "bo", "cy"]
     for player in party.players { expect trips_under_way(player) == [next.id] }
+  })
+}
+
+test "a removed player is turned away until the van leaves, but one who left can come back"
+    with scenarios, test_tabs {
+  play(() => {
+    party = finished(["ann", "bo", "cy"])
+    (ann, bo, cy, again) =
+      (party.players[0], party.players[1], party.players[2], Server.trips.go_again(party.id))
+    next = go_again_and_remove_zed(party)
+    _ = cy.send(again)
+    ann.send(Server.boarding.remove_player(next.id, "cy"))
+    kill()
+    start([])
+
+    tab = party.open(2)
+    tab.click("Go again")
+    expect tab.screen().contains("The host removed you from the next trip.")
+    expect tab.address() == party.address()
+      and tab.is_visible("Already back in the van: ann and bo")
+    expect trips_under_way(cy).is_empty()
+    for reply in [cy.post_call(again), cy.post_call(Server.showing.show(party.id))] {
+      expect not reply.contains(next.code())
+    }
+
+    bo.send(Server.boarding.give_up_seat(next.id))
+    expect bo.send(again) == next.id and next.names() == ["ann", "bo"]
+    ann.send(next.depart_call())
+    hosted = Party { id: cy.send(again), players: [cy] }.seen_by(0)
+    expect hosted.players.map(player => (player.name, player.is_host)) == [("cy", true)]
+  })
+}
+
+test "a removed player needs the new code each time that they take a seat" with scenarios {
+  play(() => {
+    party = finished(["ann", "bo"])
+    (ann, bo, again) = (party.players[0], party.players[1], Server.trips.go_again(party.id))
+    next = Party { ..party, id: ann.send(again) }
+    by_first_code = Server.boarding.take_seat(next.code())
+    _ = bo.send(by_first_code)
+    ann.send(Server.boarding.remove_player(next.id, "bo"))
+    expect bo.send(by_first_code) fails e and e.kind is :not_found
+
+    expect bo.send(Server.boarding.take_seat(next.code())) == next.id
+    expect bo.send(again) == next.id and next.names() == ["ann", "bo"]
+    bo.send(Server.boarding.give_up_seat(next.id))
+    expect bo.send(again) fails e and e.message == "The host removed you from the next trip."
   })
 }
