@@ -65,28 +65,45 @@ pub type Action =
   | go_again
 
 // Returns a trip and the user's seat on it, if they may do `action` now. Otherwise it says why not.
-pub fn trip_to(action: Action, db: State, user: User, id: Str) -> (Trip, Int) {
+pub fn trip_to(action: Action, db: State, user: User, id: Str, now: Moment) -> (Trip, Int) {
   (trip, seat) = own_trip(db, user, id)
-  if refusal(action, trip, user) is some(reason) { fail calls.forbidden(reason) }
+  if refusal(action, trip, user, now) is some(reason) { fail calls.forbidden(reason) }
   (trip, seat)
 }
 
 // The page offers just these, so it never shows a button that the server would refuse.
-pub fn allowed_actions(trip: Trip, user: User) -> List<Action> {
-  Action.all.filter(action => refusal(action, trip, user) is none)
+pub fn allowed_actions(trip: Trip, user: User, now: Moment) -> List<Action> {
+  Action.all.filter(action => refusal(action, trip, user, now) is none)
 }
 
-fn refusal(action: Action, trip: Trip, user: User) -> Str? {
+// Whether the user has a turn to take, or guesses to hand in.
+pub fn is_awaited(trip: Trip, user: User) -> Bool {
+  trip.next_player()?.user_id == user.id or (trip.stage() is :guessing and not trip.handed_in.has(user.id))
+}
+
+fn refusal(action: Action, trip: Trip, user: User, now: Moment) -> Str? {
   if wrong_time(action, trip.stage()) is some(reason) { return reason }
 
   is_host = trip.host_id == user.id
   match action {
-    :arrange_seats | :depart | :call_off if not is_host => "Only the host can do that."
+    :arrange_seats | :depart if not is_host => "Only the host can do that."
+    :call_off => call_off_refusal(trip, is_host, now)
     :give_up_seat if is_host => "The host can't leave, but can call the trip off."
     :take_turn if trip.next_player()?.user_id != user.id => "It isn't your turn."
     :pencil_in | :hand_in if trip.handed_in.has(user.id) => "You've already handed in your guesses."
     else => none
   }
+}
+
+// A trip that has stood still for this long can be called off by anyone aboard.
+const patience = 24h
+
+fn call_off_refusal(trip: Trip, is_host: Bool, now: Moment) -> Str? {
+  has_company = trip.seats.any(seat => seat.user_id != trip.host_id and not seat.is_robot())
+  if is_host and (trip.turns.is_empty() or not has_company) { return none }
+  if trip.departure is none { return "Only the host can do that." }
+  if now - trip.changed_at >= patience { return none }
+  "You can only call this trip off once it has stood still for 24 hours."
 }
 
 // The first row that matches wins.

@@ -1,6 +1,6 @@
 import server/access_test { Customer }
 import server/request_search
-import server/scenarios { Reply, TestClient, anonymous }
+import server/scenarios { Reply, TestClient, anonymous, wait }
 import server/two_worlds
 import ./account { joined, signed_in }
 import ./boarding
@@ -70,7 +70,10 @@ test "nobody can tell who owns a bag that isn't theirs" with scenarios {
     }
 
     for seat in 0..handed_in { party.hand_in(seat, :player(2)) }
-    if is_called_off { ann.send(Server.driving.call_off(party.id)) }
+    if is_called_off {
+      wait(24h)
+      ann.send(Server.driving.call_off(party.id))
+    }
   })
 }
 

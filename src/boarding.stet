@@ -1,6 +1,6 @@
 // Who gets into the van before it leaves.
 import calls
-import server/backend { After, Tx, User }
+import server/backend { After, Now, Tx, User }
 import ./access { Invited }
 import ./account
 import ./codes { NewCode }
@@ -40,8 +40,8 @@ pub fn accept(edit db: State, user: User, invited: Invited) -> Text {
   invited.id
 }
 
-export mutation give_up_seat(user: User, edit db: State, id: Text) {
-  var (trip, seat) = access.trip_to(:give_up_seat, db, user, id)
+export mutation give_up_seat(user: User, edit db: State, now: Now, id: Text) {
+  var (trip, seat) = access.trip_to(:give_up_seat, db, user, id, now)
   _ = trip.seats.remove(seat)
   db.trips.put(id, trip)
 }
@@ -55,13 +55,13 @@ export mutation remove_player(_user: User, id: Text, name: Text) -> After<Remova
 pub type Removal { id: Text, name: Text, new_code: NewCode }
 
 pub Removal is backend.Change {
-  fn save(self, user: User, edit db: State, edit _tx: Tx) {
+  fn save(self, user: User, edit db: State, edit tx: Tx) {
     claim if succeeds and (old db).trips.row(@id) is some(was) and db.trips.row(@id) is some(now) {
       (now.code == @new_code and now.code != was.code)
         or every seat in was.seats { seat.is_robot() or now.seats.has(seat) }
     }
 
-    var (trip, host_seat) = access.trip_to(:arrange_seats, db, user, @id)
+    var (trip, host_seat) = access.trip_to(:arrange_seats, db, user, @id, tx.now)
     seat =
       trip.seats.find_where(it => it.name == @name) else fail calls.invalid("They've already left.")
     if seat == host_seat {

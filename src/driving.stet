@@ -1,6 +1,6 @@
 // Setting off, and what happens on the road.
 import calls
-import server/backend { After, Tx, User }
+import server/backend { After, Now, Tx, User }
 import server/private_rows { Private }
 import ../share/game { Bag, Turn, min_players }
 import ../share/rulebook
@@ -43,7 +43,7 @@ pub Departing is backend.Change {
         and identical(db, State { ..old db, trips: db.trips, hands: db.hands })
     }
 
-    var (trip, _) = access.trip_to(:depart, db, user, @id)
+    var (trip, _) = access.trip_to(:depart, db, user, @id, tx.now)
     if trip.seats.map(seat => seat.name) != @names {
       fail calls.invalid("Someone has got in or out. Take another look at who's in the van.")
     }
@@ -98,7 +98,7 @@ export mutation take_turn(
       and identical(db, State { ..old db, trips: db.trips })
   }
 
-  var (trip, _) = access.trip_to(:take_turn, db, user, id)
+  var (trip, _) = access.trip_to(:take_turn, db, user, id, tx.now)
   if mile != trip.turns.size + 1 {
     fail calls.invalid("The van has moved on since you chose that. Take another look at the roof.")
   }
@@ -119,8 +119,8 @@ spec fn is_legal(turn: Turn, mile: Int, trip: Trip, user_id: Str) -> Bool {
     and rulebook.piles_after(departure.load, trip.turns)[turn.from].size > 0
 }
 
-export mutation call_off(user: User, edit db: State, id: Text) {
-  var (trip, _) = access.trip_to(:call_off, db, user, id)
+export mutation call_off(user: User, edit db: State, now: Now, id: Text) {
+  var (trip, _) = access.trip_to(:call_off, db, user, id, now)
   trip.is_called_off = true
   db.trips.put(id, trip)
 }

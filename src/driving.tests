@@ -2,10 +2,12 @@ import calls { ExportCall }
 import tasks
 import test_tabs { css }
 import server/scenarios { becomes_true, kill, start, wait }
+import ./access { Action }
 import ./account { joined }
 import ./boarding
 import ./main { play }
 import ./parties { boarded, departed, usual_turn }
+import ./showing { TripView }
 
 test "as the van leaves, each player learns of their own bags" with scenarios {
   play(() => {
@@ -40,7 +42,7 @@ test "nobody gets in or out of a moving van" with scenarios {
   })
 }
 
-test "only the host calls a trip off, and then it goes nowhere" with scenarios {
+test "only the host calls off a trip that's boarding, and then it goes nowhere" with scenarios {
   play(() => {
     (party, ended) = (boarded(["ann", "bo"]), "This trip has been called off.")
     expect party.refusal(1, Server.driving.call_off(party.id)) == "Only the host can do that."
@@ -115,7 +117,7 @@ test "a trip goes on from where it was after a restart, a week later" with scena
     kill()
     wait(168h)
     start([])
-    expect party.seen_by(1) == before
+    expect party.seen_by(1) == TripView { ..before, allowed: before.allowed + [Action.call_off] }
     party.drive_through(10)
   })
 }
@@ -164,7 +166,7 @@ test "calling a trip off asks first, and then tells everyone" with scenarios, te
     expect party.seen_by(0).stage is :driving
     ann.click("Call off the trip")
     ann.click("Call it off")
-    expect becomes_true(2s, () => bo.has_text(css("main"), "The host called this trip off"))
+    expect becomes_true(2s, () => bo.has_text(css("main"), "This trip was called off"))
   })
 }
 

@@ -1,7 +1,7 @@
 // Guessing who owned the lost bags. Nothing here reads another player's hand, so no answer or
 // refusal can say whether a guess is right.
 import calls
-import server/backend { Tx, User }
+import server/backend { Now, Tx, User }
 import server/private_rows { Private }
 import ../share/game { Bag, Guess }
 import ./access
@@ -10,7 +10,7 @@ import ./trip { Trip }
 import ./trip_rules
 
 // Saves a guess that can still be changed.
-export mutation pencil_in(user: User, edit db: State, id: Text, guess: Guess) {
+export mutation pencil_in(user: User, edit db: State, now: Now, id: Text, guess: Guess) {
   claim succeeds
     == (still_guessing(old db, user, id) is some((was, own_seat))
       and trip_rules.guess_is_valid(
@@ -31,7 +31,7 @@ export mutation pencil_in(user: User, edit db: State, id: Text, guess: Guess) {
   // Nothing that another player can see is touched, not even the trip's time.
   claim identical(db, State { ..old db, sheets: db.sheets })
 
-  (trip, seat) = access.trip_to(:pencil_in, db, user, id)
+  (trip, seat) = access.trip_to(:pencil_in, db, user, id, now)
   check_guess(guess, mysteries(trip, access.own_bags(db, user, id, seat)), trip, seat)
 
   var guesses = access.own_guesses(db, user, id, seat)
@@ -65,7 +65,7 @@ export mutation hand_in(user: User, edit db: State, edit tx: Tx, id: Text, guess
       and identical(db, State { ..old db, trips: db.trips, sheets: db.sheets })
   }
 
-  var (trip, seat) = access.trip_to(:hand_in, db, user, id)
+  var (trip, seat) = access.trip_to(:hand_in, db, user, id, tx.now)
   check_sheet(guesses, access.own_bags(db, user, id, seat), trip, seat)
 
   trip.handed_in.push(user.id)

@@ -1,6 +1,6 @@
 import tasks
 import test_tabs { css }
-import server/scenarios { becomes_true }
+import server/scenarios { becomes_true, wait }
 import ../share/game { Owner }
 import ./driving
 import ./main { play }
@@ -70,6 +70,7 @@ test "calling a trip off with one sheet missing reveals nothing" with scenarios 
   play(() => {
     party = arrived(["ann", "bo"])
     party.hand_in(0)
+    wait(24h)
     party.players[0].send(Server.driving.call_off(party.id))
     expect party.hand_in(1) fails e and e.message == "This trip has been called off."
     expect party.seen_by(0).revealed.is_empty()

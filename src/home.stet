@@ -46,8 +46,7 @@ export query overview(user: User, db: State, before: Text?, current_before: Text
 }
 
 pub fn summary(db: State, user: User, id: Str, trip: Trip) -> Summary {
-  allowed = access.allowed_actions(trip, user)
-  needs_me = allowed.has(:take_turn) or allowed.has(:hand_in)
+  needs_me = access.is_awaited(trip, user)
   status: Text = match trip.stage() {
     :boarding => "Boarding"
     :driving if needs_me => "Your turn"

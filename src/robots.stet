@@ -1,7 +1,7 @@
 // Robots fill empty seats. A job plays for them, under the same rules as everyone else.
 import calls
 import random
-import server/backend { Tx, User }
+import server/backend { Now, Tx, User }
 import server/jobs
 import server/private_rows { Private }
 import ./access
@@ -12,8 +12,8 @@ import ./trip { Seat, Trip, robot_prefix }
 
 const names: List<Text> = ["Rusty", "Sprocket", "Dynamo", "Gasket"]
 
-export mutation add(user: User, edit db: State, id: Text) {
-  var (trip, _) = access.trip_to(:arrange_seats, db, user, id)
+export mutation add(user: User, edit db: State, now: Now, id: Text) {
+  var (trip, _) = access.trip_to(:arrange_seats, db, user, id, now)
   if access.seat_refusal(trip) is some(reason) { fail calls.forbidden(reason) }
 
   name = names.first_where(it => trip.seat_of(robot_prefix + it) is none)

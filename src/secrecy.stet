@@ -1,6 +1,6 @@
 // Proofs that a trip keeps its secrets. Nothing calls these. Each makes a call, swaps another
 // player's bags and guesses for any others, and claims that the call then ends in the same way.
-import server/backend { Tx, User }
+import server/backend { Now, Tx, User }
 import server/private_rows { Private }
 import ../share/game { Guess, Turn }
 import ./access
@@ -41,14 +41,14 @@ fn outcome<T, E>(call: fn() -> T fails E) -> Outcome<T, E> {
 
 // ## Queries
 
-pub fn the_screen_tells_nothing(edit db: State, user: User, swap: Swap, id: Text) -> ProofOnly<Bool>
+pub fn the_screen_tells_nothing(edit db: State, user: User, swap: Swap, now: Now, id: Text) -> ProofOnly<Bool>
     fails nothing {
   claim result
 
   if not swap.is_hidden_from(user.id, db) { return proof_only(true) }
-  before = outcome(() => showing.show(user, db, id))
+  before = outcome(() => showing.show(user, db, now, id))
   swap.make(edit db)
-  after = outcome(() => showing.show(user, db, id))
+  after = outcome(() => showing.show(user, db, now, id))
   proof_only(identical(before, after))
 }
 
@@ -170,7 +170,7 @@ pub fn leaving_tells_nothing(edit trial: Trial, user: User, id: Text) -> ProofOn
     fails nothing {
   claim result
 
-  trial.tells_nothing(user, (db, _) => boarding.give_up_seat(user, edit db, id))
+  trial.tells_nothing(user, (db, tx) => boarding.give_up_seat(user, edit db, tx.now, id))
 }
 
 pub fn a_removal_tells_nothing(edit trial: Trial, user: User, removal: Removal) -> ProofOnly<Bool>
@@ -184,7 +184,7 @@ pub fn adding_a_robot_tells_nothing(edit trial: Trial, user: User, id: Text) -> 
     fails nothing {
   claim result
 
-  trial.tells_nothing(user, (db, _) => robots.add(user, edit db, id))
+  trial.tells_nothing(user, (db, tx) => robots.add(user, edit db, tx.now, id))
 }
 
 pub fn setting_off_tells_nothing(
@@ -213,7 +213,7 @@ pub fn calling_off_tells_nothing(edit trial: Trial, user: User, id: Text) -> Pro
     fails nothing {
   claim result
 
-  trial.tells_nothing(user, (db, _) => driving.call_off(user, edit db, id))
+  trial.tells_nothing(user, (db, tx) => driving.call_off(user, edit db, tx.now, id))
 }
 
 pub fn a_remark_tells_nothing(
@@ -235,7 +235,7 @@ pub fn a_trial_guess_tells_nothing(
 ) -> ProofOnly<Bool> fails nothing {
   claim result
 
-  trial.tells_nothing(user, (db, _) => guessing.pencil_in(user, edit db, id, guess))
+  trial.tells_nothing(user, (db, tx) => guessing.pencil_in(user, edit db, tx.now, id, guess))
 }
 
 pub fn handing_in_tells_nothing(

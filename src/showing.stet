@@ -1,5 +1,5 @@
 // A trip as one of its players sees it. Everything on a trip's screen comes from here.
-import server/backend { User }
+import server/backend { Now, User }
 import ../share/game { Bag, Guess, Load, Turn, trip_miles }
 import ../share/scoring { Secrets }
 import ./access { Action }
@@ -25,7 +25,7 @@ pub data TripView {
   going_again: List<Text>,  // Those of its people who have a seat on the next trip.
 }
 
-export query show(user: User, db: State, id: Text) -> TripView {
+export query show(user: User, db: State, now: Now, id: Text) -> TripView {
   claim succeeds == access.is_aboard(db, user, id)
 
   // A player is sent the trip as it was saved, and the bags that they were dealt.
@@ -65,7 +65,7 @@ export query show(user: User, db: State, id: Text) -> TripView {
     players: players(saved),
     my_seat,
     stage: saved.stage(),
-    allowed: access.allowed_actions(saved, user),
+    allowed: access.allowed_actions(saved, user, now),
     load: saved.departure?.load,
     turns: saved.turns,
     turn_order: saved.turn_order(),

@@ -149,9 +149,17 @@ pub State is saved_state.Stored {
 
     by_host =
       all_edits(before, after, (was, now) => trip_rules.host_is_in_charge(was, now, tx.user_id))
-    kept_by_host =
-      tx.keeps_rule("only the host starts a trip, calls it off or arranges its seats", by_host)
+    kept_by_host = tx.keeps_rule("only the host starts a trip or arranges its seats", by_host)
     proved require kept_by_host
+
+    called_off_fairly = all_edits(
+      before,
+      after,
+      (was, now) => trip_rules.calling_off_is_fair(was, now, tx.user_id, tx.now),
+    )
+    kept_called_off_fairly =
+      tx.keeps_rule("a trip is only called off by someone who has that right", called_off_fairly)
+    proved require kept_called_off_fairly
 
     host_aboard = trips.all_changes(before.trips, (_, earlier, later) => {
       trip = later else return true

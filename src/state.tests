@@ -109,17 +109,34 @@ test "nobody is given a seat without asking for it" {
   expect not may_change("ann", boarding(), trip => trip.seats.push(seat_for("cy")))
 }
 
-test "only the host starts a trip, calls it off or arranges its seats" {
+test "only the host starts a trip or arranges its seats" {
   (user_id, is_host) = each(("ann", true), ("cy", false))
   full = Trip { ..boarding(), seats: [seat_for("ann"), seat_for("bo"), seat_for("cy")] }
   expect may_change(user_id, full, trip => { trip.departure = departure }) == is_host
-  expect may_change(user_id, full, trip => { trip.is_called_off = true }) == is_host
   expect may_change(user_id, full, trip => { trip.code = "222222222222" }) == is_host
   expect may_change(user_id, full, trip => { trip.title = "Lakes" }) == is_host
   expect may_change(user_id, full, trip => { _ = trip.seats.remove(1) }) == is_host
   expect may_change(user_id, full, trip => trip.seats.push(seat_for("robot:1"))) == is_host
   expect may_change(user_id, full, trip => { _ = trip.seats.remove(2) })
   expect not may_change(user_id, full, trip => { trip.host_id = "cy" })
+}
+
+// Those whom the rules let call off this trip, once it has stood still for this long.
+fn who_may_call_off(trip: Trip, still_for: Duration) -> List<Text> {
+  waiting = Trip { ..trip, changed_at: Moment.epoch() - still_for }
+  people: List<Text> = ["ann", "bo", "mal"]
+  people.filter(user_id => may_change(user_id, waiting, it => { it.is_called_off = true }))
+}
+
+test "a trip is only called off by someone who has that right" {
+  begun = each(Trip { ..driving(), turns: guessing().turns[..1].list() }, guessing())
+  with_robot = Trip { ..begun, seats: [seat_for("ann"), seat_for("robot:1")] }
+  mixed = Trip { ..begun, seats: begun.seats + [seat_for("robot:1")] }
+  for trip in [boarding(), driving(), with_robot] { expect who_may_call_off(trip, 0s) == ["ann"] }
+  for trip in [begun, mixed] { expect who_may_call_off(trip, 24h - 1ms).is_empty() }
+  for trip in [driving(), begun, mixed] { expect who_may_call_off(trip, 24h) == ["ann", "bo"] }
+  expect who_may_call_off(boarding(), 1000h) == ["ann"]
+  expect who_may_call_off(begun, 0s - 48h).is_empty()  // The clock has been put back.
 }
 
 test "the host has a seat, and keeps it" {

@@ -22,14 +22,25 @@ pub fn host_is_in_charge(before: Trip, after: Trip, user_id: Str) -> Bool {
   if user_id == before.host_id { return true }
 
   after.departure == before.departure
-    and after.is_called_off == before.is_called_off
     and after.code == before.code
     and after.title == before.title
     and before.seats.all(seat => seat.user_id == user_id or after.seats.has(seat))
     and after.seats.all(seat => seat.user_id == user_id or before.seats.has(seat))
 }
 
-// Nobody else could start the trip or call it off.
+pub fn calling_off_is_fair(before: Trip, after: Trip, user_id: Str, now: Moment) -> Bool {
+  after.is_called_off == before.is_called_off or may_call_off(before, user_id, now)
+}
+
+// For a trip that hasn't ended. It judges `access.call_off_refusal`, so never merge the two.
+pub fn may_call_off(trip: Trip, user_id: Str, now: Moment) -> Bool {
+  others_are_robots = trip.seats.all(seat => seat.user_id == user_id or seat.is_robot())
+  has_stood_still = trip.departure is not none and now - trip.changed_at >= 24h
+  (user_id == trip.host_id and (trip.turns.is_empty() or others_are_robots))
+    or (trip.seat_of(user_id) is not none and has_stood_still)
+}
+
+// Nobody else could start the trip.
 pub fn host_stays_aboard(before: Trip?, after: Trip) -> Bool {
   after.seat_of(after.host_id) is not none
     or (before is some(was) and was.seat_of(was.host_id) is none)

@@ -53,7 +53,7 @@ pub type Sequel { id: Text, code: NewCode }
 
 pub Sequel is backend.Change {
   fn save(self, user: User, edit db: State, edit tx: Tx) -> Text {
-    (last, _) = access.trip_to(:go_again, db, user, @id)
+    (last, _) = access.trip_to(:go_again, db, user, @id, tx.now)
     if access.sequel(db, user, @id) is some(next) { return boarding.accept(edit db, user, next) }
 
     db.sequels.put(@id, @code)

@@ -39,7 +39,7 @@ view TripScreen(id: Text) at "/trips/{id}" in Shell {
 view Board(trip: TripView) {
   match (trip.stage, trip.load) {
     (:called_off, _) => <p class="card empty">
-      "The host called this trip off, so nobody finds out who owned what."
+      "This trip was called off, so nobody finds out who owned what."
     </p>
     (_, none) => <Lobby trip={trip}/>
     (:finished, some(load)) => <Results trip={trip} load={load}/>

@@ -1,0 +1,169 @@
+// Who may call a trip off, and when.
+import tasks
+import server/scenarios { becomes_true, checkpoint, kill, start, wait }
+import ./account { joined, signed_in }
+import ./chatter
+import ./driving
+import ./guessing
+import ./main { play }
+import ./parties { Party, arrived, boarded, departed }
+import ./people { invited }
+import ./robots
+
+const too_soon = "You can only call this trip off once it has stood still for 24 hours."
+
+fn call_off(party: Party, seat: Int) {
+  expect party.seen_by(seat).allowed.has(:call_off)
+  party.players[seat].send(Server.driving.call_off(party.id))
+  expect party.seen_by(seat).stage is :called_off
+}
+
+fn expect_refused(party: Party, seats: [Int], reason: Str = too_soon) {
+  for seat in seats {
+    before = party.seen_by(seat)
+    expect not before.allowed.has(:call_off)
+    expect party.refusal(seat, Server.driving.call_off(party.id)) == reason
+    expect party.seen_by(seat) == before
+  }
+}
+
+fn server_time() -> Moment { Moment.epoch() + Duration.from_ms(checkpoint().at) }
+fn wait_until(moment: Moment) { wait(moment - server_time()) }
+
+test "the host can call a trip off until its first turn" with scenarios {
+  has_begun = each(false, true)
+  play(() => {
+    party = departed(["ann", "bo"])
+    expect_refused(party, [1])
+    if has_begun {
+      party.drive_through(1)
+      expect_refused(party, [0, 1])
+    } else {
+      call_off(party, 0)
+    }
+  })
+}
+
+test "the 24 hours don't begin until the van leaves" with scenarios {
+  play(() => {
+    party = boarded(["ann", "bo"])
+    wait(48h)
+    expect_refused(party, [1], "Only the host can do that.")
+    party.players[0].send(party.depart_call())
+    wait(24h - 1s)
+    expect_refused(party, [1])
+    wait(1s)
+    call_off(party, 1)
+  })
+}
+
+test "a player can call off 24 hours after a turn, despite chatter, a hunch and a restart"
+    with scenarios {
+  play(() => {
+    party = departed(["ann", "bo"])
+    (bo, hands) = (party.players[1], [0, 1].map(seat => party.seen_by(seat).my_bags))
+    outsiders = [joined("mal"), invited("clerk", :staff).0, signed_in("admin")]
+    wait(3h)
+    party.drive_through(1)
+    noon = server_time()
+
+    wait_until(noon + 23h)
+    bo.send(Server.chatter.say(party.id, "Anyone there?"))
+    guesser = if hands[0].has(party.lost_bags()[0]) { 1 } else { 0 }
+    hunch = party.sheet_naming(guesser, :hitchhiker)[0]
+    party.players[guesser].send(Server.guessing.pencil_in(party.id, hunch))
+    kill()
+    start([])
+    wait_until(noon + 24h - 1s)
+    expect_refused(party, [0, 1])
+    wait_until(noon + 24h)
+    for outsider in outsiders {
+      expect outsider.send(Server.driving.call_off(party.id)) fails e and e.kind is :not_found
+    }
+
+    call_off(party, 1)
+    for seat, hand in hands {
+      expect party.seen_by(seat).my_bags == hand and party.seen_by(seat).revealed.is_empty()
+    }
+  })
+}
+
+test "each hand-in starts the 24 hours again" with scenarios {
+  (seat, cy_hands_in) = (each(0, 1, 2), each(false, true))
+  play(() => {
+    party = arrived(["ann", "bo", "cy"])
+    wait(6h)
+    party.hand_in(1)
+    if cy_hands_in {
+      wait(25h)
+      party.hand_in(2)
+    }
+
+    wait(24h - 1m)
+    expect_refused(party, [0, 1, 2])
+    wait(1m)
+    call_off(party, seat)
+  })
+}
+
+fn departed_with_two_robots(names: [Str]) -> Party {
+  party = boarded(names)
+  for _ in 0..2 { party.players[0].send(Server.robots.add(party.id)) }
+  party.players[0].send(party.depart_call())
+  party
+}
+
+// Takes the next turn, or waits for a robot to.
+fn drive_a_mile(party: Party) {
+  mile = party.seen_by(0).turns.size + 1
+  if party.players.get(party.seat_for(mile)) is some(player) { player.send(party.turn_call(mile)) }
+  expect becomes_true(10s, () => party.seen_by(0).turns.size == mile)
+}
+
+test "a host who rides with only robots can call off in the middle" with scenarios {
+  play(() => {
+    party = departed_with_two_robots(["ann"])
+    for _ in 0..6 { drive_a_mile(party) }
+    call_off(party, 0)
+    wait(1m)
+    expect party.seen_by(0).turns.size == 6
+  })
+}
+
+test "a robot's turn starts the 24 hours again" with scenarios {
+  play(() => {
+    party = departed_with_two_robots(["ann", "bo"])
+    for mile in 1..=4 {
+      drive_a_mile(party)
+      if party.seat_for(mile) == 3 { break }
+    }
+
+    wait(24h - 2s)  // Its pause was longer than these two seconds.
+    expect_refused(party, [0, 1])
+    wait(2s)
+    call_off(party, 1)
+  })
+}
+
+test "when the last sheet races two calls to call off, just one of them counts" with scenarios {
+  first = each(0, 1)
+  play(() => {
+    party = arrived(["ann", "bo", "cy"])
+    for seat in 1..3 { party.hand_in(seat) }
+    wait(24h)
+    (handing_in, calling_off) = (
+      Server.guessing.hand_in(party.id, party.sheet_naming(0, :hitchhiker)),
+      Server.driving.call_off(party.id),
+    )
+
+    seats = [first, 1 - first, 2]
+    replies = tasks.map_index(3, i => {
+      party.players[seats[i]].post_call(if seats[i] == 0 { handing_in } else { calling_off })
+    })
+
+    expect replies.map(reply => reply.status()).sorted() == [200, 403, 403]
+    (seen, is_handed_in) = (party.seen_by(0), replies[first].status() == 200)
+    expect if is_handed_in { seen.stage is :finished } else { seen.stage is :called_off }
+    expect seen.revealed.is_empty() != is_handed_in
+  })
+}
