@@ -1,5 +1,6 @@
 // Who may call a trip off, and when.
 import tasks
+import test_tabs { css, open_tab }
 import server/scenarios { becomes_true, checkpoint, kill, start, wait }
 import ./account { joined, signed_in }
 import ./chatter
@@ -165,5 +166,40 @@ test "when the last sheet races two calls to call off, just one of them counts" 
     (seen, is_handed_in) = (party.seen_by(0), replies[first].status() == 200)
     expect if is_handed_in { seen.stage is :finished } else { seen.stage is :called_off }
     expect seen.revealed.is_empty() != is_handed_in
+  })
+}
+
+// ## Through the page
+
+test "the button goes with the first turn, and is there for everyone a day later"
+    with scenarios, test_tabs {
+  play(() => {
+    party = departed(["ann", "bo"])
+    (ann, bo) = (party.open(0), party.open(1))
+    ann.click("Call off the trip")
+    party.drive_through(1)
+    expect becomes_true(2s, () => not ann.is_visible("Call it off"))
+    for tab in [ann, bo] {
+      expect not tab.is_visible("Call off the trip")
+      tab.close()
+    }
+
+    wait(24h)
+    expect party.open(0).is_visible("Call off the trip")
+    later = party.open(1)
+    later.click("Call off the trip")
+    later.click("Call it off")
+    expect later.is_visible("This trip was called off, so nobody finds out who owned what.")
+    expect later.count(css(".tag")) == 0 and later.count(css(".scoreboard")) == 0
+  })
+}
+
+test "how to play gives the rule" with scenarios, test_tabs {
+  play(() => {
+    (visitor, player) = (open_tab("/"), joined("ann").open_tab("/account"))
+    player.click("How to play")
+    for words in ["until its first turn", "other players are robots", "stood still for 24 hours"] {
+      expect visitor.screen().contains(words) and player.screen().contains(words)
+    }
   })
 }

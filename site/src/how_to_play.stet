@@ -18,6 +18,12 @@ pub view HowToPlay() {
       "After ten miles, guess who owned the lost bags. Score {points_per_bag} for each of your bags that arrives, and {points_per_guess} for each right guess."
     </Step>
   </ol>
+  <p class="muted calling-off">
+    <strong>"Calling off. "</strong>
+    "The host can call a trip off until its first turn is taken, or at any time before it finishes if all the other players are robots. "
+    "Once the van has left, anyone aboard can call off an unfinished trip that has stood still for 24 hours. Each turn or hand-in starts that count again. "
+    "A called-off trip has no scores, and the bags' owners stay secret."
+  </p>
 }
 
 view Step(icon: icons.Drawing, title: Str, children: view()) {
