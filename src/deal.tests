@@ -51,3 +51,26 @@ test "anyone may go first, and a bag's place doesn't say whose it is" {
     }
   }
 }
+
+// In these two, each bound is over six standard deviations from an even share.
+test "no place on the roof favors one player" {
+  var counts = Map<(Int, Int), Int>()
+  for _ in 0..20_000 {
+    deal = Deal.draw()
+    for seat, hand in deal.hands(3) {
+      for place, bag in deal.load {
+        if hand.has(bag) { counts.get_or_insert((place, seat), 0) += 1 }
+      }
+    }
+  }
+
+  expect counts.size == 28 * 3
+  for _, count in counts { expect 4600 <= count <= 5400 }
+}
+
+test "each order of four bags is as likely as any other" {
+  var counts = Map<List<Bag>, Int>()
+  for _ in 0..24_000 { counts.get_or_insert(shuffled(Bag.all[..4]), 0) += 1 }
+  expect counts.size == 24
+  for _, count in counts { expect 800 <= count <= 1200 }
+}
