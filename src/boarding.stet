@@ -41,6 +41,14 @@ pub fn accept(edit db: State, user: User, invited: Invited) -> Text {
 }
 
 export mutation give_up_seat(user: User, edit db: State, now: Now, id: Text) {
+  // Just the user's own seat goes, and the others stay in order.
+  claim if succeeds {
+    (old db).trips.row(id) is some(was)
+      and was.seat_of(user.id) is some(own)
+      and db.trips.row(id) is some(saved)
+      and saved.seats == was.seats[..own] + was.seats[own + 1..]
+  }
+
   var (trip, seat) = access.trip_to(:give_up_seat, db, user, id, now)
   _ = trip.seats.remove(seat)
   db.trips.put(id, trip)

@@ -81,6 +81,20 @@ test "a player can give up their seat and come back, but the host can't leave" w
   })
 }
 
+test "when a player leaves or is removed, the others stay in order" with scenarios {
+  is_removed = each(false, true)
+  play(() => {
+    party = boarded(["ann", "bo", "cy", "di"])
+    if is_removed {
+      party.players[0].send(Server.boarding.remove_player(party.id, "bo"))
+    } else {
+      party.players[1].send(Server.boarding.give_up_seat(party.id))
+    }
+
+    expect party.names() == ["ann", "cy", "di"]
+  })
+}
+
 test "only the host removes a player, whose code then stops working" with scenarios {
   play(() => {
     party = boarded(["ann", "bo", "cy"])
