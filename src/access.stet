@@ -78,7 +78,8 @@ pub fn allowed_actions(trip: Trip, user: User, now: Moment) -> List<Action> {
 
 // Whether the user has a turn to take, or guesses to hand in.
 pub fn is_awaited(trip: Trip, user: User) -> Bool {
-  trip.next_player()?.user_id == user.id or (trip.stage() is :guessing and not trip.handed_in.has(user.id))
+  trip.next_player()?.user_id == user.id
+    or (trip.stage() is :guessing and not trip.handed_in.has(user.id))
 }
 
 fn refusal(action: Action, trip: Trip, user: User, now: Moment) -> Str? {

@@ -16,7 +16,8 @@ pub fn draw() -> NewCode {
 }
 
 pub fn check_unused(db: State, code: Str) {
-  if db.trips.find(it => it.code, code) is not none or db.trips.find(it => it.first_code, code) is not none {
+  if db.trips.find(it => it.code, code) is not none
+      or db.trips.find(it => it.first_code, code) is not none {
     fail calls.invalid("By bad luck, that drew another trip's code. Try again.")
   }
 }

@@ -8,6 +8,7 @@ import ./access
 import ./deal { Deal }
 import ./state { Hand, State }
 import ./trip { Departure, Seat, Trip }
+import ./trip_rules
 
 // `names` are the players that the host was looking at, since seats can't be changed afterward.
 export mutation depart(_user: User, id: Text, names: List<Text>) -> After<Departing, ()> {
@@ -120,6 +121,30 @@ spec fn is_legal(turn: Turn, mile: Int, trip: Trip, user_id: Str) -> Bool {
 }
 
 export mutation call_off(user: User, edit db: State, now: Now, id: Text) {
+  claim succeeds
+    == ((old db).trips.row(id) is some(was)
+      and access.is_aboard(old db, user, id)
+      and not was.has_ended()
+      and trip_rules.may_call_off(was, user.id, now))
+
+  // Nobody can wipe out a game that two people are still playing.
+  claim if (old db).trips.row(id) is some(was)
+      and was.turns.size > 0
+      and now - was.changed_at < 24h {
+    every one in was.seats {
+      every other in was.seats {
+        fails or one.user_id == other.user_id or one.is_robot() or other.is_robot()
+      }
+    }
+  }
+
+  claim if fails { identical(db, old db) }
+  claim if succeeds and (old db).trips.row(id) is some(was) {
+    db.trips.row(id) == Trip { ..was, is_called_off: true }
+      and db.trips.differs_only_at((old db).trips, id)
+      and identical(db, State { ..old db, trips: db.trips })
+  }
+
   var (trip, _) = access.trip_to(:call_off, db, user, id, now)
   trip.is_called_off = true
   db.trips.put(id, trip)

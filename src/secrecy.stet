@@ -18,14 +18,15 @@ import ./trips { Plan, Sequel }
 // Other bags and guesses for one seat of one trip.
 pub data Swap { id: Text, seat: Int, hand: Private<Hand>, sheet: Private<Sheet> }
 
-// Whether the swap is of someone else's secrets, on a trip where someone has yet to hand in.
+// Whether the swap is of someone else's secrets, on a trip that was called off or where someone has
+// yet to hand in.
 fn Swap.is_hidden_from(self, user_id: Str, db: State) -> Bool {
   @hand.owner != user_id
     and @sheet.owner != user_id
     and db.hands.get((@id, @seat))?.owner != user_id
     and db.sheets.get((@id, @seat))?.owner != user_id
     and db.trips.get(@id) is some(trip)
-    and trip.seats.any(seat => not trip.handed_in.has(seat.user_id))
+    and (trip.is_called_off or trip.seats.any(seat => not trip.handed_in.has(seat.user_id)))
 }
 
 fn Swap.make(self, edit db: State) {
@@ -41,8 +42,13 @@ fn outcome<T, E>(call: fn() -> T fails E) -> Outcome<T, E> {
 
 // ## Queries
 
-pub fn the_screen_tells_nothing(edit db: State, user: User, swap: Swap, now: Now, id: Text) -> ProofOnly<Bool>
-    fails nothing {
+pub fn the_screen_tells_nothing(
+  edit db: State,
+  user: User,
+  swap: Swap,
+  now: Now,
+  id: Text,
+) -> ProofOnly<Bool> fails nothing {
   claim result
 
   if not swap.is_hidden_from(user.id, db) { return proof_only(true) }

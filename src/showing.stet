@@ -5,6 +5,7 @@ import ../share/scoring { Secrets }
 import ./access { Action }
 import ./state { State }
 import ./trip { Stage, Trip }
+import ./trip_rules
 
 pub data Player { seat: Int, key name: Text, is_host: Bool, is_robot: Bool, has_handed_in: Bool }
 
@@ -55,6 +56,12 @@ export query show(user: User, db: State, now: Now, id: Text) -> TripView {
       and every name in result.going_again {
         any seat in trip.seats { seat.name == name }
       }
+  }
+
+  // Calling off is offered to just those who may.
+  claim if succeeds and db.trips.row(id) is some(trip) {
+    result.allowed.has(:call_off)
+      == (not trip.has_ended() and trip_rules.may_call_off(trip, user.id, now))
   }
 
   (saved, my_seat) = access.own_trip(db, user, id)

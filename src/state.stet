@@ -161,6 +161,15 @@ pub State is saved_state.Stored {
       tx.keeps_rule("a trip is only called off by someone who has that right", called_off_fairly)
     proved require kept_called_off_fairly
 
+    true_clock = all_edits(
+      before,
+      after,
+      (was, now) => trip_rules.only_play_resets_the_clock(was, now, tx.now),
+    )
+    kept_true_clock =
+      tx.keeps_rule("just setting off, a turn and a hand-in reset a trip's clock", true_clock)
+    proved require kept_true_clock
+
     host_aboard = trips.all_changes(before.trips, (_, earlier, later) => {
       trip = later else return true
       trip_rules.host_stays_aboard(earlier, trip)

@@ -139,6 +139,22 @@ test "a trip is only called off by someone who has that right" {
   expect who_may_call_off(begun, 0s - 48h).is_empty()  // The clock has been put back.
 }
 
+test "just setting off, a turn and a hand-in reset a trip's clock" {
+  (earlier, is_reset) = (Moment.epoch() - 1h, each(false, true))
+  (user_id, before, after, is_play) = each(
+    ("ann", boarding(), driving(), true),
+    ("ann", driving(), Trip { ..driving(), turns: guessing().turns[..1].list() }, true),
+    ("bo", guessing(), Trip { ..guessing(), handed_in: ["ann", "bo"] }, true),
+    ("bo", guessing(), guessing(), false),
+  )
+
+  is_accepted = may_change(user_id, Trip { ..before, changed_at: earlier }, trip => {
+    trip = Trip { ..after, changed_at: if is_reset { Moment.epoch() } else { earlier } }
+  })
+
+  expect is_accepted == (is_reset == is_play)
+}
+
 test "the host has a seat, and keeps it" {
   empty = Trip { ..boarding(), code: "222222222222", seats: [] }
   expect not is_allowed("ann", current => add_trip(edit current, "ann", empty))

@@ -40,6 +40,13 @@ pub fn may_call_off(trip: Trip, user_id: Str, now: Moment) -> Bool {
     or (trip.seat_of(user_id) is not none and has_stood_still)
 }
 
+pub fn only_play_resets_the_clock(before: Trip, after: Trip, now: Moment) -> Bool {
+  stood_still = after.departure == before.departure
+    and after.turns == before.turns
+    and after.handed_in == before.handed_in
+  after.changed_at == if stood_still { before.changed_at } else { now }
+}
+
 // Nobody else could start the trip.
 pub fn host_stays_aboard(before: Trip?, after: Trip) -> Bool {
   after.seat_of(after.host_id) is not none
