@@ -140,6 +140,12 @@ pub fn by_code(db: State, user: User, code: Str) -> Invited {
   Invited { id, is_aboard: trip.seat_of(user.id) is not none, refusal: seat_refusal(trip), trip }
 }
 
+pub spec fn is_boarding_after(db: State, id: Str, next_id: Str) -> Bool {
+  db.trips.row(next_id) is some(next)
+    and db.sequels.row(id) == next.first_code()
+    and next.stage() is :boarding
+}
+
 // The trip that one of this one's players has proposed next, for as long as it's boarding.
 pub fn sequel(db: State, user: User, id: Str) -> Invited? {
   _ = own_trip(db, user, id)

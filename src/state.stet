@@ -207,6 +207,24 @@ pub State is saved_state.Stored {
     kept_by_player = tx.keeps_rule("only a finished trip's players can propose another", by_player)
     proved require kept_by_player
 
+    remembers = all_edits(
+      before,
+      after,
+      (was, now) => trip_rules.keeps_first_code_and_removals(was, now, tx.user_id),
+    )
+    kept_remembers =
+      tx.keeps_rule("a trip remembers its first code, and everyone who was removed", remembers)
+    proved require kept_remembers
+
+    one_next_trip = sequels.all_old_rows(before.sequels, code => {
+      (_, next) = before.trips.find(it => it.first_code, code) else return true
+      next.stage() is not :boarding
+    })
+
+    kept_one_next_trip =
+      tx.keeps_rule("the next trip isn't replaced while it's boarding", one_next_trip)
+    proved require kept_one_next_trip
+
     own_words = remarks.all_changes(before.remarks, ((id, _), earlier, later) => {
       earlier is none
         and later?.author_id == tx.user_id

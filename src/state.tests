@@ -96,11 +96,16 @@ test "a trip begins with no person but its host, and is never deleted" {
   expect not is_allowed("ann", current => current.trips.remove("1"))
 }
 
+fn change_code(edit trip: Trip, code: Str) {
+  trip.original_code = trip.code
+  trip.code = code
+}
+
 test "a trip's new code is too long to guess, though an older trip may keep a short one" {
   (code, is_long) = each(("22222222222", false), ("222222222222", true))
   anns = Trip { ..boarding(), code, seats: [seat_for("ann")] }
   expect is_allowed("ann", current => add_trip(edit current, "ann", anns)) == is_long
-  expect may_change("ann", boarding(), trip => { trip.code = code }) == is_long
+  expect may_change("ann", boarding(), trip => change_code(edit trip, code)) == is_long
   expect may_change("ann", boarding(), trip => { trip.is_called_off = true })
 }
 
@@ -113,11 +118,17 @@ test "only the host starts a trip or arranges its seats" {
   (user_id, is_host) = each(("ann", true), ("cy", false))
   full = Trip { ..boarding(), seats: [seat_for("ann"), seat_for("bo"), seat_for("cy")] }
   expect may_change(user_id, full, trip => { trip.departure = departure }) == is_host
-  expect may_change(user_id, full, trip => { trip.code = "222222222222" }) == is_host
+  expect may_change(user_id, full, trip => change_code(edit trip, "222222222222")) == is_host
   expect may_change(user_id, full, trip => { trip.title = "Lakes" }) == is_host
-  expect may_change(user_id, full, trip => { _ = trip.seats.remove(1) }) == is_host
+  expect may_change(user_id, full, trip => trip.removed.push(trip.seats.remove(1).user_id))
+    == is_host
   expect may_change(user_id, full, trip => trip.seats.push(seat_for("robot:1"))) == is_host
-  expect may_change(user_id, full, trip => { _ = trip.seats.remove(2) })
+  expect may_change(user_id, full, trip => trip.removed.push("bo")) == is_host
+  expect may_change(user_id, full, trip => {
+    _ = trip.seats.remove(2)
+    if is_host { trip.removed.push("cy") }
+  })
+
   expect not may_change(user_id, full, trip => { trip.host_id = "cy" })
 }
 
@@ -285,6 +296,38 @@ test "only a finished trip's players can propose another" {
   expect is_allowed("bo", trip: finished, current => current.sequels.put("1", "222222"))
   expect not is_allowed("mal", trip: finished, current => current.sequels.put("1", "222222"))
   expect not is_allowed("bo", trip: guessing(), current => current.sequels.put("1", "222222"))
+}
+
+test "a trip remembers its first code, and everyone who was removed" {
+  without_bo = Trip {
+    ..boarding(),
+    seats: [seat_for("ann")],
+    code: "222222222222",
+    original_code: "K7M2XQ",
+    removed: ["bo"],
+  }
+
+  expect may_change("ann", boarding(), trip => { trip = without_bo })
+  for before in [boarding(), without_bo] {
+    expect not may_change("ann", before, trip => { trip = Trip { ..without_bo, removed: [] } })
+    expect not may_change("ann", before, trip => {
+      trip = Trip { ..without_bo, original_code: none }
+    })
+  }
+}
+
+test "the next trip isn't replaced while it's boarding" {
+  (next, is_boarding) = each(
+    (boarding(), true),
+    (driving(), false),
+    (Trip { ..boarding(), is_called_off: true }, false),
+  )
+  var before = State {}
+  before.trips.insert("1", Trip { ..guessing(), handed_in: ["ann", "bo"] })
+  before.trips.insert("2", Trip { ..next, code: "333333", original_code: "222222" })
+  before.sequels.insert("1", "222222")
+  expect passes_rules(before, "bo", current => current.sequels.put("1", "444444")) != is_boarding
+  expect passes_rules(before, "bo", current => current.sequels.remove("1")) != is_boarding
 }
 
 test "each new trip or remark comes out of its maker's daily allowance" {

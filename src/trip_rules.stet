@@ -23,9 +23,22 @@ pub fn host_is_in_charge(before: Trip, after: Trip, user_id: Str) -> Bool {
 
   after.departure == before.departure
     and after.code == before.code
+    and after.removed == before.removed
     and after.title == before.title
     and before.seats.all(seat => seat.user_id == user_id or after.seats.has(seat))
     and after.seats.all(seat => seat.user_id == user_id or before.seats.has(seat))
+}
+
+// Going again depends on both of these.
+pub fn keeps_first_code_and_removals(before: Trip, after: Trip, user_id: Str) -> Bool {
+  after.first_code() == before.first_code()
+    and before.removed.all(removed_id => after.removed.has(removed_id))
+    and before.seats.all(seat => {
+      seat.user_id == user_id
+        or seat.is_robot()
+        or after.seats.has(seat)
+        or after.removed.has(seat.user_id)
+    })
 }
 
 pub fn calling_off_is_fair(before: Trip, after: Trip, user_id: Str, now: Moment) -> Bool {

@@ -38,6 +38,9 @@ fn add_trip(
 }
 
 fn new_trip(title: Title, code: Str, now: Moment, host: Seat, robots: [Seat]) -> Trip {
+  claim result.first_code() == code and result.stage() is :boarding
+  claim result.seats.first()?.user_id == host.user_id
+
   var trip = Trip { title, host_id: host.user_id, code, changed_at: now, seats: [] }
   trip.add_seat(host.user_id, host.name)
   for robot in robots { trip.add_seat(robot.user_id, robot.name) }
@@ -53,6 +56,32 @@ pub type Sequel { id: Text, code: NewCode }
 
 pub Sequel is backend.Change {
   fn save(self, user: User, edit db: State, edit tx: Tx) -> Text {
+    // Whoever asks gets a seat on the trip that later presses will look for.
+    claim if succeeds {
+      access.is_boarding_after(db, @id, result) and access.is_aboard(db, user, result)
+    }
+
+    // While the next trip is boarding, this leads there and starts no other.
+    claim every next_id: Text {
+      if access.is_boarding_after(old db, @id, next_id) {
+        (fails or result == next_id)
+          and db.trips.differs_only_at((old db).trips, next_id)
+          and identical(db, State { ..old db, trips: db.trips })
+      }
+    }
+
+    // It turns a player away only if they have no seat, and were removed or find the van full.
+    claim every next_id: Text {
+      if access.is_boarding_after(old db, @id, next_id)
+          and (old db).trips.row(next_id) is some(next) {
+        succeeds
+          == (access.is_aboard(old db, user, @id)
+            and (old db).trips.row(@id)?.stage() == :finished
+            and (access.is_aboard(old db, user, next_id)
+              or (not next.removed.has(user.id) and next.seats.size < 5)))
+      }
+    }
+
     (last, _) = access.trip_to(:go_again, db, user, @id, tx.now)
     if access.sequel(db, user, @id) is some(next) { return boarding.accept(edit db, user, next) }
 
