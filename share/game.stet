@@ -58,3 +58,9 @@ pub data Turn { from: Pile, to: Pile, strap: Pile }
 pub type Owner = player(seat: Int) | hitchhiker
 
 pub data Guess { bag: Bag, owner: Owner }
+
+// `wait` is how long a trip has to stand still before it can carry on without someone.
+pub table Pace | title: Str | wait: Duration | wait_in_words: Str {
+  live | "Live" | 3m | "3 minutes"
+  slow | "Slow" | 24h | "24 hours"
+}

@@ -57,6 +57,7 @@ pub fn latest_remarks(db: State, user: User, id: Str, count: Int) -> List<((Text
 pub type Action =
   | give_up_seat
   | arrange_seats
+  | set_pace
   | depart
   | take_turn
   | pencil_in
@@ -87,7 +88,7 @@ fn refusal(action: Action, trip: Trip, user: User, now: Moment) -> Str? {
 
   is_host = trip.host_id == user.id
   match action {
-    :arrange_seats | :depart if not is_host => "Only the host can do that."
+    :arrange_seats | :set_pace | :depart if not is_host => "Only the host can do that."
     :call_off => call_off_refusal(trip, is_host, now)
     :give_up_seat if is_host => "The host can't leave, but can call the trip off."
     :take_turn if trip.next_player()?.user_id != user.id => "It isn't your turn."
@@ -113,8 +114,8 @@ table wrong_time(action: Action, stage: Stage) -> Str? {
   :go_again              | :finished                     => none
   :go_again              | _                             => "Finish this trip first."
   _                      | :finished                     => "This trip is over."
-  :give_up_seat or :arrange_seats or :depart | :boarding => none
-  :give_up_seat or :arrange_seats or :depart | _         => "The van has already left."
+  :give_up_seat or :arrange_seats or :set_pace or :depart | :boarding => none
+  :give_up_seat or :arrange_seats or :set_pace or :depart | _         => "The van has already left."
   :call_off              | _                             => none
   _                      | :boarding                     => "The van hasn't left yet."
   :take_turn             | :driving                      => none

@@ -162,6 +162,7 @@ fn travel_together(host: TestClient, friend: TestClient, name: Str) {
   _ = friend.send(Server.boarding.take_seat(party.code()))
   friend.send(Server.chatter.say(party.id, "Are we there yet, {name}?"))
 
+  host.send(Server.trips.set_pace(party.id, :slow))
   host.send(party.depart_call())
   party.drive_through(10)
   host.send(Server.guessing.pencil_in(party.id, party.sheet_naming(0, :hitchhiker)[0]))

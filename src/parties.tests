@@ -2,7 +2,7 @@
 import calls { ExportCall }
 import test_tabs { BrowserTab }
 import server/scenarios { TestClient }
-import ../share/game { Bag, Guess, Owner, Turn }
+import ../share/game { Bag, Guess, Owner, Pace, Turn }
 import ../share/rack { Rack }
 import ./account { joined }
 import ./boarding
@@ -36,8 +36,9 @@ pub fn Party.refusal(self, seat: Int, call: ExportCall<()>) -> Text {
 
 pub fn Party.depart_call(self) -> ExportCall<()> { Server.driving.depart(@id, @names()) }
 
-pub fn departed(names: [Str]) -> Party {
+pub fn departed(names: [Str], pace: Pace = :live) -> Party {
   party = boarded(names)
+  if pace != :live { party.players[0].send(Server.trips.set_pace(party.id, pace)) }
   party.players[0].send(party.depart_call())
   party
 }

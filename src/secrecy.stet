@@ -2,7 +2,7 @@
 // player's bags and guesses for any others, and claims that the call then ends in the same way.
 import server/backend { Now, Tx, User }
 import server/private_rows { Private }
-import ../share/game { Guess, Turn }
+import ../share/game { Guess, Pace, Turn }
 import ./access
 import ./boarding { Removal }
 import ./chatter
@@ -156,6 +156,13 @@ pub fn planning_tells_nothing(edit trial: Trial, user: User, plan: Plan) -> Proo
   claim result
 
   trial.tells_nothing(user, (db, tx) => plan.save(user, edit db, edit tx))
+}
+
+pub fn the_pace_tells_nothing(edit trial: Trial, user: User, id: Text, pace: Pace) -> ProofOnly<Bool>
+    fails nothing {
+  claim result
+
+  trial.tells_nothing(user, (db, tx) => trips.set_pace(user, edit db, tx.now, id, pace))
 }
 
 pub fn going_again_tells_nothing(edit trial: Trial, user: User, sequel: Sequel) -> ProofOnly<Bool>

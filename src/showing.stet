@@ -1,6 +1,6 @@
 // A trip as one of its players sees it. Everything on a trip's screen comes from here.
 import server/backend { Now, User }
-import ../share/game { Bag, Guess, Load, Turn, trip_miles }
+import ../share/game { Bag, Guess, Load, Pace, Turn, trip_miles }
 import ../share/scoring { Secrets }
 import ./access { Action }
 import ./state { State }
@@ -16,6 +16,7 @@ pub data TripView {
   players: List<Player>,
   my_seat: Int,
   stage: Stage,
+  pace: Pace,
   allowed: List<Action>,
   load: Load?,
   turns: List<Turn>,
@@ -33,6 +34,7 @@ export query show(user: User, db: State, now: Now, id: Text) -> TripView {
   claim if succeeds and db.trips.row(id) is some(trip) {
     result.load == trip.departure?.load
       and result.turns == trip.turns
+      and result.pace == trip.pace
       and trip.seats.get(result.my_seat)?.user_id == user.id
       and result.my_bags == db.bags_of(user.id, id, result.my_seat)
   }
@@ -72,6 +74,7 @@ export query show(user: User, db: State, now: Now, id: Text) -> TripView {
     players: players(saved),
     my_seat,
     stage: saved.stage(),
+    pace: saved.pace,
     allowed: access.allowed_actions(saved, user, now),
     load: saved.departure?.load,
     turns: saved.turns,

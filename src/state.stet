@@ -152,6 +152,11 @@ pub State is saved_state.Stored {
     kept_by_host = tx.keeps_rule("only the host starts a trip or arranges its seats", by_host)
     proved require kept_by_host
 
+    fair_pace =
+      all_edits(before, after, (was, now) => trip_rules.pace_is_set_fairly(was, now, tx.user_id))
+    kept_fair_pace = tx.keeps_rule("only the host changes the pace, while boarding", fair_pace)
+    proved require kept_fair_pace
+
     called_off_fairly = all_edits(
       before,
       after,

@@ -132,6 +132,12 @@ test "only the host starts a trip or arranges its seats" {
   expect not may_change(user_id, full, trip => { trip.host_id = "cy" })
 }
 
+test "only the host changes the pace, while boarding" {
+  expect may_change("ann", boarding(), trip => { trip.pace = :live })
+  expect not may_change("bo", boarding(), trip => { trip.pace = :live })
+  expect not may_change("ann", each(driving(), guessing()), trip => { trip.pace = :live })
+}
+
 // Those whom the rules let call off this trip, once it has stood still for this long.
 fn who_may_call_off(trip: Trip, still_for: Duration) -> List<Text> {
   waiting = Trip { ..trip, changed_at: Moment.epoch() - still_for }

@@ -1,6 +1,6 @@
 // A trip as it's saved. Every player on it may see all of this.
 import unicode
-import ../share/game { Load, Turn, max_players, trip_miles }
+import ../share/game { Load, Pace, Turn, max_players, trip_miles }
 import ../share/rack { Mile, Rack }
 
 pub type Title = Text
@@ -33,6 +33,7 @@ pub data Trip {
   is_called_off: Bool = false,
   removed: List<Text> = [],     // The ids of the people whom the host has ever removed.
   original_code: Text? = none,  // It's none until a removal changes the code.
+  pace: Pace = :slow,  // The default is for trips that were saved without one.
 }
 
 // A finished trip knows the next one by this, since it outlasts a removal.

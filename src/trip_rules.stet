@@ -29,6 +29,10 @@ pub fn host_is_in_charge(before: Trip, after: Trip, user_id: Str) -> Bool {
     and after.seats.all(seat => seat.user_id == user_id or before.seats.has(seat))
 }
 
+pub fn pace_is_set_fairly(before: Trip, after: Trip, user_id: Str) -> Bool {
+  after.pace == before.pace or (user_id == before.host_id and before.stage() is :boarding)
+}
+
 // Going again depends on both of these.
 pub fn keeps_first_code_and_removals(before: Trip, after: Trip, user_id: Str) -> Bool {
   after.first_code() == before.first_code()

@@ -1,5 +1,6 @@
 // Planning a trip, and going again after one.
-import server/backend { After, Tx, User }
+import server/backend { After, Now, Tx, User }
+import ../share/game { Pace }
 import ./access
 import ./account
 import ./allowance
@@ -17,7 +18,9 @@ pub type Plan { title: Title, code: NewCode }
 
 pub Plan is backend.Change {
   fn save(self, user: User, edit db: State, edit tx: Tx) -> Text {
-    add_trip(edit db, edit tx, user, @title, @code, robots: [])
+    claim if succeeds { db.trips.row(result)?.pace == :live }
+
+    add_trip(edit db, edit tx, user, @title, :live, @code, robots: [])
   }
 }
 
@@ -26,6 +29,7 @@ fn add_trip(
   edit tx: Tx,
   host: User,
   title: Title,
+  pace: Pace,
   code: Str,
   robots: [Seat],
 ) -> Text {
@@ -33,18 +37,34 @@ fn add_trip(
   allowance.spend_on_trip(edit db, tx)
   id = tx.new_id()
   host_seat = Seat { user_id: host.id, name: account.name_of(db, host.id) }
-  db.trips.insert(id, new_trip(title, code, tx.now, host_seat, robots))
+  db.trips.insert(id, new_trip(title, pace, code, tx.now, host_seat, robots))
   id
 }
 
-fn new_trip(title: Title, code: Str, now: Moment, host: Seat, robots: [Seat]) -> Trip {
-  claim result.first_code() == code and result.stage() is :boarding
+fn new_trip(title: Title, pace: Pace, code: Str, now: Moment, host: Seat, robots: [Seat]) -> Trip {
+  claim result.first_code() == code and result.stage() is :boarding and result.pace == pace
   claim result.seats.first()?.user_id == host.user_id
 
-  var trip = Trip { title, host_id: host.user_id, code, changed_at: now, seats: [] }
+  var trip = Trip { title, pace, host_id: host.user_id, code, changed_at: now, seats: [] }
   trip.add_seat(host.user_id, host.name)
   for robot in robots { trip.add_seat(robot.user_id, robot.name) }
   trip
+}
+
+export mutation set_pace(user: User, edit db: State, now: Now, id: Text, pace: Pace) {
+  claim succeeds
+    == ((old db).trips.row(id) is some(was)
+      and access.is_aboard(old db, user, id)
+      and was.host_id == user.id
+      and was.stage() is :boarding)
+
+  claim if succeeds and (old db).trips.row(id) is some(was) {
+    db.trips.row(id) == Trip { ..was, pace }
+  }
+
+  var (trip, _) = access.trip_to(:set_pace, db, user, id, now)
+  trip.pace = pace
+  db.trips.put(id, trip)
 }
 
 // Returns the next trip's id. The first player to ask hosts it, and the others take their seats.
@@ -82,6 +102,11 @@ pub Sequel is backend.Change {
       }
     }
 
+    // A trip that this starts keeps the last one's pace.
+    claim if succeeds and (old db).trips.row(result) is none {
+      db.trips.row(result)?.pace == (old db).trips.row(@id)?.pace
+    }
+
     (last, _) = access.trip_to(:go_again, db, user, @id, tx.now)
     if access.sequel(db, user, @id) is some(next) { return boarding.accept(edit db, user, next) }
 
@@ -91,6 +116,7 @@ pub Sequel is backend.Change {
       edit tx,
       user,
       last.title,
+      last.pace,
       @code,
       robots: last.seats.filter(seat => seat.is_robot()),
     )

@@ -3,11 +3,12 @@ import browser { window }
 import icons { Icon }
 import router
 import widgets/toasts
-import ../../share/game { max_players, min_players }
+import ../../share/game { Pace, max_players, min_players }
 import ../../src/boarding
 import ../../src/driving
 import ../../src/robots
 import ../../src/showing { TripView }
+import ../../src/trips
 import ./scene { Driveway }
 
 pub view Lobby(trip: TripView) {
@@ -26,8 +27,30 @@ pub view Lobby(trip: TripView) {
       </button>
     </div>
     <hr/>
+    <PaceChoice trip={trip}/>
+    <hr/>
     <SetOff trip={trip}/>
   </section>
+}
+
+view PaceChoice(trip: TripView) {
+  <div class="row">
+    if trip.allowed.has(:set_pace) {
+      <div class="segmented" role="group" aria-label="Pace">
+        for pace in Pace.all {
+          <button
+            aria-pressed={pace == trip.pace}
+            on.click={await Server.trips.set_pace(trip.id, pace)}
+          >
+            {pace.title}
+          </button>
+        }
+      </div>
+    }
+    <p class="muted">
+      "A {trip.pace.title} trip waits {trip.pace.wait_in_words} for someone who has gone."
+    </p>
+  </div>
 }
 
 view SetOff(trip: TripView) {

@@ -20,7 +20,10 @@ pub view Face(player: Player) {
 
 pub view PlayerList(trip: TripView) {
   <section class="card stack">
-    <h2>"In the van"</h2>
+    <div class="row">
+      <h2>"In the van"</h2>
+      <span class="badge pace end">"{trip.pace.title} pace"</span>
+    </div>
     <ul class="players" tabindex="-1">
       for player in trip.players { <PlayerRow trip={trip} player={player}/> }
     </ul>
