@@ -62,6 +62,8 @@ pub type Action =
   | take_turn
   | pencil_in
   | hand_in
+  | nap
+  | wake
   | call_off
   | go_again
 
@@ -77,22 +79,26 @@ pub fn allowed_actions(trip: Trip, user: User, now: Moment) -> List<Action> {
   Action.all.filter(action => refusal(action, trip, user, now) is none)
 }
 
-// Whether the user has a turn to take, or guesses to hand in.
-pub fn is_awaited(trip: Trip, user: User) -> Bool {
-  trip.next_player()?.user_id == user.id
-    or (trip.stage() is :guessing and not trip.handed_in.has(user.id))
-}
+// Whether the user is awake, and has a turn to take or guesses to hand in.
+pub fn is_awaited(trip: Trip, user: User) -> Bool { trip.is_waiting_for(user.id) }
+
+pub fn is_napping(trip: Trip, user: User) -> Bool { trip.is_napping(user.id) }
+
+const while_napping = "You can't do that while you're napping."
 
 fn refusal(action: Action, trip: Trip, user: User, now: Moment) -> Str? {
   if wrong_time(action, trip.stage()) is some(reason) { return reason }
 
-  is_host = trip.host_id == user.id
+  (is_host, has_handed_in) = (trip.host_id == user.id, trip.handed_in.has(user.id))
   match action {
     :arrange_seats | :set_pace | :depart if not is_host => "Only the host can do that."
     :call_off => call_off_refusal(trip, is_host, now)
     :give_up_seat if is_host => "The host can't leave, but can call the trip off."
+    :pencil_in | :hand_in | :nap if has_handed_in => "You've already handed in your guesses."
+    :take_turn | :hand_in if is_napping(trip, user) => while_napping
     :take_turn if trip.next_player()?.user_id != user.id => "It isn't your turn."
-    :pencil_in | :hand_in if trip.handed_in.has(user.id) => "You've already handed in your guesses."
+    :nap if is_napping(trip, user) => "You're already napping."
+    :wake if not is_napping(trip, user) => "You aren't napping."
     else => none
   }
 }
@@ -121,7 +127,7 @@ table wrong_time(action: Action, stage: Stage) -> Str? {
   :take_turn             | :driving                      => none
   :take_turn             | _                             => "All ten miles have been driven."
   :hand_in               | :driving                      => "Guesses are handed in after the tenth mile."
-  :pencil_in or :hand_in | _                             => none
+  :pencil_in or :hand_in or :nap or :wake | _                             => none
 }
 
 // ## Codes

@@ -9,6 +9,7 @@ import ./deal { Dice, LoadedDice, fix_next_deal }
 import ./driving
 import ./guessing
 import ./main { play }
+import ./naps
 import ./parties { Party, arrived, boarded, departed }
 import ./trips
 import ./people { invited }
@@ -34,6 +35,8 @@ test "neither a stranger nor an admin can play on someone else's trip" with scen
       Server.guessing.pencil_in(party.id, party.sheet_naming(0, :hitchhiker)[0]),
       Server.guessing.hand_in(party.id, party.sheet_naming(0, :hitchhiker)),
       Server.driving.call_off(party.id),
+      Server.naps.take_nap(party.id),
+      Server.naps.wake(party.id),
     ]
 
     for outsider in [joined("mal"), signed_in("admin")] {
@@ -165,6 +168,8 @@ fn travel_together(host: TestClient, friend: TestClient, name: Str) {
   host.send(Server.trips.set_pace(party.id, :slow))
   host.send(party.depart_call())
   party.drive_through(10)
+  party.nap(1)
+  party.wake(1)
   host.send(Server.guessing.pencil_in(party.id, party.sheet_naming(0, :hitchhiker)[0]))
   for seat in 0..2 { party.hand_in(seat) }
 

@@ -21,10 +21,7 @@ fn call_off(party: Party, seat: Int) {
 
 fn expect_refused(party: Party, seats: [Int], reason: Str = too_soon) {
   for seat in seats {
-    before = party.seen_by(seat)
-    expect not before.allowed.has(:call_off)
-    expect party.refusal(seat, Server.driving.call_off(party.id)) == reason
-    expect party.seen_by(seat) == before
+    party.expect_refused(seat, :call_off, Server.driving.call_off(party.id), reason)
   }
 }
 

@@ -12,11 +12,11 @@ pub LoadedDice is Dice {
 
 // Fixes the next deal, for three players. `is_traded` changes who owns the second and third seats'
 // bags and the hitchhiker's. The load, the first seat's bags and who goes first stay the same.
-pub fn fix_next_deal(is_traded: Bool) {
+pub fn fix_next_deal(is_traded: Bool, first_seat: Int = 0) {
   fix_shuffle(28, kept: 28)
   fix_shuffle(12, kept: if is_traded { 3 } else { 12 })
   fix_shuffle(16, kept: if is_traded { 4 } else { 16 })
-  Dice.below.answer_next(0)
+  Dice.below.answer_next(first_seat)
 }
 
 // The shuffle leaves its first `kept` bags where they are, and reverses the rest.

@@ -113,6 +113,7 @@ export mutation take_turn(
 spec fn is_legal(turn: Turn, mile: Int, trip: Trip, user_id: Str) -> Bool {
   departure = trip.departure else return false
   not trip.is_called_off
+    and not trip.napping.has(user_id)
     and mile == trip.turns.size + 1
     and mile <= 10
     and trip.seats.size > 0

@@ -45,6 +45,7 @@ export mutation hand_in(user: User, edit db: State, edit tx: Tx, id: Text, guess
   claim succeeds
     == (still_guessing(old db, user, id) is some((was, own_seat))
       and was.turns.size >= 10
+      and not was.napping.has(user.id)
       and trip_rules.sheet_is_whole(
         guesses,
         was.rack().fallen,

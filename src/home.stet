@@ -49,6 +49,7 @@ pub fn summary(db: State, user: User, id: Str, trip: Trip) -> Summary {
   needs_me = access.is_awaited(trip, user)
   status: Text = match trip.stage() {
     :boarding => "Boarding"
+    :driving | :guessing if access.is_napping(trip, user) => "Napping"
     :driving if needs_me => "Your turn"
     :driving => "Mile {trip.turns.size + 1} of {trip_miles}"
     :guessing if needs_me => "Your guesses are due"

@@ -4,10 +4,13 @@ import test_tabs { BrowserTab }
 import server/scenarios { TestClient }
 import ../share/game { Bag, Guess, Owner, Pace, Turn }
 import ../share/rack { Rack }
+import ./access { Action }
 import ./account { joined }
 import ./boarding
+import ./deal { fix_next_deal }
 import ./driving
 import ./guessing
+import ./naps
 import ./showing { TripView }
 import ./trips
 
@@ -34,6 +37,14 @@ pub fn Party.refusal(self, seat: Int, call: ExportCall<()>) -> Text {
   panic("the call wasn't refused")
 }
 
+// The action isn't offered to this seat, and asking for it anyway changes nothing.
+pub fn Party.expect_refused(self, seat: Int, action: Action, call: ExportCall<()>, reason: Str) {
+  before = @seen_by(seat)
+  expect not before.allowed.has(action)
+  expect @refusal(seat, call) == reason
+  expect @seen_by(seat) == before
+}
+
 pub fn Party.depart_call(self) -> ExportCall<()> { Server.driving.depart(@id, @names()) }
 
 pub fn departed(names: [Str], pace: Pace = :live) -> Party {
@@ -41,6 +52,12 @@ pub fn departed(names: [Str], pace: Pace = :live) -> Party {
   if pace != :live { party.players[0].send(Server.trips.set_pace(party.id, pace)) }
   party.players[0].send(party.depart_call())
   party
+}
+
+// Ann, Bo and Cy set off, and Bo has miles 1, 4, 7 and 10. They own piles A, B and C.
+pub fn departed_with_bo_first(pace: Pace = :live) -> Party {
+  fix_next_deal(is_traded: false, first_seat: 1)
+  departed(["ann", "bo", "cy"], pace)
 }
 
 // The piles take it in turns to give a bag to their neighbor, so none of them runs out.
@@ -86,4 +103,11 @@ pub fn Party.sheet_naming(self, seat: Int, owner: Owner) -> List<Guess> {
 
 pub fn Party.hand_in(self, seat: Int, owner: Owner = :hitchhiker) {
   @players[seat].send(Server.guessing.hand_in(@id, @sheet_naming(seat, owner)))
+}
+
+pub fn Party.nap(self, seat: Int) { @players[seat].send(Server.naps.take_nap(@id)) }
+pub fn Party.wake(self, seat: Int) { @players[seat].send(Server.naps.wake(@id)) }
+
+pub fn Party.nappers(self) -> List<Text> {
+  @seen_by(0).players.filter(player => player.is_napping).map(player => player.name)
 }

@@ -8,6 +8,7 @@ import ./chatter
 import ./driving
 import ./guessing
 import ./home
+import ./naps
 import ./people
 import ./reset
 import ./robots
@@ -30,6 +31,7 @@ pub fn add(edit router: backend.Router) {
   driving.add_routes(edit router)
   guessing.add_routes(edit router)
   home.add_routes(edit router)
+  naps.add_routes(edit router)
   people.add_routes(edit router)
   reset.add_routes(edit router)
   robots.add_routes(edit router)

@@ -9,6 +9,7 @@ import ./chatter
 import ./driving { Departing }
 import ./guessing
 import ./home
+import ./naps
 import ./robots
 import ./showing
 import ./state { Hand, RemarkText, Sheet, State }
@@ -220,6 +221,20 @@ pub fn a_turn_tells_nothing(
   claim result
 
   trial.tells_nothing(user, (db, tx) => driving.take_turn(user, edit db, edit tx, id, mile, turn))
+}
+
+pub fn a_nap_tells_nothing(edit trial: Trial, user: User, id: Text) -> ProofOnly<Bool>
+    fails nothing {
+  claim result
+
+  trial.tells_nothing(user, (db, tx) => naps.take_nap(user, edit db, tx.now, id))
+}
+
+pub fn waking_tells_nothing(edit trial: Trial, user: User, id: Text) -> ProofOnly<Bool>
+    fails nothing {
+  claim result
+
+  trial.tells_nothing(user, (db, tx) => naps.wake(user, edit db, tx.now, id))
 }
 
 pub fn calling_off_tells_nothing(edit trial: Trial, user: User, id: Text) -> ProofOnly<Bool>

@@ -7,7 +7,7 @@ import ./state { State }
 import ./trip { Stage, Trip }
 import ./trip_rules
 
-pub data Player { seat: Int, key name: Text, is_host: Bool, is_robot: Bool, has_handed_in: Bool }
+pub data Player { seat: Int, key name: Text, is_host: Bool, is_robot: Bool, has_handed_in: Bool, is_napping: Bool }
 
 pub data TripView {
   id: Text,
@@ -93,6 +93,7 @@ fn players(saved: Trip) -> List<Player> {
     is_host: saved.seats[seat].user_id == saved.host_id,
     is_robot: saved.seats[seat].is_robot(),
     has_handed_in: saved.handed_in.has(saved.seats[seat].user_id),
+    is_napping: saved.is_under_way() and saved.is_napping(saved.seats[seat].user_id),
   })
 }
 

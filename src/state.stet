@@ -157,6 +157,16 @@ pub State is saved_state.Stored {
     kept_fair_pace = tx.keeps_rule("only the host changes the pace, while boarding", fair_pace)
     proved require kept_fair_pace
 
+    fair_naps =
+      all_edits(before, after, (was, now) => trip_rules.naps_are_fair(was, now, tx.user_id))
+    kept_fair_naps = tx.keeps_rule("a person naps only by choice", fair_naps)
+    proved require kept_fair_naps
+
+    own_waking =
+      all_edits(before, after, (was, now) => trip_rules.nobody_else_is_woken(was, now, tx.user_id))
+    kept_own_waking = tx.keeps_rule("only the napper ends a nap", own_waking)
+    proved require kept_own_waking
+
     called_off_fairly = all_edits(
       before,
       after,

@@ -93,6 +93,11 @@ test "a trip begins with no person but its host, and is never deleted" {
     code: anns.code,
   }))
 
+  expect not is_allowed("ann", current => add_trip(edit current, "ann", Trip {
+    ..anns,
+    napping: ["ann"],
+  }))
+
   expect not is_allowed("ann", current => current.trips.remove("1"))
 }
 
@@ -136,6 +141,20 @@ test "only the host changes the pace, while boarding" {
   expect may_change("ann", boarding(), trip => { trip.pace = :live })
   expect not may_change("bo", boarding(), trip => { trip.pace = :live })
   expect not may_change("ann", each(driving(), guessing()), trip => { trip.pace = :live })
+}
+
+test "a person naps by choice, once the van has left and until they hand in" {
+  expect may_change("bo", each(driving(), guessing()), trip => trip.napping.push("bo"))
+  expect not may_change("bo", boarding(), trip => trip.napping.push("bo"))
+  expect not may_change("ann", guessing(), trip => trip.napping.push("ann"))
+  expect not may_change("mal", driving(), trip => trip.napping.push("mal"))
+  expect not may_change("ann", guessing(), trip => trip.napping.push("bo"))
+}
+
+test "only the napper ends a nap" {
+  bo_naps = Trip { ..driving(), napping: ["bo"] }
+  expect may_change("bo", bo_naps, trip => trip.napping.clear())
+  expect not may_change("ann", bo_naps, trip => trip.napping.clear())
 }
 
 // Those whom the rules let call off this trip, once it has stood still for this long.

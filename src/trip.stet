@@ -34,6 +34,7 @@ pub data Trip {
   removed: List<Text> = [],     // The ids of the people whom the host has ever removed.
   original_code: Text? = none,  // It's none until a removal changes the code.
   pace: Pace = :slow,  // The default is for trips that were saved without one.
+  napping: List<Text> = [],  // The ids of the people who are napping, or were when it ended.
 }
 
 // A finished trip knows the next one by this, since it outlasts a removal.
@@ -64,6 +65,8 @@ pub fn Trip.stage(self) -> Stage {
 
 pub fn Trip.has_ended(self) -> Bool { @stage() is :finished | :called_off }
 
+pub fn Trip.is_under_way(self) -> Bool { @stage() is :driving | :guessing }
+
 fn Trip.load(self) -> Load {
   @departure?.load else panic("the roof is loaded as the trip leaves")
 }
@@ -87,6 +90,18 @@ pub fn Trip.next_player(self) -> Seat? {
 
   if @stage() is not :driving { return none }
   @seats[@turn_order()[@turns.size]]
+}
+
+pub fn Trip.is_napping(self, user_id: Str) -> Bool { @napping.has(user_id) }
+
+// Whether this player has a turn to take, or guesses to hand in.
+fn Trip.is_up(self, user_id: Str) -> Bool {
+  @next_player()?.user_id == user_id or (@stage() is :guessing and not @handed_in.has(user_id))
+}
+
+// It never waits for a robot, or for someone who is napping.
+pub fn Trip.is_waiting_for(self, user_id: Str) -> Bool {
+  not user_id.starts_with(robot_prefix) and not @is_napping(user_id) and @is_up(user_id)
 }
 
 // A robot that has a turn to take, or guesses to hand in.

@@ -7,6 +7,7 @@ pub fn is_fresh(trip: Trip, user_id: Str) -> Bool {
     and trip.stage() is :boarding
     and trip.turns.is_empty()
     and trip.handed_in.is_empty()
+    and trip.napping.is_empty()
     and trip.seats.all(seat => seat.user_id == user_id or seat.is_robot())
 }
 
@@ -43,6 +44,23 @@ pub fn keeps_first_code_and_removals(before: Trip, after: Trip, user_id: Str) ->
         or after.seats.has(seat)
         or after.removed.has(seat.user_id)
     })
+}
+
+pub fn naps_are_fair(before: Trip, after: Trip, user_id: Str) -> Bool {
+  after.napping.all(napper => {
+    before.napping.has(napper) or (napper == user_id and may_nap(before, user_id))
+  })
+}
+
+pub fn may_nap(trip: Trip, user_id: Str) -> Bool {
+  trip.is_under_way()
+    and trip.seat_of(user_id) is not none
+    and not trip.napping.has(user_id)
+    and not trip.handed_in.has(user_id)
+}
+
+pub fn nobody_else_is_woken(before: Trip, after: Trip, user_id: Str) -> Bool {
+  before.napping.all(napper => napper == user_id or after.napping.has(napper))
 }
 
 pub fn calling_off_is_fair(before: Trip, after: Trip, user_id: Str, now: Moment) -> Bool {

@@ -1,0 +1,49 @@
+// Napping and waking. Neither counts as play, so the trip's clock runs on.
+import server/backend { Now, User }
+import ./access
+import ./state { State }
+import ./trip { Trip }
+import ./trip_rules
+
+export mutation take_nap(user: User, edit db: State, now: Now, id: Text) {
+  claim succeeds
+    == ((old db).trips.row(id) is some(was)
+      and access.is_aboard(old db, user, id)
+      and trip_rules.may_nap(was, user.id))
+
+  claim if fails { identical(db, old db) }
+  claim if succeeds and (old db).trips.row(id) is some(was) {
+    only_naps_differ(old db, db, id) and db.trips.row(id)?.napping == was.napping + [user.id]
+  }
+
+  var (trip, _) = access.trip_to(:nap, db, user, id, now)
+  trip.napping.push(user.id)
+  db.trips.put(id, trip)
+}
+
+export mutation wake(user: User, edit db: State, now: Now, id: Text) {
+  claim succeeds
+    == ((old db).trips.row(id) is some(was)
+      and access.is_aboard(old db, user, id)
+      and was.is_under_way()
+      and was.napping.has(user.id))
+
+  claim if fails { identical(db, old db) }
+  claim if succeeds and (old db).trips.row(id) is some(was) {
+    only_naps_differ(old db, db, id) and db.trips.row(id) is some(saved) and every person: Text {
+      saved.napping.has(person) == (was.napping.has(person) and person != user.id)
+    }
+  }
+
+  var (trip, _) = access.trip_to(:wake, db, user, id, now)
+  trip.napping.retain(napper => napper != user.id)
+  db.trips.put(id, trip)
+}
+
+spec fn only_naps_differ(before: State, after: State, id: Str) -> Bool {
+  before.trips.row(id) is some(was)
+    and after.trips.row(id) is some(now)
+    and now == Trip { ..was, napping: now.napping }
+    and after.trips.differs_only_at(before.trips, id)
+    and identical(after, State { ..before, trips: after.trips })
+}

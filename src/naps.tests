@@ -1,0 +1,87 @@
+import server/scenarios
+import ./chatter
+import ./driving
+import ./guessing
+import ./home
+import ./main { play }
+import ./parties { Party, boarded, departed_with_bo_first }
+
+const while_napping = "You can't do that while you're napping."
+
+fn expect_no_nap(party: Party, seat: Int, reason: Str) {
+  party.expect_refused(seat, :nap, Server.naps.take_nap(party.id), reason)
+}
+
+fn expect_no_waking(party: Party, seat: Int, reason: Str) {
+  party.expect_refused(seat, :wake, Server.naps.wake(party.id), reason)
+}
+
+test "a person can nap from when the van leaves until they hand in" with scenarios {
+  play(() => {
+    party = boarded(["ann", "bo", "cy"])
+    for seat in 0..3 { expect_no_nap(party, seat, "The van hasn't left yet.") }
+    party.players[0].send(party.depart_call())
+    party.nap(1)
+    expect party.nappers() == ["bo"]
+    expect_no_nap(party, 1, "You're already napping.")
+    party.wake(1)
+
+    party.drive_through(10)
+    party.hand_in(0)
+    expect_no_nap(party, 0, "You've already handed in your guesses.")
+    party.nap(2)
+    expect party.nappers() == ["cy"]
+  })
+}
+
+test "only the napper can end a nap, and only until the trip ends" with scenarios {
+  play(() => {
+    party = departed_with_bo_first()
+    party.nap(2)
+    expect_no_waking(party, 0, "You aren't napping.")
+    expect party.nappers() == ["cy"]
+
+    party.players[0].send(Server.driving.call_off(party.id))
+    expect_no_waking(party, 2, "This trip has been called off.")
+    expect_no_nap(party, 1, "This trip has been called off.")
+    expect party.nappers().is_empty()
+  })
+}
+
+test "someone napping can talk and pencil in, but can't take a turn or hand in" with scenarios {
+  play(() => {
+    party = departed_with_bo_first()
+    bo = party.players[1]
+    party.drive_through(9)
+    party.nap(1)
+    party.expect_refused(1, :take_turn, party.turn_call(10), while_napping)
+    party.wake(1)
+    party.drive_through(10)
+
+    party.nap(1)
+    sheet = party.sheet_naming(1, :hitchhiker)
+    bo.send(Server.chatter.say(party.id, "Zzz"))
+    bo.send(Server.guessing.pencil_in(party.id, sheet[0]))
+    expect party.seen_by(1).my_guesses == sheet[..1]
+    party.expect_refused(1, :hand_in, Server.guessing.hand_in(party.id, sheet), while_napping)
+    party.wake(1)
+    party.hand_in(1)
+  })
+}
+
+test "the napper's home screen says so, and doesn't ask them to play" with scenarios {
+  (miles, when_awake) = each((3, "Your turn"), (10, "Your guesses are due"))
+  play(() => {
+    party = departed_with_bo_first()
+    party.drive_through(miles)
+    party.nap(1)
+    expect card(party, 1) == ("Napping", false) and card(party, 0).0 != "Napping"
+    party.wake(1)
+    expect card(party, 1) == (when_awake, true)
+  })
+}
+
+fn card(party: Party, seat: Int) -> (Text, Bool) {
+  summary = party.players[seat].send(Server.home.overview(none, none)).current[0]
+  (summary.status, summary.needs_me)
+}
