@@ -8,7 +8,7 @@ import server/store
 import ../share/game { Bag, Guess, max_players }
 import ../share/scoring { Secrets }
 import ./codes
-import ./state { Hand, Remark, State }
+import ./state { Remark, State }
 import ./trip { Stage, Trip }
 
 pub spec fn is_aboard(db: State, user: User, id: Str) -> Bool {
@@ -194,11 +194,14 @@ pub fn own_bags(db: State, user: User, id: Str, seat: Int) -> List<Bag> {
   own(user, stored)?.bags else []
 }
 
-// The bags of whoever a change is made for. Only the robots' job can make one for a robot.
-pub fn actors_bags(tx: Tx, stored: Private<Hand>) -> List<Bag>? {
+// The same as `own`, for whoever a change is made for. Only the robots' job can make one for a
+// robot or for someone else.
+pub fn actors_own<T>(tx: Tx, stored: Private<T>) -> read T? {
+  from stored
+
   claim if result is not none { stored.owner == tx.user_id }
 
-  stored.read(private_rows.read_as(tx.user_id))?.bags
+  stored.read(private_rows.read_as(tx.user_id))
 }
 
 pub fn own_guesses(db: State, user: User, id: Str, seat: Int) -> List<Guess> {

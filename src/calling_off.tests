@@ -1,13 +1,13 @@
 // Who may call a trip off, and when.
 import tasks
 import test_tabs { css, open_tab }
-import server/scenarios { becomes_true, checkpoint, kill, start, wait }
+import server/scenarios { becomes_true, kill, start, wait }
 import ./account { joined, signed_in }
 import ./chatter
 import ./driving
 import ./guessing
 import ./main { play }
-import ./parties { Party, arrived, boarded, departed }
+import ./parties { Party, arrived, boarded, departed, server_time, wait_until }
 import ./people { invited }
 import ./robots
 
@@ -24,9 +24,6 @@ fn expect_refused(party: Party, seats: [Int], reason: Str = too_soon) {
     party.expect_refused(seat, :call_off, Server.driving.call_off(party.id), reason)
   }
 }
-
-fn server_time() -> Moment { Moment.epoch() + Duration.from_ms(checkpoint().at) }
-fn wait_until(moment: Moment) { wait(moment - server_time()) }
 
 test "the host can call a trip off until its first turn" with scenarios {
   has_begun = each(false, true)

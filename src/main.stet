@@ -25,7 +25,7 @@ import ./state { database }
 // Nothing else can look inside a player's hand or their sheet of guesses.
 claim never uses private_rows.read_as except [
   access.own,
-  access.actors_bags,
+  access.actors_own,
   access.unseal,
   state.State.rules,
 ]
@@ -35,7 +35,7 @@ claim never uses private_rows.Private.read_for_index
 // Only these use a hand or a sheet at all. Give any that you add a proof in secrecy.stet.
 claim never uses access.own except [showing.show, guessing.pencil_in, guessing.hand_in]
 claim never uses access.unseal except [showing.show, home.summary]
-claim never uses access.actors_bags except [robots.act_with_luck]
+claim never uses access.actors_own except [robots.act_with_luck]
 
 fn main() {
   system.private_file_modes()  // so that this machine's other users can't read what it saves

@@ -1,7 +1,7 @@
 // Helpers that take a party of players to the point in a trip where a scene begins.
 import calls { ExportCall }
 import test_tabs { BrowserTab }
-import server/scenarios { TestClient }
+import server/scenarios { TestClient, checkpoint, wait }
 import ../share/game { Bag, Guess, Owner, Pace, Turn }
 import ../share/rack { Rack }
 import ./access { Action }
@@ -111,3 +111,6 @@ pub fn Party.wake(self, seat: Int) { @players[seat].send(Server.naps.wake(@id)) 
 pub fn Party.nappers(self) -> List<Text> {
   @seen_by(0).players.filter(player => player.is_napping).map(player => player.name)
 }
+
+pub fn server_time() -> Moment { Moment.epoch() + Duration.from_ms(checkpoint().at) }
+pub fn wait_until(moment: Moment) { wait(moment - server_time()) }

@@ -277,9 +277,9 @@ pub fn handing_in_tells_nothing(
   trial.tells_nothing(user, (db, tx) => guessing.hand_in(user, edit db, edit tx, id, guesses))
 }
 
-// ## Robots
+// ## Robots and stand-ins
 
-// A robot with the same luck plays the same way, whatever anyone else's secrets are.
+// With the same luck, either plays the same way, whatever anyone else's secrets are.
 pub fn a_robot_does_not_peek(
   edit db: State,
   tx: Tx,

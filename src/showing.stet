@@ -7,7 +7,7 @@ import ./state { State }
 import ./trip { Stage, Trip }
 import ./trip_rules
 
-pub data Player { seat: Int, key name: Text, is_host: Bool, is_robot: Bool, has_handed_in: Bool, is_napping: Bool }
+pub data Player { seat: Int, key name: Text, is_host: Bool, is_robot: Bool, has_handed_in: Bool, is_napping: Bool, stand_in_handed_in: Bool }
 
 pub data TripView {
   id: Text,
@@ -21,6 +21,7 @@ pub data TripView {
   load: Load?,
   turns: List<Turn>,
   turn_order: List<Int>,  // A seat for each of the ten miles.
+  stand_in_miles: List<Int>,  // These count from 1.
   my_bags: List<Bag>,
   my_guesses: List<Guess>,
   revealed: List<Secrets>,  // This is empty until the trip is finished.
@@ -34,6 +35,7 @@ export query show(user: User, db: State, now: Now, id: Text) -> TripView {
   claim if succeeds and db.trips.row(id) is some(trip) {
     result.load == trip.departure?.load
       and result.turns == trip.turns
+      and result.stand_in_miles == trip.stand_in_miles
       and result.pace == trip.pace
       and trip.seats.get(result.my_seat)?.user_id == user.id
       and result.my_bags == db.bags_of(user.id, id, result.my_seat)
@@ -79,6 +81,7 @@ export query show(user: User, db: State, now: Now, id: Text) -> TripView {
     load: saved.departure?.load,
     turns: saved.turns,
     turn_order: saved.turn_order(),
+    stand_in_miles: saved.stand_in_miles,
     my_bags: access.own_bags(db, user, id, my_seat),
     my_guesses: access.own_guesses(db, user, id, my_seat),
     revealed: access.revealed_secrets(db, user, id),
@@ -94,6 +97,7 @@ fn players(saved: Trip) -> List<Player> {
     is_robot: saved.seats[seat].is_robot(),
     has_handed_in: saved.handed_in.has(saved.seats[seat].user_id),
     is_napping: saved.is_under_way() and saved.is_napping(saved.seats[seat].user_id),
+    stand_in_handed_in: saved.stand_in_sheets.has(saved.seats[seat].user_id),
   })
 }
 

@@ -15,7 +15,7 @@ import ./trip_rules
 pub type UserName = Text
   where not it.is_blank() and it.char_count() <= 100, "Enter a name of up to 100 characters."
 
-// A robot waits this long, so that people can watch each bump.
+// A robot or a stand-in waits this long, so that people can watch each bump.
 const robot_pause = 4s
 
 pub data TripIndexes {
@@ -58,7 +58,7 @@ pub TripIndexes is store.Indexes<Text, Trip> {
       }
     }
 
-    if trip.awaited_robot() is not none { @robot_due.add(trip.changed_at + robot_pause) }
+    if trip.seat_to_play() is not none { @robot_due.add(trip.changed_at + robot_pause) }
   }
 }
 
@@ -293,6 +293,30 @@ pub State is saved_state.Stored {
 
     kept_whole_sheet = tx.keeps_rule("a player who hands in has a whole, valid sheet", whole_sheet)
     proved require kept_whole_sheet
+
+    marked =
+      all_edits(before, after, (was, now) => trip_rules.stand_ins_are_marked(was, now, tx.user_id))
+    kept_marked = tx.keeps_rule("just what's played for a napper is marked as a stand-in's", marked)
+    proved require kept_marked
+
+    hands_in_last =
+      all_edits(before, after, (was, now) => trip_rules.stand_ins_go_last(was, now, tx.user_id))
+    kept_hands_in_last =
+      tx.keeps_rule("a stand-in hands in only when every awake person has", hands_in_last)
+    proved require kept_hands_in_last
+
+    keeps_hunches = sheets.all_changes(before.sheets, ((id, seat), _, _) => {
+      (some(was), some(now)) = (before.trips.get(id), trips.get(id)) else return true
+      if now.stand_in_sheets == was.stand_in_sheets { return true }
+
+      penciled = before.guesses_of(tx.user_id, id, seat) else []
+      handed_in = after.guesses_of(tx.user_id, id, seat) else []
+      penciled.all(guess => handed_in.has(guess))
+    })
+
+    kept_keeps_hunches =
+      tx.keeps_rule("a stand-in keeps every guess that its person penciled", keeps_hunches)
+    proved require kept_keeps_hunches
 
     // The other tables have at most a few rows for each account or trip.
     (had_used, has_used) =

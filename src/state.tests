@@ -1,7 +1,7 @@
 // These tests break each rule in `State.rules` on purpose. The mutations never do, so nothing else
 // would notice if a rule were weakened or removed. The same works for a rule that you add.
 
-import ../share/game { Load, Turn }
+import ../share/game { Load, Owner, Turn }
 import ./trip { Departure, Seat }
 
 fn seat_for(user_id: Str) -> Seat { Seat { user_id, name: user_id } }
@@ -295,6 +295,56 @@ test "a player who hands in has a whole, valid sheet" {
   for seat in [-1, 1, 2] {
     expect not may_hand_in(user_id, rest + [Guess { bag: mystery, owner: :player(seat) }], own)
   }
+}
+
+test "just what's played for a napper is marked as a stand-in's" {
+  (is_napping, is_marked) = (each(false, true), each(false, true))
+  napping: List<Text> = if is_napping { ["bo"] } else { [] }
+  on_the_road = Trip { ..driving(), turns: guessing().turns[..1].list(), napping }
+  may_take_turn = may_change("bo", on_the_road, trip => {
+    trip.turns.push(guessing().turns[1])
+    if is_marked { trip.stand_in_miles.push(2) }
+  })
+
+  may_hand_in = may_change("bo", Trip { ..guessing(), napping }, trip => {
+    trip.handed_in.push("bo")
+    if is_marked { trip.stand_in_sheets.push("bo") }
+  })
+
+  expect may_take_turn == (is_marked == is_napping) and may_hand_in == (is_marked == is_napping)
+  expect not may_change("bo", on_the_road, trip => trip.stand_in_miles.push(1))
+  expect not may_change(
+    "bo",
+    Trip { ..on_the_road, stand_in_miles: [1] },
+    trip => trip.stand_in_miles.clear(),
+  )
+}
+
+fn stand_in_hands_in(edit trip: Trip) {
+  trip.handed_in.push("bo")
+  trip.stand_in_sheets.push("bo")
+}
+
+test "a stand-in hands in only when every awake person has" {
+  bo_naps = Trip { ..guessing(), handed_in: [], napping: ["bo"] }
+  expect not may_change("bo", bo_naps, stand_in_hands_in)
+  expect may_change("bo", Trip { ..bo_naps, handed_in: ["ann"] }, stand_in_hands_in)
+  expect may_change("bo", Trip { ..bo_naps, napping: ["ann", "bo"] }, stand_in_hands_in)
+}
+
+test "a stand-in keeps every guess that its person penciled" {
+  (owner, is_kept) = each((Owner.hitchhiker, true), (Owner.player(0), false))
+  trip = Trip { ..guessing(), napping: ["bo"] }
+  guesses = trip.rack().fallen.map(bag => Guess { bag, owner: :hitchhiker })
+  var before = State {}
+  before.trips.insert("1", trip)
+  before.sheets.insert(("1", 1), Private("bo", Sheet { guesses: [Guess { ..guesses[3], owner }] }))
+  is_accepted = passes_rules(before, "bo", current => {
+    _ = current.trips.update("1", stand_in_hands_in)
+    current.sheets.put(("1", 1), Private("bo", Sheet { guesses }))
+  })
+
+  expect is_accepted == is_kept
 }
 
 test "a player writes only their own guesses, until they hand them in" {

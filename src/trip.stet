@@ -35,6 +35,8 @@ pub data Trip {
   original_code: Text? = none,  // It's none until a removal changes the code.
   pace: Pace = :slow,  // The default is for trips that were saved without one.
   napping: List<Text> = [],  // The ids of the people who are napping, or were when it ended.
+  stand_in_miles: List<Int> = [],  // The miles that a stand-in took, counting from 1.
+  stand_in_sheets: List<Text> = [],  // The ids of the people whose stand-in handed in.
 }
 
 // A finished trip knows the next one by this, since it outlasts a removal.
@@ -104,13 +106,19 @@ pub fn Trip.is_waiting_for(self, user_id: Str) -> Bool {
   not user_id.starts_with(robot_prefix) and not @is_napping(user_id) and @is_up(user_id)
 }
 
-// A robot that has a turn to take, or guesses to hand in.
-pub fn Trip.awaited_robot(self) -> Seat? {
-  if @stage() is :guessing {
-    return @seats.first_where(seat => seat.is_robot() and not @handed_in.has(seat.user_id))
+pub fn Trip.awaited_people(self) -> List<Seat> {
+  @seats.filter(seat => @is_waiting_for(seat.user_id))
+}
+
+// The robot or the napper whom the server should play for next. A stand-in hands in last, so that
+// its person has time to come back.
+pub fn Trip.seat_to_play(self) -> Seat? {
+  if @seats.first_where(seat => seat.is_robot() and @is_up(seat.user_id)) is some(robot) {
+    return robot
   }
 
-  if @next_player() is some(seat) and seat.is_robot() { seat } else { none }
+  if not @awaited_people().is_empty() { return none }
+  @seats.first_where(seat => @is_napping(seat.user_id) and @is_up(seat.user_id))
 }
 
 // Returns the position of this person's seat, or none if they aren't on the trip.

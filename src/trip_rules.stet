@@ -8,6 +8,8 @@ pub fn is_fresh(trip: Trip, user_id: Str) -> Bool {
     and trip.turns.is_empty()
     and trip.handed_in.is_empty()
     and trip.napping.is_empty()
+    and trip.stand_in_miles.is_empty()
+    and trip.stand_in_sheets.is_empty()
     and trip.seats.all(seat => seat.user_id == user_id or seat.is_robot())
 }
 
@@ -108,6 +110,25 @@ pub fn turns_are_fair(before: Trip, after: Trip, user_id: Str) -> Bool {
 pub fn handing_in_is_fair(before: Trip, after: Trip, user_id: Str) -> Bool {
   after.handed_in == before.handed_in
     or (before.stage() is :guessing and after.handed_in == before.handed_in + [Text(user_id)])
+}
+
+// A stand-in's change is made in its person's name, and they can't play for themselves meanwhile.
+pub fn stand_ins_are_marked(before: Trip, after: Trip, user_id: Str) -> Bool {
+  var miles = copy before.stand_in_miles, sheets = copy before.stand_in_sheets
+  if before.napping.has(user_id) {
+    if after.turns != before.turns { miles.push(after.turns.size) }
+    if after.handed_in != before.handed_in { sheets.push(user_id) }
+  }
+
+  after.stand_in_miles == miles and after.stand_in_sheets == sheets
+}
+
+pub fn stand_ins_go_last(before: Trip, after: Trip, user_id: Str) -> Bool {
+  if after.handed_in == before.handed_in or not before.napping.has(user_id) { return true }
+
+  before.seats.all(seat => {
+    seat.is_robot() or before.napping.has(seat.user_id) or before.handed_in.has(seat.user_id)
+  })
 }
 
 pub fn ending_is_final(before: Trip, after: Trip) -> Bool {
