@@ -64,6 +64,7 @@ pub type Action =
   | hand_in
   | nap
   | wake
+  | carry_on
   | call_off
   | go_again
 
@@ -86,7 +87,7 @@ pub fn is_napping(trip: Trip, user: User) -> Bool { trip.is_napping(user.id) }
 
 const while_napping = "You can't do that while you're napping."
 
-fn refusal(action: Action, trip: Trip, user: User, now: Moment) -> Str? {
+fn refusal(action: Action, trip: Trip, user: User, now: Moment) -> Text? {
   if wrong_time(action, trip.stage()) is some(reason) { return reason }
 
   (is_host, has_handed_in) = (trip.host_id == user.id, trip.handed_in.has(user.id))
@@ -95,12 +96,24 @@ fn refusal(action: Action, trip: Trip, user: User, now: Moment) -> Str? {
     :call_off => call_off_refusal(trip, is_host, now)
     :give_up_seat if is_host => "The host can't leave, but can call the trip off."
     :pencil_in | :hand_in | :nap if has_handed_in => "You've already handed in your guesses."
-    :take_turn | :hand_in if is_napping(trip, user) => while_napping
+    :take_turn | :hand_in | :carry_on if is_napping(trip, user) => while_napping
     :take_turn if trip.next_player()?.user_id != user.id => "It isn't your turn."
     :nap if is_napping(trip, user) => "You're already napping."
     :wake if not is_napping(trip, user) => "You aren't napping."
+    :carry_on => carry_on_refusal(trip, user, now)
     else => none
   }
+}
+
+const while_awaited = "You can't do that while the trip is waiting for you."
+
+fn carry_on_refusal(trip: Trip, user: User, now: Moment) -> Text? {
+  if is_awaited(trip, user) { return while_awaited }
+  if now - trip.changed_at < trip.pace.wait {
+    return "You can only carry on once the trip has stood still for {trip.pace.wait_in_words}."
+  }
+
+  if trip.awaited_people().is_empty() { "The trip isn't waiting for anyone." } else { none }
 }
 
 // A trip that has stood still for this long can be called off by anyone aboard.
@@ -116,18 +129,18 @@ fn call_off_refusal(trip: Trip, is_host: Bool, now: Moment) -> Str? {
 
 // The first row that matches wins.
 table wrong_time(action: Action, stage: Stage) -> Str? {
-  _                      | :called_off                   => "This trip has been called off."
-  :go_again              | :finished                     => none
-  :go_again              | _                             => "Finish this trip first."
-  _                      | :finished                     => "This trip is over."
+  _          | :called_off => "This trip has been called off."
+  :go_again  | :finished   => none
+  :go_again  | _           => "Finish this trip first."
+  _          | :finished   => "This trip is over."
   :give_up_seat or :arrange_seats or :set_pace or :depart | :boarding => none
-  :give_up_seat or :arrange_seats or :set_pace or :depart | _         => "The van has already left."
-  :call_off              | _                             => none
-  _                      | :boarding                     => "The van hasn't left yet."
-  :take_turn             | :driving                      => none
-  :take_turn             | _                             => "All ten miles have been driven."
-  :hand_in               | :driving                      => "Guesses are handed in after the tenth mile."
-  :pencil_in or :hand_in or :nap or :wake | _                             => none
+  :give_up_seat or :arrange_seats or :set_pace or :depart | _ => "The van has already left."
+  :call_off  | _           => none
+  _          | :boarding   => "The van hasn't left yet."
+  :take_turn | :driving    => none
+  :take_turn | _           => "All ten miles have been driven."
+  :hand_in   | :driving    => "Guesses are handed in after the tenth mile."
+  :pencil_in or :hand_in or :nap or :wake or :carry_on | _ => none
 }
 
 // ## Codes

@@ -2,6 +2,7 @@ import server/access_test { Customer }
 import server/request_search
 import server/scenarios { Reply, TestClient, anonymous, wait }
 import server/two_worlds
+import ../share/game { Pace }
 import ./account { joined, signed_in }
 import ./boarding
 import ./chatter
@@ -37,6 +38,7 @@ test "neither a stranger nor an admin can play on someone else's trip" with scen
       Server.driving.call_off(party.id),
       Server.naps.take_nap(party.id),
       Server.naps.wake(party.id),
+      Server.naps.carry_on(party.id),
     ]
 
     for outsider in [joined("mal"), signed_in("admin")] {
@@ -165,13 +167,16 @@ fn travel_together(host: TestClient, friend: TestClient, name: Str) {
   _ = friend.send(Server.boarding.take_seat(party.code()))
   friend.send(Server.chatter.say(party.id, "Are we there yet, {name}?"))
 
-  host.send(Server.trips.set_pace(party.id, :slow))
+  for pace in Pace.all.reversed() { host.send(Server.trips.set_pace(party.id, pace)) }
   host.send(party.depart_call())
   party.drive_through(10)
   party.nap(1)
   party.wake(1)
   host.send(Server.guessing.pencil_in(party.id, party.sheet_naming(0, :hitchhiker)[0]))
-  for seat in 0..2 { party.hand_in(seat) }
+  party.hand_in(0)
+  wait(3m)
+  party.carry_on(0)
+  wait(5s)
 
   _ = host.send(Server.trips.go_again(party.id))
   next = Party { ..party, id: friend.send(Server.trips.go_again(party.id)) }

@@ -1,4 +1,4 @@
-// Napping and waking. Neither counts as play, so the trip's clock runs on.
+// Napping, waking and carrying on without someone. None counts as play, so the trip's clock runs on.
 import server/backend { Now, User }
 import ./access
 import ./state { State }
@@ -37,6 +37,31 @@ export mutation wake(user: User, edit db: State, now: Now, id: Text) {
 
   var (trip, _) = access.trip_to(:wake, db, user, id, now)
   trip.napping.retain(napper => napper != user.id)
+  db.trips.put(id, trip)
+}
+
+export mutation carry_on(user: User, edit db: State, now: Now, id: Text) {
+  claim succeeds
+    == ((old db).trips.row(id) is some(was) and trip_rules.may_carry_on(was, user.id, now))
+
+  claim if fails { identical(db, old db) }
+  claim if succeeds and (old db).trips.row(id) is some(was) {
+    only_naps_differ(old db, db, id)
+      and db.trips.row(id) is some(saved)
+      and every person: Text {
+        saved.napping.has(person)
+          == (was.napping.has(person) or trip_rules.holds_up(was, person))
+      }
+  }
+
+  // Nobody loses their seat to a stand-in in the middle of a game that's moving, or by their own
+  // press.
+  claim if succeeds and (old db).trips.row(id) is some(was) {
+    now - was.changed_at >= 3m and db.trips.row(id)?.napping.has(user.id) == false
+  }
+
+  var (trip, _) = access.trip_to(:carry_on, db, user, id, now)
+  trip.napping += trip.awaited_people().map(seat => seat.user_id)
   db.trips.put(id, trip)
 }
 

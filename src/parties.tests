@@ -107,6 +107,7 @@ pub fn Party.hand_in(self, seat: Int, owner: Owner = :hitchhiker) {
 
 pub fn Party.nap(self, seat: Int) { @players[seat].send(Server.naps.take_nap(@id)) }
 pub fn Party.wake(self, seat: Int) { @players[seat].send(Server.naps.wake(@id)) }
+pub fn Party.carry_on(self, seat: Int) { @players[seat].send(Server.naps.carry_on(@id)) }
 
 pub fn Party.nappers(self) -> List<Text> {
   @seen_by(0).players.filter(player => player.is_napping).map(player => player.name)

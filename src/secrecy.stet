@@ -237,6 +237,13 @@ pub fn waking_tells_nothing(edit trial: Trial, user: User, id: Text) -> ProofOnl
   trial.tells_nothing(user, (db, tx) => naps.wake(user, edit db, tx.now, id))
 }
 
+pub fn carrying_on_tells_nothing(edit trial: Trial, user: User, id: Text) -> ProofOnly<Bool>
+    fails nothing {
+  claim result
+
+  trial.tells_nothing(user, (db, tx) => naps.carry_on(user, edit db, tx.now, id))
+}
+
 pub fn calling_off_tells_nothing(edit trial: Trial, user: User, id: Text) -> ProofOnly<Bool>
     fails nothing {
   claim result

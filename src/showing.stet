@@ -68,6 +68,13 @@ export query show(user: User, db: State, now: Now, id: Text) -> TripView {
       == (not trip.has_ended() and trip_rules.may_call_off(trip, user.id, now))
   }
 
+  // So are napping, waking and carrying on.
+  claim if succeeds and db.trips.row(id) is some(trip) {
+    result.allowed.has(:nap) == trip_rules.may_nap(trip, user.id)
+      and result.allowed.has(:wake) == (trip.is_under_way() and trip.napping.has(user.id))
+      and result.allowed.has(:carry_on) == trip_rules.may_carry_on(trip, user.id, now)
+  }
+
   (saved, my_seat) = access.own_trip(db, user, id)
   TripView {
     id,

@@ -158,8 +158,9 @@ pub State is saved_state.Stored {
     proved require kept_fair_pace
 
     fair_naps =
-      all_edits(before, after, (was, now) => trip_rules.naps_are_fair(was, now, tx.user_id))
-    kept_fair_naps = tx.keeps_rule("a person naps only by choice", fair_naps)
+      all_edits(before, after, (was, now) => trip_rules.naps_are_fair(was, now, tx.user_id, tx.now))
+    kept_fair_naps =
+      tx.keeps_rule("a person naps by choice, or after the trip has waited for them", fair_naps)
     proved require kept_fair_naps
 
     own_waking =

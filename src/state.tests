@@ -1,7 +1,7 @@
 // These tests break each rule in `State.rules` on purpose. The mutations never do, so nothing else
 // would notice if a rule were weakened or removed. The same works for a rule that you add.
 
-import ../share/game { Load, Owner, Turn }
+import ../share/game { Load, Owner, Pace, Turn }
 import ./trip { Departure, Seat }
 
 fn seat_for(user_id: Str) -> Seat { Seat { user_id, name: user_id } }
@@ -149,6 +149,28 @@ test "a person naps by choice, once the van has left and until they hand in" {
   expect not may_change("ann", guessing(), trip => trip.napping.push("ann"))
   expect not may_change("mal", driving(), trip => trip.napping.push("mal"))
   expect not may_change("ann", guessing(), trip => trip.napping.push("bo"))
+}
+
+// Those whom the rules let send `napper` to nap, once the trip has stood still for this long.
+fn who_may_send_to_nap(napper: Str, trip: Trip, still_for: Duration) -> List<Text> {
+  waiting = Trip { ..trip, changed_at: Moment.epoch() - still_for }
+  others = ["ann", "bo", "mal"].map(user_id => Text(user_id)).filter(user_id => user_id != napper)
+  others.filter(user_id => may_change(user_id, waiting, it => it.napping.push(napper)))
+}
+
+test "nobody is made to nap until the trip has stood still for its wait, waiting for them" {
+  (pace, wait) = each((Pace.live, 3m), (Pace.slow, 24h))
+  (anns_turn, bo_guesses) = (Trip { ..driving(), pace }, Trip { ..guessing(), pace })
+  expect who_may_send_to_nap("ann", anns_turn, wait) == ["bo"]
+  expect who_may_send_to_nap("bo", bo_guesses, wait) == ["ann"]
+  expect who_may_send_to_nap("ann", anns_turn, each(wait - 1ms, 0s - wait)).is_empty()
+  expect who_may_send_to_nap("bo", anns_turn, wait).is_empty()
+  expect who_may_send_to_nap("ann", Trip { ..anns_turn, napping: ["bo"] }, wait).is_empty()
+  expect who_may_send_to_nap("bo", Trip { ..bo_guesses, handed_in: [] }, wait).is_empty()
+  expect who_may_send_to_nap("bo", Trip { ..boarding(), pace }, wait).is_empty()
+
+  with_robot = Trip { ..bo_guesses, seats: bo_guesses.seats + [seat_for("robot:1")] }
+  expect who_may_send_to_nap("robot:1", with_robot, wait).is_empty()
 }
 
 test "only the napper ends a nap" {

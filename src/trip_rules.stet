@@ -48,10 +48,33 @@ pub fn keeps_first_code_and_removals(before: Trip, after: Trip, user_id: Str) ->
     })
 }
 
-pub fn naps_are_fair(before: Trip, after: Trip, user_id: Str) -> Bool {
+pub fn naps_are_fair(before: Trip, after: Trip, user_id: Str, now: Moment) -> Bool {
   after.napping.all(napper => {
-    before.napping.has(napper) or (napper == user_id and may_nap(before, user_id))
+    before.napping.has(napper)
+      or (napper == user_id and may_nap(before, user_id))
+      or (holds_up(before, napper) and may_carry_on(before, user_id, now))
   })
+}
+
+// Whether the trip is waiting for this person. It judges `Trip.is_waiting_for`, so never merge them.
+pub fn holds_up(trip: Trip, user_id: Str) -> Bool {
+  is_awake_person = not trip.napping.has(user_id)
+    and trip.seats.any(seat => seat.user_id == user_id and not seat.is_robot())
+  is_awake_person and match trip.stage() {
+    :driving => trip.next_player()?.user_id == user_id
+    :guessing => not trip.handed_in.has(user_id)
+    else => false
+  }
+}
+
+fn is_kept_waiting(trip: Trip, user_id: Str) -> Bool {
+  trip.seat_of(user_id) is not none and not trip.napping.has(user_id) and not holds_up(trip, user_id)
+}
+
+pub fn may_carry_on(trip: Trip, user_id: Str, now: Moment) -> Bool {
+  is_kept_waiting(trip, user_id)
+    and now - trip.changed_at >= (if trip.pace is :live { 3m } else { 24h })
+    and trip.seats.any(seat => holds_up(trip, seat.user_id))
 }
 
 pub fn may_nap(trip: Trip, user_id: Str) -> Bool {

@@ -1,0 +1,116 @@
+// Who may carry on without someone who has gone, and when.
+import tasks
+import server/scenarios { becomes_true, kill, start, wait }
+import ../share/game { Pace }
+import ./account { signed_in }
+import ./chatter
+import ./main { play }
+import ./naps
+import ./parties { Party, departed_with_bo_first, server_time, wait_until }
+
+const while_awaited = "You can't do that while the trip is waiting for you."
+
+fn too_soon(wait: Str = "3 minutes") -> Text {
+  "You can only carry on once the trip has stood still for {wait}."
+}
+
+fn expect_refused(party: Party, seats: [Int], reason: Str) {
+  for seat in seats {
+    party.expect_refused(seat, :carry_on, Server.naps.carry_on(party.id), reason)
+  }
+}
+
+test "the others can carry on after the pace's wait, despite chatter and a restart" with scenarios {
+  (pace, whole_wait, in_words) = each((Pace.live, 3m, "3 minutes"), (Pace.slow, 24h, "24 hours"))
+  play(() => {
+    (party, admin) = (departed_with_bo_first(pace), signed_in("admin"))
+    party.drive_through(3)
+    noon = server_time()
+
+    wait_until(noon + 2m)
+    party.players[1].send(Server.chatter.say(party.id, "One moment"))
+    kill()
+    start([])
+    wait_until(noon + whole_wait - 1s)
+    expect_refused(party, [0, 2], too_soon(in_words))
+    expect_refused(party, [1], while_awaited)
+
+    wait_until(noon + whole_wait)
+    expect_refused(party, [1], while_awaited)
+    expect admin.send(Server.naps.carry_on(party.id)) fails e and e.kind is :not_found
+    for seat in [0, 2] { expect party.seen_by(seat).allowed.has(:carry_on) }
+    expect party.nappers().is_empty()
+
+    party.carry_on(2)
+    expect party.nappers() == ["bo"]
+    expect becomes_true(1s, () => party.seen_by(0).stand_in_miles == [4])
+    expect_refused(party, [0], too_soon(in_words))
+  })
+}
+
+test "after the tenth mile, one press sends everyone who hasn't handed in to nap" with scenarios {
+  play(() => {
+    party = departed_with_bo_first()
+    party.drive_through(10)
+    wait(10m)
+    expect_refused(party, [0, 1, 2], while_awaited)
+    party.hand_in(0)
+    handed_in_at = server_time()
+    wait_until(handed_in_at + 3m - 1s)
+    expect_refused(party, [0], too_soon())
+
+    wait_until(handed_in_at + 3m)
+    party.carry_on(0)
+    expect party.nappers() == ["bo", "cy"]
+    expect becomes_true(10s, () => party.seen_by(0).stage is :finished)
+    expect_refused(party, [0, 1], "This trip is over.")
+  })
+}
+
+test "a nap doesn't reset the count, and someone napping can't carry on" with scenarios {
+  play(() => {
+    party = departed_with_bo_first()
+    wait(2m)
+    for seat in [0, 2] { party.nap(seat) }
+    party.wake(0)
+    wait(1m)
+    expect_refused(party, [2], "You can't do that while you're napping.")
+    party.carry_on(0)
+    expect party.nappers() == ["bo", "cy"]
+  })
+}
+
+test "a stand-in's turn starts the count again" with scenarios {
+  play(() => {
+    party = departed_with_bo_first()
+    party.nap(1)
+    wait(3m + 3s)  // Its pause was longer than these three seconds.
+    expect_refused(party, [0], too_soon())
+    wait(2s)
+    party.carry_on(0)
+    expect party.nappers() == ["bo", "cy"]
+  })
+}
+
+test "when two presses race the awaited turn, either it counts or one of them does" with scenarios {
+  first = each(0, 1, 2)
+  play(() => {
+    party = departed_with_bo_first()
+    wait(3m)
+    (turn, press) = (party.turn_call(1), Server.naps.carry_on(party.id))
+    seats = [0, 1, 2].map(i => (first + i) % 3)
+    replies = tasks.map_index(3, i => {
+      party.players[seats[i]].post_call(if seats[i] == 1 { turn } else { press })
+    })
+
+    wait(1m)
+    expect replies.map(reply => reply.status()).sorted() == [200, 403, 403]
+    seen = party.seen_by(0)
+    expect seen.turns.size == 1
+    if replies[(4 - first) % 3].status() == 200 {
+      expect party.nappers().is_empty() and seen.stand_in_miles.is_empty()
+    } else {
+      expect party.nappers() == ["bo"] and seen.stand_in_miles == [1]
+    }
+  })
+}
