@@ -86,6 +86,7 @@ pub fn is_awaited(trip: Trip, user: User) -> Bool { trip.is_waiting_for(user.id)
 pub fn is_napping(trip: Trip, user: User) -> Bool { trip.is_napping(user.id) }
 
 const while_napping = "You can't do that while you're napping."
+const while_awaited = "You can't do that while the trip is waiting for you."
 
 fn refusal(action: Action, trip: Trip, user: User, now: Moment) -> Text? {
   if wrong_time(action, trip.stage()) is some(reason) { return reason }
@@ -93,7 +94,7 @@ fn refusal(action: Action, trip: Trip, user: User, now: Moment) -> Text? {
   (is_host, has_handed_in) = (trip.host_id == user.id, trip.handed_in.has(user.id))
   match action {
     :arrange_seats | :set_pace | :depart if not is_host => "Only the host can do that."
-    :call_off => call_off_refusal(trip, is_host, now)
+    :call_off => call_off_refusal(trip, user, now)
     :give_up_seat if is_host => "The host can't leave, but can call the trip off."
     :pencil_in | :hand_in | :nap if has_handed_in => "You've already handed in your guesses."
     :take_turn | :hand_in | :carry_on if is_napping(trip, user) => while_napping
@@ -105,8 +106,6 @@ fn refusal(action: Action, trip: Trip, user: User, now: Moment) -> Text? {
   }
 }
 
-const while_awaited = "You can't do that while the trip is waiting for you."
-
 fn carry_on_refusal(trip: Trip, user: User, now: Moment) -> Text? {
   if is_awaited(trip, user) { return while_awaited }
   if now - trip.changed_at < trip.pace.wait {
@@ -116,15 +115,19 @@ fn carry_on_refusal(trip: Trip, user: User, now: Moment) -> Text? {
   if trip.awaited_people().is_empty() { "The trip isn't waiting for anyone." } else { none }
 }
 
-// A trip that has stood still for this long can be called off by anyone aboard.
+// A trip that has stood still for this long can be called off by those who are kept waiting.
 const patience = 24h
 
-fn call_off_refusal(trip: Trip, is_host: Bool, now: Moment) -> Str? {
+fn call_off_refusal(trip: Trip, user: User, now: Moment) -> Str? {
   has_company = trip.seats.any(seat => seat.user_id != trip.host_id and not seat.is_robot())
-  if is_host and (trip.turns.is_empty() or not has_company) { return none }
+  if user.id == trip.host_id and (trip.turns.is_empty() or not has_company) { return none }
   if trip.departure is none { return "Only the host can do that." }
-  if now - trip.changed_at >= patience { return none }
-  "You can only call this trip off once it has stood still for 24 hours."
+  if now - trip.changed_at < patience {
+    return "You can only call this trip off once it has stood still for 24 hours."
+  }
+
+  if is_napping(trip, user) { return while_napping }
+  if is_awaited(trip, user) { while_awaited } else { none }
 }
 
 // The first row that matches wins.

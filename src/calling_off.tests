@@ -2,16 +2,21 @@
 import tasks
 import test_tabs { css, open_tab }
 import server/scenarios { becomes_true, kill, start, wait }
+import ../share/game { Pace }
 import ./account { joined, signed_in }
 import ./chatter
+import ./deal { fix_next_first_seat }
 import ./driving
 import ./guessing
 import ./main { play }
+import ./naps
 import ./parties { Party, arrived, boarded, departed, server_time, wait_until }
 import ./people { invited }
 import ./robots
 
 const too_soon = "You can only call this trip off once it has stood still for 24 hours."
+const while_awaited = "You can't do that while the trip is waiting for you."
+const while_napping = "You can't do that while you're napping."
 
 fn call_off(party: Party, seat: Int) {
   expect party.seen_by(seat).allowed.has(:call_off)
@@ -44,6 +49,7 @@ test "the 24 hours don't begin until the van leaves" with scenarios {
     party = boarded(["ann", "bo"])
     wait(48h)
     expect_refused(party, [1], "Only the host can do that.")
+    fix_next_first_seat(0)
     party.players[0].send(party.depart_call())
     wait(24h - 1s)
     expect_refused(party, [1])
@@ -55,6 +61,7 @@ test "the 24 hours don't begin until the van leaves" with scenarios {
 test "a player can call off 24 hours after a turn, despite chatter, a hunch and a restart"
     with scenarios {
   play(() => {
+    fix_next_first_seat(1)
     party = departed(["ann", "bo"])
     (bo, hands) = (party.players[1], [0, 1].map(seat => party.seen_by(seat).my_bags))
     outsiders = [joined("mal"), invited("clerk", :staff).0, signed_in("admin")]
@@ -76,6 +83,7 @@ test "a player can call off 24 hours after a turn, despite chatter, a hunch and 
       expect outsider.send(Server.driving.call_off(party.id)) fails e and e.kind is :not_found
     }
 
+    expect_refused(party, [0], while_awaited)
     call_off(party, 1)
     for seat, hand in hands {
       expect party.seen_by(seat).my_bags == hand and party.seen_by(seat).revealed.is_empty()
@@ -97,7 +105,71 @@ test "each hand-in starts the 24 hours again" with scenarios {
     wait(24h - 1m)
     expect_refused(party, [0, 1, 2])
     wait(1m)
-    call_off(party, seat)
+    if seat == 1 or (seat == 2 and cy_hands_in) {
+      call_off(party, seat)
+    } else {
+      expect_refused(party, [seat], while_awaited)
+    }
+  })
+}
+
+// Ann has taken mile 1 of a trip with Bo.
+fn waiting_for_bo(pace: Pace) -> Party {
+  fix_next_first_seat(0)
+  party = departed(["ann", "bo"], pace)
+  party.drive_through(1)
+  party
+}
+
+test "someone napping still counts as a person" with scenarios {
+  play(() => {
+    party = waiting_for_bo(:live)
+    party.nap(1)
+    expect_refused(party, [0, 1])
+    wait(1h)
+    expect_refused(party, [0, 1])
+  })
+}
+
+test "after 24 hours, whoever was kept waiting may call off or carry on" with scenarios {
+  is_calling_off = each(false, true)
+  play(() => {
+    party = waiting_for_bo(:slow)
+    wait(24h)
+    expect_refused(party, [1], while_awaited)
+    if is_calling_off {
+      call_off(party, 0)
+    } else {
+      party.carry_on(0)
+      expect becomes_true(1s, () => party.seen_by(0).stand_in_miles == [2])
+      expect_refused(party, [0, 1])
+    }
+  })
+}
+
+test "whoever stalled can't call off, even together with a nap and a waking" with scenarios {
+  first = each(0, 1, 2)
+  play(() => {
+    party = waiting_for_bo(:slow)
+    wait(24h)
+    calls = [
+      Server.driving.call_off(party.id),
+      Server.naps.take_nap(party.id),
+      Server.naps.wake(party.id),
+    ]
+    replies = tasks.map_index(3, i => party.players[1].post_call(calls[(first + i) % 3]))
+    expect replies[(3 - first) % 3].status() == 403 and party.seen_by(0).stage is :driving
+  })
+}
+
+test "someone napping can't call off a trip that's waiting for another" with scenarios {
+  play(() => {
+    party = waiting_for_bo(:live)
+    party.nap(0)
+    wait(24h)
+    expect_refused(party, [0], while_napping)
+    party.wake(0)
+    call_off(party, 0)
   })
 }
 
@@ -165,9 +237,10 @@ test "when the last sheet races two calls to call off, just one of them counts" 
 
 // ## Through the page
 
-test "the button goes with the first turn, and is there for everyone a day later"
+test "the button goes with the first turn, and comes a day later to whoever is kept waiting"
     with scenarios, test_tabs {
   play(() => {
+    fix_next_first_seat(1)
     party = departed(["ann", "bo"])
     (ann, bo) = (party.open(0), party.open(1))
     ann.click("Call off the trip")
@@ -179,7 +252,7 @@ test "the button goes with the first turn, and is there for everyone a day later
     }
 
     wait(24h)
-    expect party.open(0).is_visible("Call off the trip")
+    expect not party.open(0).is_visible("Call off the trip")
     later = party.open(1)
     later.click("Call off the trip")
     later.click("Call it off")
@@ -192,7 +265,12 @@ test "how to play gives the rule" with scenarios, test_tabs {
   play(() => {
     (visitor, player) = (open_tab("/"), joined("ann").open_tab("/account"))
     player.click("How to play")
-    for words in ["until its first turn", "other players are robots", "stood still for 24 hours"] {
+    for words in [
+      "until its first turn",
+      "other players are robots",
+      "stood still for 24 hours",
+      "unless they're napping or it's waiting for them",
+    ] {
       expect visitor.screen().contains(words) and player.screen().contains(words)
     }
   })

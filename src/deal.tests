@@ -19,6 +19,8 @@ pub fn fix_next_deal(is_traded: Bool, first_seat: Int = 0) {
   Dice.below.answer_next(first_seat)
 }
 
+pub fn fix_next_first_seat(seat: Int) { fix_next_deal(is_traded: false, first_seat: seat) }
+
 // The shuffle leaves its first `kept` bags where they are, and reverses the rest.
 fn fix_shuffle(size: Int, kept: Int) {
   for last in reverse 1..size { Dice.below.answer_next(min(last, kept + size - 1 - last)) }

@@ -139,6 +139,14 @@ export mutation call_off(user: User, edit db: State, now: Now, id: Text) {
     }
   }
 
+  // Nor can someone stall such a game and then end it, whether or not they take a nap first.
+  claim if (old db).trips.row(id) is some(was)
+      and was.turns.size > 0
+      and (any other in was.seats { other.user_id != user.id and not other.is_robot() })
+      and (was.napping.has(user.id) or was.is_waiting_for(user.id)) {
+    fails
+  }
+
   claim if fails { identical(db, old db) }
   claim if succeeds and (old db).trips.row(id) is some(was) {
     db.trips.row(id) == Trip { ..was, is_called_off: true }

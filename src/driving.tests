@@ -113,11 +113,14 @@ test "a trip goes on from where it was after a restart, a week later" with scena
   play(() => {
     party = departed(["ann", "bo"])
     party.drive_through(3)
-    before = party.seen_by(1)
+    seat = party.seat_for(3)
+    (before, awaited) = (party.seen_by(seat), party.seen_by(1 - seat))
     kill()
     wait(168h)
     start([])
-    expect party.seen_by(1) == TripView { ..before, allowed: before.allowed + [Action.call_off] }
+    expect party.seen_by(seat)
+      == TripView { ..before, allowed: before.allowed + [Action.carry_on, Action.call_off] }
+    expect party.seen_by(1 - seat) == awaited
     party.drive_through(10)
   })
 }

@@ -7,7 +7,7 @@ import ../share/rack { Rack }
 import ./access { Action }
 import ./account { joined }
 import ./boarding
-import ./deal { fix_next_deal }
+import ./deal { fix_next_first_seat }
 import ./driving
 import ./guessing
 import ./naps
@@ -56,7 +56,7 @@ pub fn departed(names: [Str], pace: Pace = :live) -> Party {
 
 // Ann, Bo and Cy set off, and Bo has miles 1, 4, 7 and 10. They own piles A, B and C.
 pub fn departed_with_bo_first(pace: Pace = :live) -> Party {
-  fix_next_deal(is_traded: false, first_seat: 1)
+  fix_next_first_seat(1)
   departed(["ann", "bo", "cy"], pace)
 }
 

@@ -192,7 +192,20 @@ test "a trip is only called off by someone who has that right" {
   mixed = Trip { ..begun, seats: begun.seats + [seat_for("robot:1")] }
   for trip in [boarding(), driving(), with_robot] { expect who_may_call_off(trip, 0s) == ["ann"] }
   for trip in [begun, mixed] { expect who_may_call_off(trip, 24h - 1ms).is_empty() }
-  for trip in [driving(), begun, mixed] { expect who_may_call_off(trip, 24h) == ["ann", "bo"] }
+  expect who_may_call_off(driving(), 24h) == ["ann", "bo"]
+
+  // The trip is waiting for Bo, and then for Ann.
+  for trip in [begun, mixed] { expect who_may_call_off(trip, 24h) == ["ann"] }
+  expect who_may_call_off(Trip { ..guessing(), handed_in: ["bo"] }, 24h) == ["bo"]
+  expect who_may_call_off(Trip { ..guessing(), handed_in: [] }, 24h).is_empty()
+
+  expect who_may_call_off(Trip { ..begun, napping: ["bo"] }, 24h) == ["ann"]
+  expect who_may_call_off(Trip { ..begun, napping: ["bo"] }, 0s).is_empty()
+  expect who_may_call_off(Trip { ..begun, napping: ["ann"] }, 24h).is_empty()
+  for trip in [driving(), with_robot] {
+    expect who_may_call_off(Trip { ..trip, napping: ["ann"] }, 0s) == ["ann"]
+  }
+
   expect who_may_call_off(boarding(), 1000h) == ["ann"]
   expect who_may_call_off(begun, 0s - 48h).is_empty()  // The clock has been put back.
 }

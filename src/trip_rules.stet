@@ -97,7 +97,7 @@ pub fn may_call_off(trip: Trip, user_id: Str, now: Moment) -> Bool {
   others_are_robots = trip.seats.all(seat => seat.user_id == user_id or seat.is_robot())
   has_stood_still = trip.departure is not none and now - trip.changed_at >= 24h
   (user_id == trip.host_id and (trip.turns.is_empty() or others_are_robots))
-    or (trip.seat_of(user_id) is not none and has_stood_still)
+    or (is_kept_waiting(trip, user_id) and has_stood_still)
 }
 
 pub fn only_play_resets_the_clock(before: Trip, after: Trip, now: Moment) -> Bool {

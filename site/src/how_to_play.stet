@@ -21,7 +21,7 @@ pub view HowToPlay() {
   <p class="muted calling-off">
     <strong>"Calling off. "</strong>
     "The host can call a trip off until its first turn is taken, or at any time before it finishes if all the other players are robots. "
-    "Once the van has left, anyone aboard can call off an unfinished trip that has stood still for 24 hours. Each turn or hand-in starts that count again. "
+    "Once the van has left, anyone aboard can call off an unfinished trip that has stood still for 24 hours, unless they're napping or it's waiting for them. Each turn or hand-in starts that count again. "
     "A called-off trip has no scores, and the bags' owners stay secret."
   </p>
 }
