@@ -61,6 +61,6 @@ pub data Guess { bag: Bag, owner: Owner }
 
 // `wait` is how long a trip has to stand still before it can carry on without someone.
 pub table Pace | title: Str | wait: Duration | wait_in_words: Str {
-  live | "Live" | 3m | "3 minutes"
-  slow | "Slow" | 24h | "24 hours"
+  live         | "Live"     | 3m             | "3 minutes"
+  slow         | "Slow"     | 24h            | "24 hours"
 }

@@ -1,5 +1,6 @@
 // Who may carry on without someone who has gone, and when.
 import tasks
+import test_tabs { css }
 import server/scenarios { becomes_true, kill, start, wait }
 import ../share/game { Pace }
 import ./account { signed_in }
@@ -111,6 +112,33 @@ test "when two presses race the awaited turn, either it counts or one of them do
       expect party.nappers().is_empty() and seen.stand_in_miles.is_empty()
     } else {
       expect party.nappers() == ["bo"] and seen.stand_in_miles == [1]
+    }
+  })
+}
+
+// ## Through the page
+
+test "the button comes to the open screens of those who may press it" with scenarios, test_tabs {
+  play(() => {
+    (party, button) = (departed_with_bo_first(), "Carry on without them")
+    tabs = [0, 1, 2].map(seat => party.open(seat))
+    party.drive_through(3)
+    noon = server_time()
+    wait_until(noon + 2m)
+    kill()
+    start([])
+    wait_until(noon + 3m - 1s)
+    for tab in tabs { expect not tab.is_visible(button) }
+
+    wait_until(noon + 3m + 2.5s)
+    expect tabs.map(tab => tab.is_visible(button)) == [true, false, true]
+    expect tabs[2].has_text(css(".nap-bar"), "Still waiting for bo.")
+    tabs[2].click(button)
+    wait(2s)
+    expect tabs.map(tab => tab.is_visible("I'm back")) == [false, true, false]
+    for tab in tabs {
+      expect tab.texts(css(".player:has(.warning) .name")) == ["bo"]
+      expect tab.count(css(".log p")) == 4 and not tab.is_visible(button)
     }
   })
 }

@@ -1,4 +1,5 @@
-// Napping, waking and carrying on without someone. None counts as play, so the trip's clock runs on.
+// Napping, waking and carrying on without someone. None counts as play, so the trip's clock runs
+// on.
 import server/backend { Now, User }
 import ./access
 import ./state { State }
@@ -46,12 +47,9 @@ export mutation carry_on(user: User, edit db: State, now: Now, id: Text) {
 
   claim if fails { identical(db, old db) }
   claim if succeeds and (old db).trips.row(id) is some(was) {
-    only_naps_differ(old db, db, id)
-      and db.trips.row(id) is some(saved)
-      and every person: Text {
-        saved.napping.has(person)
-          == (was.napping.has(person) or trip_rules.holds_up(was, person))
-      }
+    only_naps_differ(old db, db, id) and db.trips.row(id) is some(saved) and every person: Text {
+      saved.napping.has(person) == (was.napping.has(person) or trip_rules.holds_up(was, person))
+    }
   }
 
   // Nobody loses their seat to a stand-in in the middle of a game that's moving, or by their own

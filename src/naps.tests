@@ -1,4 +1,5 @@
-import server/scenarios
+import test_tabs { css, open_tab }
+import server/scenarios { becomes_true }
 import ./chatter
 import ./driving
 import ./guessing
@@ -84,4 +85,49 @@ test "the napper's home screen says so, and doesn't ask them to play" with scena
 fn card(party: Party, seat: Int) -> (Text, Bool) {
   summary = party.players[seat].send(Server.home.overview(none, none)).current[0]
   (summary.status, summary.needs_me)
+}
+
+// ## Through the page
+
+test "a player naps in the middle of choosing a turn, and comes back" with scenarios, test_tabs {
+  play(() => {
+    party = departed_with_bo_first()
+    (ann, bo) = (party.open(0), party.open(1))
+    party.drive_through(3)
+    expect becomes_true(2s, () => bo.is_visible("Take from A")) and not bo.is_visible("I'm back")
+    for label in ["Take from A", "Put on B", "Strap C", "Take a nap"] { bo.click(label) }
+    expect bo.is_visible("I'm back") and bo.is_visible("A stand-in is taking bo's turn")
+    expect not bo.is_visible("Take a nap") and not bo.is_visible("Drive on")
+    expect becomes_true(2s, () => ann.texts(css(".player:has(.warning) .name")) == ["bo"])
+    expect ann.texts(css(".player .warning")) == ["Napping"] and not ann.is_visible("I'm back")
+    expect party.players[1].open_tab("/").texts(css(".trip-card .badge")) == ["Napping"]
+
+    bo.click("I'm back")
+    expect bo.is_visible("Take a nap") and not bo.is_visible("I'm back")
+    expect becomes_true(2s, () => not ann.is_visible("Napping"))
+  })
+}
+
+test "a napper's sheet takes hunches, and doesn't say that it's in" with scenarios, test_tabs {
+  play(() => {
+    party = departed_with_bo_first()
+    party.drive_through(10)
+    party.nap(1)
+    (bo, hunch) = (party.open(1), party.sheet_naming(1, :player(2))[0])
+    bo.click("The {hunch.bag.name}: cy")
+    expect becomes_true(2s, () => party.seen_by(1).my_guesses == [hunch])
+    expect not bo.is_visible("Hand in my guesses") and not bo.is_visible("Yours are in")
+
+    party.hand_in(0)
+    expect not party.open(0).is_visible("Take a nap")
+  })
+}
+
+test "how to play explains naps and the pace" with scenarios, test_tabs {
+  play(() => {
+    screen = open_tab("/").screen()
+    for words in ["take a nap", "stand-in", "waits 3 minutes", "Slow one 24 hours", "carry on"] {
+      expect screen.contains(words)
+    }
+  })
 }

@@ -159,8 +159,12 @@ pub fn planning_tells_nothing(edit trial: Trial, user: User, plan: Plan) -> Proo
   trial.tells_nothing(user, (db, tx) => plan.save(user, edit db, edit tx))
 }
 
-pub fn the_pace_tells_nothing(edit trial: Trial, user: User, id: Text, pace: Pace) -> ProofOnly<Bool>
-    fails nothing {
+pub fn the_pace_tells_nothing(
+  edit trial: Trial,
+  user: User,
+  id: Text,
+  pace: Pace,
+) -> ProofOnly<Bool> fails nothing {
   claim result
 
   trial.tells_nothing(user, (db, tx) => trips.set_pace(user, edit db, tx.now, id, pace))

@@ -7,7 +7,16 @@ import ./state { State }
 import ./trip { Stage, Trip }
 import ./trip_rules
 
-pub data Player { seat: Int, key name: Text, is_host: Bool, is_robot: Bool, has_handed_in: Bool, is_napping: Bool, stand_in_handed_in: Bool }
+pub data Player {
+  seat: Int,
+  key name: Text,
+  is_host: Bool,
+  is_robot: Bool,
+  has_handed_in: Bool,
+  is_awaited: Bool,
+  is_napping: Bool,
+  stand_in_handed_in: Bool,
+}
 
 pub data TripView {
   id: Text,
@@ -20,7 +29,7 @@ pub data TripView {
   allowed: List<Action>,
   load: Load?,
   turns: List<Turn>,
-  turn_order: List<Int>,  // A seat for each of the ten miles.
+  turn_order: List<Int>,      // A seat for each of the ten miles.
   stand_in_miles: List<Int>,  // These count from 1.
   my_bags: List<Bag>,
   my_guesses: List<Guess>,
@@ -103,6 +112,7 @@ fn players(saved: Trip) -> List<Player> {
     is_host: saved.seats[seat].user_id == saved.host_id,
     is_robot: saved.seats[seat].is_robot(),
     has_handed_in: saved.handed_in.has(saved.seats[seat].user_id),
+    is_awaited: saved.is_waiting_for(saved.seats[seat].user_id),
     is_napping: saved.is_under_way() and saved.is_napping(saved.seats[seat].user_id),
     stand_in_handed_in: saved.stand_in_sheets.has(saved.seats[seat].user_id),
   })

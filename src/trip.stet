@@ -31,7 +31,7 @@ pub data Trip {
   turns: List<Turn> = [],
   handed_in: List<Text> = [],  // The ids of the players whose guesses are final.
   is_called_off: Bool = false,
-  removed: List<Text> = [],     // The ids of the people whom the host has ever removed.
+  removed: List<Text> = [],  // The ids of the people whom the host has ever removed.
   original_code: Text? = none,  // It's none until a removal changes the code.
   pace: Pace = :slow,  // The default is for trips that were saved without one.
   napping: List<Text> = [],  // The ids of the people who are napping, or were when it ended.

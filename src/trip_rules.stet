@@ -56,7 +56,8 @@ pub fn naps_are_fair(before: Trip, after: Trip, user_id: Str, now: Moment) -> Bo
   })
 }
 
-// Whether the trip is waiting for this person. It judges `Trip.is_waiting_for`, so never merge them.
+// Whether the trip is waiting for this person. It judges `Trip.is_waiting_for`, so never merge
+// them.
 pub fn holds_up(trip: Trip, user_id: Str) -> Bool {
   is_awake_person = not trip.napping.has(user_id)
     and trip.seats.any(seat => seat.user_id == user_id and not seat.is_robot())
@@ -68,7 +69,9 @@ pub fn holds_up(trip: Trip, user_id: Str) -> Bool {
 }
 
 fn is_kept_waiting(trip: Trip, user_id: Str) -> Bool {
-  trip.seat_of(user_id) is not none and not trip.napping.has(user_id) and not holds_up(trip, user_id)
+  trip.seat_of(user_id) is not none
+    and not trip.napping.has(user_id)
+    and not holds_up(trip, user_id)
 }
 
 pub fn may_carry_on(trip: Trip, user_id: Str, now: Moment) -> Bool {

@@ -1,7 +1,7 @@
 // The rules, for the people who play.
 import icons { Icon }
 import widgets/dialog
-import ../../share/game { points_per_bag, points_per_guess }
+import ../../share/game { Pace, points_per_bag, points_per_guess }
 
 pub view HowToPlay() {
   <ol class="steps">
@@ -18,7 +18,17 @@ pub view HowToPlay() {
       "After ten miles, guess who owned the lost bags. Score {points_per_bag} for each of your bags that arrives, and {points_per_guess} for each right guess."
     </Step>
   </ol>
-  <p class="muted calling-off">
+  <p class="muted small-print">
+    <strong>"Napping. "</strong>
+    "Once the van has left, you can take a nap, and a stand-in plays your seat until you press \"I'm back\". "
+    "It knows only what you know, hands in last, and keeps every guess that you've penciled. What it does stands, and the score is still yours."
+  </p>
+  <p class="muted small-print">
+    <strong>"If someone has gone. "</strong>
+    "A Live trip waits {Pace.live.wait_in_words} for a turn or a hand-in, and a Slow one {Pace.slow.wait_in_words}. The host picks the pace while boarding. "
+    "After that wait, anyone who is awake and isn't holding things up can carry on without those who are, and they then nap."
+  </p>
+  <p class="muted small-print">
     <strong>"Calling off. "</strong>
     "The host can call a trip off until its first turn is taken, or at any time before it finishes if all the other players are robots. "
     "Once the van has left, anyone aboard can call off an unfinished trip that has stood still for 24 hours, unless they're napping or it's waiting for them. Each turn or hand-in starts that count again. "

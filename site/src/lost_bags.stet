@@ -95,6 +95,10 @@ view HandIn(trip: TripView, sheet: List<Guess>, missing: Int) {
           "You can't change them afterward."
         }
       </p>
+    } else if not trip.players[trip.my_seat].has_handed_in {
+      <p class="muted">
+        "Your stand-in hands in once everyone who is awake has, and keeps what you've penciled."
+      </p>
     } else {
       <span class="badge success">"Yours are in"</span>
       <p role="status">"Waiting for {words.listed(@awaited)}."</p>

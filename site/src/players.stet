@@ -4,6 +4,7 @@ import ../../share/game { Owner, bag_count }
 import ../../src/boarding
 import ../../src/robots
 import ../../src/showing { Player, TripView }
+import ./nap_controls { NapButton }
 
 pub fn seat_of(owner: Owner) -> Int? {
   if owner is :player(seat) { seat } else { none }
@@ -33,6 +34,7 @@ pub view PlayerList(trip: TripView) {
         "You each packed {share} bags. The other {bag_count - share * trip.players.size} are a hitchhiker's."
       </small>
     }
+    <NapButton trip={trip}/>
   </section>
 }
 
@@ -43,10 +45,11 @@ view PlayerRow(trip: TripView, player: Player) {
     if player.seat == trip.my_seat { <small class="muted">"you"</small> }
     if player.is_robot { <small class="muted">"robot"</small> }
     if player.is_host { <small class="muted">"host"</small> }
+    if player.is_napping { <span class="badge warning">"Napping"</span> }
     if trip.stage is :guessing {
       if player.has_handed_in {
         <span class="badge success end">"Handed in"</span>
-      } else {
+      } else if not player.is_napping {
         <span class="badge end">"Guessing"</span>
       }
     }

@@ -16,8 +16,8 @@ pub view Road(trip: TripView, load: Load) {
   var chosen = (0, Choice.nothing_yet)
 
   live mile = trip.turns.size + 1
-  live choice: Choice = if @chosen.0 == @mile { @chosen.1 } else { :nothing_yet }
   live is_my_turn = trip.allowed.has(:take_turn)
+  live choice: Choice = if @is_my_turn and @chosen.0 == @mile { @chosen.1 } else { :nothing_yet }
   live tags = trip.my_bags.map(bag => Tag { bag, seat: trip.my_seat, owner: "yours" })
 
   <Scene riders={trip.players.size} is_moving={trip.stage is :driving} bumps={trip.turns.size}>
@@ -79,7 +79,12 @@ view Forecast(trip: TripView, load: Load, turn: Turn) {
 
 view News(trip: TripView, load: Load) {
   if trip.turn_order.get(trip.turns.size) is some(seat) {
-    <h2>"It's {trip.players[seat].name}'s turn"</h2>
+    player = trip.players[seat]
+    if player.is_napping {
+      <h2>"A stand-in is taking {player.name}'s turn"</h2>
+    } else {
+      <h2>"It's {player.name}'s turn"</h2>
+    }
   } else {
     <h2>"You've arrived. Whose were the lost bags?"</h2>
   }

@@ -7,6 +7,7 @@ import ./back_seat { BackSeat }
 import ./layout { Shell }
 import ./lobby { Lobby }
 import ./lost_bags { LostBags }
+import ./nap_controls { NapBar }
 import ./players { PlayerList }
 import ./results { Results }
 import ./road { Road }
@@ -46,6 +47,7 @@ view Board(trip: TripView) {
     (_, some(load)) => {
       <Road trip={trip} load={load}/>
       <LostBags trip={trip} load={load}/>
+      <NapBar trip={trip}/>
     }
   }
 }
