@@ -1,4 +1,5 @@
 // What the server does for someone who is napping.
+import test_tabs { css }
 import server/scenarios { becomes_true, kill, start, wait }
 import ../share/game { Turn }
 import ../share/scoring
@@ -179,5 +180,41 @@ test "going again carries over no nap, and no robot for a stand-in" with scenari
     seen = next.seen_by(1)
     expect next.nappers().is_empty() and seen.turns.is_empty() and seen.stand_in_miles.is_empty()
     expect seen.players.all(player => not player.stand_in_handed_in)
+  })
+}
+
+// ## Through the page
+
+test "the log, the replay and the results mark just what a stand-in did, after a restart"
+    with scenarios, test_tabs {
+  play(() => {
+    party = departed_with_bo_first()
+    party.drive_through(1)
+    party.nap(1)
+    for mile in [3, 6] {
+      party.drive_through(mile)
+      wait(5s)
+    }
+
+    party.wake(1)
+    party.drive_through(10)
+    party.nap(2)
+    for seat in 0..2 { party.hand_in(seat) }
+    wait(5s)
+    kill()
+    start([])
+
+    tab = party.open(0)
+    movers = ["bo", "cy", "ann", "bo's stand-in", "cy", "ann", "bo's stand-in", "cy", "ann", "bo"]
+    log = tab.texts(css(".log p")).reversed()
+    tab.click("Replay")
+    for index, mover in movers {
+      tab.click("Next mile")
+      expect log[index].starts_with("{mover} moved the ")
+      expect tab.has_text(css(".caption"), "Mile {index + 1}: {mover} moved the ")
+    }
+
+    expect tab.texts(css(".standing:has(.stand-in) .name")) == ["cy"]
+    expect tab.is_visible("Handed in by a stand-in") and not tab.is_visible("Napping")
   })
 }

@@ -4,4 +4,5 @@ h2 :global(svg) { flex: none; box-sizing: content-box; padding: 0.6rem; border-r
 .standing { display: flex; align-items: center; gap: 0.5rem }
 .place { color: var(--muted-foreground) }
 .name { font-weight: 600; overflow-wrap: anywhere; white-space: normal }
+.stand-in { display: block; white-space: normal }
 strong { font-size: 1.15rem }

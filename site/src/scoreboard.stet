@@ -56,7 +56,12 @@ pub view Scoreboard(trip: TripView, lost: [Bag], children: view()) {
           "name" => <span class="standing">
             <span class="place">"{row.place}"</span>
             <span class="wide-only"><Face player={trip.players[row.seat]}/></span>
-            <span class="name">{row.name}</span>
+            <span>
+              <span class="name">{row.name}</span>
+              if trip.players[row.seat].stand_in_handed_in {
+                <small class="muted stand-in">"Handed in by a stand-in"</small>
+              }
+            </span>
           </span>
           "points" => <strong>"{row.points}"</strong>
           else => "{@table.cell_text(row, field)}"

@@ -47,7 +47,8 @@ pub fn latest(trip: TripView, load: Load) -> Text {
 }
 
 pub fn describe(trip: TripView, index: Int, mile: Mile) -> Text {
-  player = trip.players[trip.turn_order[index]].name
+  name = trip.players[trip.turn_order[index]].name
+  player = if trip.stand_in_miles.has(index + 1) { "{name}'s stand-in" } else { name }
   moving = "moved the {mile.moved.name} from {letter(mile.turn.from)} to {letter(mile.turn.to)}"
   losing = "The {mile.lost.name} fell off {letter(mile.bumped)}"
   "{player} {moving} and strapped {letter(mile.turn.strap)}. {losing}."
