@@ -9,7 +9,19 @@ pub data Score { bags_saved: Size, right_guesses: Size }
 pub fn Score.points(self) -> Int {
   claim result == 2 * @bags_saved + @right_guesses
 
-  @bags_saved * points_per_bag + @right_guesses * points_per_guess
+  @bag_points() + @guess_points()
+}
+
+pub fn Score.bag_points(self) -> Int {
+  claim result == 2 * @bags_saved
+
+  @bags_saved * points_per_bag
+}
+
+pub fn Score.guess_points(self) -> Int {
+  claim result == @right_guesses
+
+  @right_guesses * points_per_guess
 }
 
 pub fn owner_of(bag: Bag, everyone: [Secrets]) -> Owner {

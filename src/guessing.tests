@@ -2,9 +2,10 @@ import tasks
 import test_tabs { css }
 import server/scenarios { becomes_true, wait }
 import ../share/game { Owner }
+import ../share/scoring { Secrets }
 import ./driving
 import ./main { play }
-import ./parties { arrived, departed }
+import ./parties { arrived, departed, departed_with_bo_first }
 
 test "a guess has to be at someone else's lost bag, and name someone else" with scenarios {
   play(() => {
@@ -131,7 +132,8 @@ test "the scores and the answers agree with what each player was dealt" with sce
     expect tab.texts(css(".standing .place"))
       == order.map(seat => "{1 + points.count(it => it > points[seat])}")
     expect tab.texts(css(".standing .name")) == order.map(seat => names[seat])
-    expect tab.texts(css(".scoreboard td:nth-child(2)")) == order.map(seat => "{7 - losses[seat]}")
+    expect tab.texts(css(".scoreboard td:nth-child(2)"))
+      == order.map(seat => "{2 * (7 - losses[seat])}")
     expect tab.texts(css(".scoreboard td:nth-child(3)")) == order.map(seat => "{right[seat]}")
     expect tab.texts(css(".scoreboard td:nth-child(4)")) == order.map(seat => "{points[seat]}")
     for seat in 0..3 {
@@ -145,6 +147,31 @@ test "the scores and the answers agree with what each player was dealt" with sce
     verdicts = tab.texts(css(".verdicts .badge"))
     expect verdicts.count(text => text == "cy got it") == right[2]
     expect verdicts.count(text => text == "ann said bo") == 10 - losses[0] - right[0]
+  })
+}
+
+test "five bags and three right guesses show as 10 points, 3 points and 13 in all"
+    with scenarios, test_tabs {
+  play(() => {
+    party = departed_with_bo_first()
+    party.drive_through(10)
+    (hands, lost) = ([0, 1, 2].map(seat => party.seen_by(seat).my_bags), party.lost_bags())
+    seat = hands.find_where(hand => hand.count(bag => not lost.has(bag)) == 5)
+      else panic("this deal leaves someone five bags")
+    everyone = hands.map(bags => Secrets { bags, guesses: [] })
+    var sheet = party.sheet_naming(seat, :hitchhiker)
+    for position in 0..sheet.size {
+      owner = scoring.owner_of(sheet[position].bag, everyone)
+      wrong: Owner = if owner is :hitchhiker { :player((seat + 1) % 3) } else { :hitchhiker }
+      sheet[position].owner = if position < 3 { owner } else { wrong }
+    }
+
+    party.players[seat].send(Server.guessing.hand_in(party.id, sheet))
+    for other in 1..3 { party.hand_in((seat + other) % 3) }
+    tab = party.open(seat)
+    row = tab.texts(css(".standing .name")).find(party.names()[seat]) else panic("they're listed")
+    expect tab.texts(css(".scoreboard th")) == ["Player", "Bag points", "Guess points", "Total"]
+    expect tab.texts(css(".scoreboard tbody tr:nth-child({row + 1}) td"))[1..] == ["10", "3", "13"]
   })
 }
 

@@ -8,7 +8,14 @@ import ../../src/showing { TripView }
 import ./players { Face }
 import ./words
 
-pub data Standing { seat: Int, place: Int, name: Text, saved: Int, right: Int, points: Int }
+pub data Standing {
+  seat: Int,
+  place: Int,
+  name: Text,
+  bag_points: Int,
+  guess_points: Int,
+  points: Int,
+}
 
 pub Standing is fields.Fields
 
@@ -20,8 +27,8 @@ fn standings(trip: TripView, lost: [Bag]) -> List<Standing> {
       seat: player.seat,
       place: scoring.place(score, scores),
       name: player.name,
-      saved: score.bags_saved,
-      right: score.right_guesses,
+      bag_points: score.bag_points(),
+      guess_points: score.guess_points(),
       points: score.points(),
     }
   })
@@ -34,9 +41,9 @@ pub view Scoreboard(trip: TripView, lost: [Bag], children: view()) {
   live winners = @rows.filter(row => row.place == 1).map(row => row.name)
   live columns = [
     data_table.column("name", "Player", sortable: false),
-    data_table.column("saved", "Bags", sortable: false, numeric: true),
-    data_table.column("right", "Guesses", sortable: false, numeric: true),
-    data_table.column("points", "Points", sortable: false, numeric: true),
+    data_table.column("bag_points", "Bag points", sortable: false, numeric: true),
+    data_table.column("guess_points", "Guess points", sortable: false, numeric: true),
+    data_table.column("points", "Total", sortable: false, numeric: true),
   ]
   live table = data_table.table(@rows, row => row.name, @columns)
 
