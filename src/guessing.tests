@@ -1,8 +1,9 @@
 import tasks
-import test_tabs { css }
+import test_tabs { BrowserTab, css }
 import server/scenarios { becomes_true, wait }
 import ../share/game { Owner }
 import ../share/scoring { Secrets }
+import ./deal { fix_next_first_seat }
 import ./driving
 import ./main { play }
 import ./parties { arrived, departed, departed_with_bo_first }
@@ -186,5 +187,47 @@ test "on a phone, a guess shows the whole of a long name, since only its end may
       choice_of(party.sheet_naming(0, :player(1))[0], long_name)
     )
     expect not tab.overflows_horizontally(css("html"))
+  })
+}
+
+// Whether the first three rows lie between the page's header and its foot or the nap bar.
+fn first_rows_are_in_view(tab: BrowserTab) -> Bool {
+  header = tab.bounding_box(css(".shell > header"))
+  foot = if tab.is_visible("I'm back") { tab.bounding_box(css(".nap-bar")).y } else { 800.0 }
+  tab.bounding_boxes(css(".lost li"))[..3].all(row => {
+    row.y >= max(0.0, header.y + header.height) and row.y + row.height <= foot
+  })
+}
+
+test "once the tenth bump has played, the sheet's first rows are in view"
+    with scenarios, test_tabs {
+  set_time_limit(2m)
+  (width, is_napping) = (each(1280, 390), each(false, true))
+  play(() => {
+    fix_next_first_seat(0)
+    party = departed(["annabelle", "bartholomew", "christabel", "demetrius", "evangeline"])
+    party.drive_through(9)
+    if is_napping { party.nap(0) }
+    tab = party.open(0)
+    tab.resize(width, 800)
+    tab.scroll_by(css("html"), 0.0, each(0.0, 5000.0))
+    party.drive_through(10)
+    wait(1s)
+    expect tab.bounding_box(css(".scene")).y < tab.bounding_box(css(".lost")).y
+    wait(2s)
+    expect first_rows_are_in_view(tab)
+
+    tab.visit("/")
+    tab.visit(party.address())
+    expect first_rows_are_in_view(tab) and not tab.overflows_horizontally(css("html"))
+    hunch = party.sheet_naming(0, :hitchhiker)[0]
+    tab.click(choice_of(hunch, "Hitchhiker"))
+    expect becomes_true(2s, () => party.seen_by(0).my_guesses == [hunch])
+
+    // It's brought into view once, and not again with each bit of news.
+    tab.scroll_by(css("html"), 0.0, 5000.0)
+    party.hand_in(1)
+    wait(3s)
+    expect not first_rows_are_in_view(tab)
   })
 }

@@ -1,6 +1,11 @@
+.above-van { order: -1 }
+
 .lost { display: grid; gap: 0.5rem; margin: 0; padding: 0 }
 .lost li { display: grid; grid-template-columns: 6.25rem minmax(0, 1fr); grid-auto-flow: column; grid-auto-columns: fit-content(11rem); align-items: center; gap: 0.6rem; margin: 0 }
 .lost li + li { padding-top: 0.5rem; border-top: 1px solid var(--border) }
+
+/* A row that's scrolled to stays clear of the nap bar. */
+.lost li { scroll-margin-bottom: 8rem }
 .lost p { margin: 0 }
 
 .suspects { display: flex; flex-wrap: wrap; gap: 0.25rem }

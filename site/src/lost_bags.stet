@@ -7,7 +7,25 @@ import ./luggage { Luggage }
 import ./players { name_of, seat_of }
 import ./words
 
+// How long a bump takes to play, as `.falling` in roof.css has it.
+const bump_time = 2.1s
+
 pub view LostBags(trip: TripView, load: Load) {
+  var is_above_van = trip.stage is :guessing
+
+  // After the tenth mile there's nothing else to do, but an open screen shows the bump first.
+  task bring_into_view {
+    run while trip.stage is :guessing
+
+    if not @is_above_van { await sleep(bump_time) }
+    @is_above_van = true
+    if trip.players[trip.my_seat].has_handed_in { return }
+
+    await next_draw()
+    Window.scroll("html", 0, 0)
+    Window.scroll_into_view("lost-3")  // Long names can make the first rows very tall.
+  }
+
   live lost = Rack.after(load, trip.turns).fallen
   live mysteries = @lost.filter(bag => not trip.my_bags.has(bag))
 
@@ -16,7 +34,7 @@ pub view LostBags(trip: TripView, load: Load) {
   live written = trip.my_guesses + @unsaved.map(call => call.args.guess)
   live sheet = @mysteries.filter_map(bag => @written.last_where(guess => guess.bag == bag))
 
-  <section class="card stack">
+  <section class="card stack" class.above-van={@is_above_van}>
     <hgroup>
       <h2>"Lost on the road"</h2>
       if @lost.is_empty() {
@@ -46,7 +64,7 @@ pub view LostBags(trip: TripView, load: Load) {
 }
 
 view LostBag(trip: TripView, bag: Bag, mile: Int, suspect: Owner?) {
-  <li>
+  <li id="lost-{mile}">
     <Luggage bag={bag}/>
     if trip.my_bags.has(bag) {
       <p class="muted">"Yours. Keep a straight face."</p>
