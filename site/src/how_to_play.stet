@@ -50,7 +50,8 @@ pub view HowToPlayButton() {
   if @is_open {
     <dialog.Dialog aria-label="The rules" on.close={@is_open = false}>
       <div class="stack">
-        <h2>"Rules of the road"</h2>
+        // With the focus on the button, a phone would open these at their end.
+        <h2 tabindex="-1" autofocus>"Rules of the road"</h2>
         <HowToPlay/>
         <button class="primary" on.click={@is_open = false}>"Got it"</button>
       </div>

@@ -45,15 +45,15 @@ view PlayerRow(trip: TripView, player: Player) {
     if player.seat == trip.my_seat { <small class="muted">"you"</small> }
     if player.is_robot { <small class="muted">"robot"</small> }
     if player.is_host { <small class="muted">"host"</small> }
-    if player.is_napping { <span class="badge warning">"Napping"</span> }
-    if trip.stage is :guessing {
+    if player.is_napping {
+      <span class="badge warning end">"Napping"</span>
+    } else if trip.stage is :guessing {
       if player.has_handed_in {
         <span class="badge success end">"Handed in"</span>
-      } else if not player.is_napping {
+      } else {
         <span class="badge end">"Guessing"</span>
       }
-    }
-    if trip.stage is :driving and trip.turn_order.get(trip.turns.size) == player.seat {
+    } else if trip.stage is :driving and trip.turn_order.get(trip.turns.size) == player.seat {
       <span class="badge primary end">"Has the strap"</span>
     }
     if trip.allowed.has(:arrange_seats) and not player.is_host {
