@@ -1,6 +1,6 @@
 // The ways in which a trip may change. `State.rules` holds every mutation and job to these.
 import ../share/game { Bag, Guess, Load, Owner, min_players }
-import ./trip { Trip }
+import ./trip { Trip, robot_prefix }
 
 pub fn is_fresh(trip: Trip, user_id: Str) -> Bool {
   trip.host_id == user_id
@@ -62,7 +62,10 @@ pub fn holds_up(trip: Trip, user_id: Str) -> Bool {
   is_awake_person = not trip.napping.has(user_id)
     and trip.seats.any(seat => seat.user_id == user_id and not seat.is_robot())
   is_awake_person and match trip.stage() {
-    :driving => trip.next_player()?.user_id == user_id
+    :driving if trip.departure is some(departure) => {
+      seat = (i128(departure.first_seat) + trip.turns.size) % trip.seats.size
+      trip.seats.get(Int(seat))?.user_id == user_id
+    }
     :guessing => not trip.handed_in.has(user_id)
     else => false
   }
@@ -150,7 +153,8 @@ pub fn stand_ins_are_marked(before: Trip, after: Trip, user_id: Str) -> Bool {
 }
 
 pub fn stand_ins_go_last(before: Trip, after: Trip, user_id: Str) -> Bool {
-  if after.handed_in == before.handed_in or not before.napping.has(user_id) { return true }
+  is_stand_in = before.napping.has(user_id) and not user_id.starts_with(robot_prefix)
+  if after.handed_in == before.handed_in or not is_stand_in { return true }
 
   before.seats.all(seat => {
     seat.is_robot() or before.napping.has(seat.user_id) or before.handed_in.has(seat.user_id)
