@@ -54,7 +54,7 @@ test "no request breaks a rule" (seed: request_search.Seed) with scenarios {
   with Dice = LoadedDice { seed: Int(seed) } { request_search.run(play, seed, set_up_users) }
 }
 
-// Each of the next four plays a scene twice, changing only a secret, and fails if any route then
+// Each of the next five plays a scene twice, changing only a secret, and fails if any route then
 // sends an outsider something different.
 test "nobody can tell who owns a bag that isn't theirs" with scenarios {
   set_time_limit(5m)
@@ -112,6 +112,30 @@ test "nobody can tell what a player handed in while a sheet is missing" with sce
     )
 
     party.hand_in(0)
+  })
+}
+
+test "nobody can tell what a napper penciled, even once their stand-in has handed in"
+    with scenarios {
+  set_time_limit(5m)
+  two_worlds.run(play, worlds => {
+    party = arrived(["ann", "bo", "cy"])
+    bo = party.players[1]
+    (first, second) = (party.sheet_naming(1, :player(0))[0], party.sheet_naming(1, :player(2))[0])
+    party.nap(1)
+    _ = worlds.secretly_either(
+      owner: bo,
+      outsiders: [party.players[0], signed_in("admin")],
+      () => bo.post_call(Server.guessing.pencil_in(party.id, first)),
+      () => bo.post_call(Server.guessing.pencil_in(party.id, second)),
+    )
+
+    // Cy is back before his own stand-in's pause is over.
+    party.nap(2)
+    party.hand_in(0)
+    wait(5s)
+    party.wake(2)
+    expect party.seen_by(0).players.map(player => player.has_handed_in) == [true, true, false]
   })
 }
 

@@ -4,6 +4,7 @@ import server/scenarios { becomes_true }
 import ../share/game { Pace }
 import ./main { play }
 import ./parties { Party, boarded, departed }
+import ./trip { Trip }
 import ./trips
 
 test "a new trip is Live, and only its host can change that, until it leaves" with scenarios {
@@ -32,6 +33,20 @@ test "going again keeps the pace, which its new host can change" with scenarios 
     expect party.players[0].send(Server.trips.go_again(party.id)) == next.id
     expect next.seen_by(0).pace == other and party.seen_by(0).pace == pace
   })
+}
+
+// The store gives an older row these same defaults, and saved/ keeps them from changing.
+test "a trip that was saved without a pace is Slow, with nobody napping" {
+  saved = Trip {
+    title: "Coast",
+    host_id: "ann",
+    code: "K7M2XQ",
+    changed_at: Moment.epoch(),
+    seats: [],
+  }
+
+  expect saved.pace is :slow and saved.napping.is_empty()
+  expect saved.stand_in_miles.is_empty() and saved.stand_in_sheets.is_empty()
 }
 
 test "the host picks the pace in the lobby, and everyone sees it" with scenarios, test_tabs {
