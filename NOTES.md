@@ -72,6 +72,7 @@
 - A robot or a stand-in acts once the trip has stood still for four seconds, so at once if that has passed. They hand in one at a time, robots first.
 - Carrying on is refused while the trip is waiting for nobody, as when a robot or a stand-in is about to act.
 - Until a trip ends, everyone aboard sees who is napping, and the napper's home screen says "Napping". The travel log and the replay mark a stand-in's turns, and the results mark a sheet that it handed in.
+- A stand-in's hand-in is final, even if its person wakes before the trip ends.
 - Once the tenth bump has played, the guess sheet moves above the van and is brought into view.
 - The results give the points that bags earned, the points that guesses earned, and their total.
 - If the host goes missing while a trip is boarding, it goes on boarding, and "Go again" goes on leading to it. The others can give up their seats and plan a trip.

@@ -2,7 +2,7 @@
 
 A road trip game for two to five friends, written in Stet. The luggage on the van's roof has secret owners. Each mile, one player moves a top bag and places the only strap, and then a bump throws a bag off the tallest unstrapped pile. After ten miles, everyone guesses who owned the lost bags. You score two points for each of your bags that arrives, and one for each right guess.
 
-Friends join by a code or a link, and robots can fill empty seats. There's chatter for bluffing, a private sheet for hunches, and at the end a replay with every owner showing. NOTES.md has the rules in full, and what was decided where the brief is silent.
+Friends join by a code or a link, and robots can fill empty seats. If someone has to go, or has gone, they nap while a stand-in plays their seat. There's chatter for bluffing, a private sheet for hunches, and at the end a replay with every owner showing. NOTES.md has the rules in full, and what was decided where the brief is silent.
 
     stet run --watch    # serves it at http://127.0.0.1:8081, and needs Node 22.15 or later
     stet test           # checks the code and runs its tests
@@ -14,21 +14,25 @@ Staff invite and disable members, and admins give roles and can demote or disabl
 
 ## Limits
 - In one day, by UTC, a person can host 200 new trips and make 2,000 remarks. Trips and chatter are never deleted, and requests aren't throttled.
+- A stand-in that's due at once may take up to a second, and a button that comes with time may take two to reach an open screen.
 - Letters that only look alike make different names. So "Sam" with a Cyrillic a can sit beside "Sam", and gets no number.
 
 ## What's proved
 - **The bump** (share/rack.stet, share/rulebook.stet). Every legal turn moves one top bag, and then exactly one bag falls: the top one of the tallest unstrapped pile, and the rearmost in a tie. There's always one to take. The strapped pile loses nothing to it, and no bag vanishes or is doubled. The piles, the lost bags and the log follow that rule for a whole trip.
 - **The deal** (src/deal.stet, src/driving.stet). A trip leaves with each bag loaded once. Every seat gets a hand, no bag has two owners, and all get as many bags, and as many in the top three rows.
-- **The scores** (share/scoring.stet). You get two points for each of your bags that wasn't lost, and one for each other lost bag whose owner you named. Your place is one more than the number who beat you, so ties share a place and someone always wins.
-- **How a trip may change** (src/state.stet), for every mutation and for the robots. Each player takes only their own turns, which go round the seats and are never undone. Once the van leaves, its players and their bags are fixed. Each player writes only their own guesses, hands in a whole, valid sheet after the tenth mile, and can't then change it. Only the host starts a trip, removes someone or changes its code, and the host keeps their seat. Only a trip's players talk on it. These are also checked on every write.
-- **Fair requests** (src/driving.stet, src/guessing.stet). Setting off, a turn, a guess and a sheet are each accepted exactly when they're legal. The last three are saved as they were sent. Setting off is legal only if the host sends the names that are in the seats.
-- **Calling off** (src/driving.stet, src/state.stet, src/showing.stet). It's accepted, and sent to the page as allowed, in exactly two cases, if the trip hasn't ended. The host may call off before the first turn, or when all the others are robots. Anyone aboard may once the van has left and stood still for 24 hours. So nobody can end it sooner if it has two people and a turn has been taken. Setting off, a turn and a hand-in reset the count, and nothing else does. Calling off changes nothing else, and a refusal changes nothing.
+- **The scores** (share/scoring.stet). You get two points for each of your bags that wasn't lost, and one for each other lost bag whose owner you named, and your total is the sum of those two parts. Your place is one more than the number who beat you, so ties share a place and someone always wins.
+- **How a trip may change** (src/state.stet), for every mutation and for the robots and stand-ins. A stand-in counts here as its person. Each player takes only their own turns, which go round the seats and are never undone. Once the van leaves, its players and their bags are fixed. Each player writes only their own guesses, hands in a whole, valid sheet after the tenth mile, and can't then change it. Only the host starts a trip, removes someone or changes its code, and the host keeps their seat. Only a trip's players talk on it. These are also checked on every write.
+- **Fair requests** (src/driving.stet, src/guessing.stet). Setting off, a turn, a guess and a sheet are each accepted exactly when they're legal, which a napper's own turn or sheet never is. The last three are saved as they were sent. Setting off is legal only if the host sends the names that are in the seats.
+- **Calling off** (src/driving.stet, src/state.stet, src/showing.stet). It's accepted, and sent to the page as allowed, in exactly two cases, if the trip hasn't ended. The host may call off before the first turn, or when all the others are robots. Anyone aboard who is awake, and whom it isn't waiting for, may once the van has left and stood still for 24 hours. So if it has two people and a turn has been taken, nobody can end it sooner, and a napper or someone who is holding it up never can. Setting off, a turn and a hand-in reset the count, and nothing else does. Calling off changes nothing else, and a refusal changes nothing.
+- **The pace** (src/trips.stet, src/state.stet). A planned trip is Live, and one that "Go again" starts has the last one's pace. Changing it is accepted exactly when the host asks while boarding.
+- **Naps** (src/naps.stet, src/state.stet, src/showing.stet). Napping, waking and carrying on are each accepted, and sent to the page as allowed, exactly when NOTES.md says. They change only who is napping, and a refusal changes nothing. Carrying on sends just those whom the trip is waiting for to nap. Nobody is made to nap by another unless the trip is waiting for them and has stood still for its whole wait, and only the napper ends a nap. A new trip has no nap.
+- **Stand-ins** (src/robots.stet, src/trip.stet, src/state.stet). The server plays only for a robot or for someone who is napping. A stand-in hands in only when every awake person has, and keeps every guess that its person penciled. Just what's played for a napper is saved as a stand-in's. A trip that's under way always has a person to wait for, or a seat for the server to play.
 - **Going again** (src/trips.stet, src/state.stet). While the next trip is boarding, going again leads to it and starts no other, however its code changes. A player is turned away exactly when they have no seat on it, and were removed or find it full. Every removal of a person is remembered.
 - **Giving up a seat** (src/boarding.stet). Just that seat goes, and the others stay in order.
 - **Codes** (src/boarding.stet, src/state.stet). Joining by a code only works for the trip that has it now. Removing a person changes it, and each new code has at least 12 characters.
 - **Limits** (src/state.stet, src/home.stet). Each new trip or remark is counted against its maker, who gets at most 200 and 2,000 a day. That's also checked on every write. A home screen lists at most 36 trips at a time.
 - **Who sees a trip** (src/showing.stet, src/chatter.stet, src/home.stet). Its screen and its chatter are sent to its players and nobody else, only they are listed as going again, and your home screen lists no one else's trips. You're sent the saved load and turns and your own bags, and everyone's bags and guesses once all have handed in.
-- **The secrets** (src/access.stet, src/secrecy.stet). Another player's saved bags and guesses can only be opened for someone on that trip, once everyone on it has handed in. Until then, and for good if the trip is called off, swapping them changes no reply or refusal that the game sends you, and nothing that your requests save. Nor does it change what a robot does with the same luck. Setting off publishes only the load and who was drawn to go first, and a robot only its turn or that it has handed in.
+- **The secrets** (src/access.stet, src/secrecy.stet). Another player's saved bags and guesses can only be opened for someone on that trip, once everyone on it has handed in. Until then, and for good if the trip is called off, swapping them changes no reply or refusal that the game sends you, and nothing that your requests save. Nor does it change what a robot or a stand-in does with the same luck. Setting off publishes only the load and who was drawn to go first, and a robot or a stand-in only its turn or that it has handed in, with a stand-in's mark.
 
 ### Where the proofs stop
 - They take Stet's store, sign-in and random numbers on trust. Whoever runs the server can read its data files.
@@ -37,15 +41,17 @@ Staff invite and disable members, and admins give roles and can demote or disabl
 - The count of right guesses supposes that no bag has two owners, and that no sheet has a bag twice. Each of those is proved by itself, but no one claim runs from the deal to the scoreboard.
 - src/secrecy.stet names the game's exports one by one, and leaves out those for accounts. A new export isn't covered until it's added there, though the compiler won't let it open a hand or a sheet by itself until src/main.stet lists it.
 - The limits are for each account, and anyone can create more accounts. A new table isn't limited until the rule counts its rows.
-- How someone plays can still hint at their bags, and that goes for a robot too. That's the game.
+- How someone plays can still hint at their bags, and that goes for a robot or a stand-in too. That's the game.
 
 ## What's only tested
-- That the shuffle is even, over 20,000 deals for three players, and that a robot's luck doesn't come from the time.
+- That the shuffle is even, over 20,000 deals for three players, and that the luck of a robot or a stand-in doesn't come from the time.
 - That codes are random, and that players' names can be told apart.
 - That a fair request to plan, join or leave a trip, arrange its seats, talk or start the next trip is accepted.
 - That a removal leaves the other seats in order and doesn't show that player the new code, and that the right players are listed as back in the van.
 - That the home screen's pages list all of your trips, and the status and result that it gives for each.
-- How well robots play, and that they do play when they're due.
+- How well robots and stand-ins play, and that they do play when they're due, after four seconds. That their sheets are whole is checked on every hand-in.
+- That a screen is told who is napping, who is awaited and whose sheet a stand-in handed in. Those, and the rules for naps, are compared with a plain model over random comings and goings.
+- That a trip which was saved without a pace opens as Slow. The test is of the default, and an older release's data was opened by hand.
 - That the exports for accounts give away no secret. Scenes are played twice, with different owners or guesses, and the replies are compared. They don't reach the export that resets a password.
 - All that the page shows, which is also compared with a plain model over whole trips. The animations have no tests.
 - Old screens, simultaneous requests, lost replies, crashes and restarts.
