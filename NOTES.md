@@ -1,7 +1,7 @@
 # Notes
 
 ## Open questions
-- **Does someone who has just woken get a wait of their own?** They don't, since waking doesn't reset the count, and carrying on sends everyone whom the trip is waiting for to nap. So if Bo wakes after the tenth mile, on a trip that has stood still for an hour waiting for Cy, Ann can at once carry on without them both. The alternative is to spare Bo until he has been awake for a whole wait, but then he could hold a trip up by napping and waking.
+- **Should progress keep moving on, even where that gives bags away?** It doesn't. Nobody guesses at their own bags, so a full count tells on them: ten guesses would show that none of the lost bags is Bo's, and seven and then a hand-in that three are. The rule on secrets comes first, so the count stops at the fewest guesses that any hand could need: 6 with five players, 5 with four, 3 with three and 1 with two. So on a trip of two, it only says whether someone has started. Counting further would mean loosening that rule.
 
 ## Rules that always hold
 
@@ -34,6 +34,7 @@
 - Once the van has left, a person who hasn't handed in can take a nap.
 - Once a trip has stood still for its pace's wait or more, any awake person aboard whom it isn't waiting for can carry on without those whom it is, who all then nap.
 - Nobody naps in any other way. So nobody is made to nap by another until the trip has stood still for its whole wait, and is waiting for them.
+- Someone who has just woken gets no wait of their own.
 - Someone napping can watch, talk and pencil in, but can't take a turn or hand in. Until the trip ends they, and nobody else, can end the nap.
 - Any other such request is refused with the reason, and changes nothing.
 
@@ -41,6 +42,11 @@
 - A stand-in acts only for someone who is napping. What it does stands, and the seat, bags, score and any win stay the person's.
 - It hands in only when every awake person has. It never changes a guess that its person penciled, and fills in the rest.
 - A turn or a sheet is marked as a stand-in's exactly when the stand-in took it or handed it in.
+
+### Progress
+- From the tenth bump until the trip ends, everyone aboard sees the **progress** of each person who hasn't handed in, napping or not. Nobody else does, and there's none at any other time or for a robot.
+- It's how many bags they've penciled a guess for, on the road or since, up to the limit under Secrets. Changing a guess isn't progress, and a sheet is never shown as further along than it is.
+- Progress changes nobody's rights.
 
 ### Calling off
 - The host may call a trip off until its first turn is taken, and at any time before it finishes if every other player is a robot. Someone napping still counts as a person, and a host who is napping keeps both rights.
@@ -53,6 +59,7 @@
 
 ### Secrets
 - Until everyone's final guesses are in, nobody is shown who owns a bag that isn't theirs, even one that has fallen. Nor are they shown another player's guesses, or any score. Naps and stand-ins make no exception.
+- Progress is all that shows of another player's sheet. It stops at the fewest guesses that any hand on that trip could need, so it never tells how many of the lost bags are theirs.
 - Nobody but their stand-in writes or hands in another person's guesses.
 - Guesses are handed in only after the tenth mile, as a whole sheet, and can't be changed afterward. That goes for a robot and a stand-in too.
 - A robot or a stand-in uses no other player's secrets. Its luck is secret: it doesn't come from anything that a player is sent.
@@ -74,6 +81,7 @@
 - Until a trip ends, everyone aboard sees who is napping, and the napper's home screen says "Napping". The travel log and the replay mark a stand-in's turns, and the results mark a sheet that it handed in.
 - A stand-in's hand-in is final, even if its person wakes before the trip ends.
 - Once the tenth bump has played, the guess sheet moves above the van and is brought into view.
+- Progress reads "Not started", then "1 guessed" and so on, and at its limit has a plus, as in "6+ guessed". It's beside each name in "In the van", your own included, and next to "Carry on without them" for those whom the trip is waiting for. A robot says "Guessing" until it hands in.
 - The results give the points that bags earned, the points that guesses earned, and their total.
 - If the host goes missing while a trip is boarding, it goes on boarding, and "Go again" goes on leading to it. The others can give up their seats and plan a trip.
 - Only a trip's players can read or add to its chatter, which shows the latest 100 remarks.
