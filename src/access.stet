@@ -8,6 +8,7 @@ import server/store
 import ../share/game { Bag, Guess, max_players }
 import ../share/scoring { Secrets }
 import ./codes
+import ./progress { Progress }
 import ./state { Remark, State }
 import ./trip { Stage, Trip }
 import ./trip_rules
@@ -235,6 +236,19 @@ pub fn own_guesses(db: State, user: User, id: Str, seat: Int) -> List<Guess> {
   own(user, stored)?.guesses else []
 }
 
+// How far the person in `seat` has got, from the tenth bump until they hand in or the trip ends.
+pub fn sheet_progress(db: State, user: User, id: Str, seat: Int) -> Progress? {
+  trip = try db.trips.get(id)
+  if trip.stage() is not :guessing or trip.seat_of(user.id) is none { return none }
+
+  guesser = try trip.seats.get(seat)
+  if guesser.is_robot() or trip.handed_in.has(guesser.user_id) { return none }
+
+  reader = private_rows.read_as(guesser.user_id)
+  guessed = db.sheets.get((id, seat))?.read(reader)?.guesses.size else 0
+  Progress.of(guessed, trip.seats.size)
+}
+
 // Everyone's bags and guesses, by seat. There are none until the trip is finished.
 pub fn revealed_secrets(db: State, user: User, id: Str) -> List<Secrets> {
   (trip, _) = own_trip(db, user, id)
@@ -245,7 +259,7 @@ pub fn revealed_secrets(db: State, user: User, id: Str) -> List<Secrets> {
   })
 }
 
-// This is an export's only way to another player's hand or sheet.
+// This is an export's only way to another player's bags or guesses.
 pub fn unseal(db: State, user: User, id: Str, seat: Int) -> Secrets? {
   claim if result is not none {
     db.trips.row(id) is some(saved)

@@ -54,7 +54,7 @@ test "no request breaks a rule" (seed: request_search.Seed) with scenarios {
   with Dice = LoadedDice { seed: Int(seed) } { request_search.run(play, seed, set_up_users) }
 }
 
-// Each of the next five plays a scene twice, changing only a secret, and fails if any route then
+// Each of the next seven plays a scene twice, changing only a secret, and fails if any route then
 // sends an outsider something different.
 test "nobody can tell who owns a bag that isn't theirs" with scenarios {
   set_time_limit(5m)
@@ -82,8 +82,10 @@ test "nobody can tell who owns a bag that isn't theirs" with scenarios {
   })
 }
 
-test "nobody can tell that a player has a hunch" with scenarios {
+test "nobody can tell that a player has a hunch, on the road or if it's called off there"
+    with scenarios {
   set_time_limit(5m)
+  is_called_off = each(false, true)
   two_worlds.run(play, worlds => {
     party = departed(["ann", "bo"])
     party.drive_through(8)
@@ -94,7 +96,48 @@ test "nobody can tell that a player has a hunch" with scenarios {
       () => bo.post_call(Server.guessing.pencil_in(party.id, hunch)),
     )
 
+    party.drive_through(9)
+    if is_called_off {
+      wait(24h)
+      party.players[party.seat_for(9)].send(Server.driving.call_off(party.id))
+    }
+  })
+}
+
+test "progress doesn't tell which bag a hunch is about, or whom it names" with scenarios {
+  set_time_limit(5m)
+  two_worlds.run(play, worlds => {
+    party = departed(["ann", "bo", "cy"])
+    party.drive_through(9)
+    bo = party.players[1]
+    (first, second) = (party.sheet_naming(1, :player(0))[0], party.sheet_naming(1, :player(2))[1])
+    _ = worlds.secretly_either(
+      owner: bo,
+      outsiders: [party.players[0], signed_in("admin")],
+      () => bo.post_call(Server.guessing.pencil_in(party.id, first)),
+      () => bo.post_call(Server.guessing.pencil_in(party.id, second)),
+    )
+
     party.drive_through(10)
+  })
+}
+
+test "progress doesn't tell how many of the lost bags are a player's" with scenarios {
+  set_time_limit(5m)
+  is_whole = each(false, true)
+  two_worlds.run(play, worlds => {
+    party = boarded(["ann", "bo", "cy"])
+    _ = worlds.secretly_either(
+      owner: party.players[1],
+      outsiders: [party.players[0], signed_in("admin")],
+      () => set_off(party, is_traded: false),
+      () => set_off(party, is_traded: true),
+    )
+
+    party.drive_through(10)
+    for seat in [1, 2] {
+      party.pencil_in(seat, if is_whole { party.sheet_naming(seat, :hitchhiker).size } else { 2 })
+    }
   })
 }
 

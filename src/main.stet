@@ -26,6 +26,7 @@ import ./state { database }
 claim never uses private_rows.read_as except [
   access.own,
   access.actors_own,
+  access.sheet_progress,
   access.unseal,
   state.State.rules,
 ]
@@ -34,6 +35,7 @@ claim never uses private_rows.Private.read_for_index
 
 // Only these use a hand or a sheet at all. Give any that you add a proof in secrecy.stet.
 claim never uses access.own except [showing.show, guessing.pencil_in, guessing.hand_in]
+claim never uses access.sheet_progress except [showing.show]
 claim never uses access.unseal except [showing.show, home.summary]
 claim never uses access.actors_own except [robots.act_with_luck]
 

@@ -101,6 +101,13 @@ pub fn Party.sheet_naming(self, seat: Int, owner: Owner) -> List<Guess> {
   @lost_bags().filter(bag => not own.has(bag)).map(bag => Guess { bag, owner })
 }
 
+// Pencils in a guess for each of the first `count` lost bags that aren't this player's.
+pub fn Party.pencil_in(self, seat: Int, count: Int, owner: Owner = :hitchhiker) {
+  for guess in @sheet_naming(seat, owner)[..count] {
+    @players[seat].send(Server.guessing.pencil_in(@id, guess))
+  }
+}
+
 pub fn Party.hand_in(self, seat: Int, owner: Owner = :hitchhiker) {
   @players[seat].send(Server.guessing.hand_in(@id, @sheet_naming(seat, owner)))
 }

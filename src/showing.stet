@@ -3,6 +3,7 @@ import server/backend { Now, User }
 import ../share/game { Bag, Guess, Load, Pace, Turn, trip_miles }
 import ../share/scoring { Secrets }
 import ./access { Action }
+import ./progress { Progress }
 import ./state { State }
 import ./trip { Stage, Trip }
 import ./trip_rules
@@ -16,6 +17,7 @@ pub data Player {
   is_awaited: Bool,
   is_napping: Bool,
   stand_in_handed_in: Bool,
+  progress: Progress?,  // Only a person who is guessing after the tenth mile has any.
 }
 
 pub data TripView {
@@ -89,7 +91,7 @@ export query show(user: User, db: State, now: Now, id: Text) -> TripView {
     id,
     title: saved.title,
     code: saved.code,
-    players: players(saved),
+    players: players(db, user, id, saved),
     my_seat,
     stage: saved.stage(),
     pace: saved.pace,
@@ -105,7 +107,7 @@ export query show(user: User, db: State, now: Now, id: Text) -> TripView {
   }
 }
 
-fn players(saved: Trip) -> List<Player> {
+fn players(db: State, user: User, id: Str, saved: Trip) -> List<Player> {
   List.filled_by(saved.seats.size, seat => Player {
     seat,
     name: saved.seats[seat].name,
@@ -115,6 +117,7 @@ fn players(saved: Trip) -> List<Player> {
     is_awaited: saved.is_waiting_for(saved.seats[seat].user_id),
     is_napping: saved.is_under_way() and saved.is_napping(saved.seats[seat].user_id),
     stand_in_handed_in: saved.stand_in_sheets.has(saved.seats[seat].user_id),
+    progress: access.sheet_progress(db, user, id, seat),
   })
 }
 
