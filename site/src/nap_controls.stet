@@ -1,7 +1,7 @@
 // Taking a nap, coming back from one, and carrying on without someone.
 import icons { Icon }
 import ../../src/naps
-import ../../src/showing { TripView }
+import ../../src/showing { Player, TripView }
 import ./words
 
 pub view NapButton(trip: TripView) {
@@ -13,7 +13,7 @@ pub view NapButton(trip: TripView) {
 }
 
 pub view NapBar(trip: TripView) {
-  live awaited = trip.players.filter(player => player.is_awaited).map(player => player.name)
+  live awaited = trip.players.filter(player => player.is_awaited).map(name_and_progress)
 
   if trip.allowed.has(:wake) {
     <section class="card nap-bar">
@@ -31,4 +31,9 @@ pub view NapBar(trip: TripView) {
       </button>
     </section>
   }
+}
+
+fn name_and_progress(player: Player) -> Text {
+  progress = player.progress else return player.name
+  "{player.name} ({words.how_far(progress)})"
 }

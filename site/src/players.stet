@@ -5,6 +5,7 @@ import ../../src/boarding
 import ../../src/robots
 import ../../src/showing { Player, TripView }
 import ./nap_controls { NapButton }
+import ./words
 
 pub fn seat_of(owner: Owner) -> Int? {
   if owner is :player(seat) { seat } else { none }
@@ -50,11 +51,16 @@ view PlayerRow(trip: TripView, player: Player) {
     } else if trip.stage is :guessing {
       if player.has_handed_in {
         <span class="badge success end">"Handed in"</span>
-      } else {
+      } else if player.is_robot {
         <span class="badge end">"Guessing"</span>
       }
     } else if trip.stage is :driving and trip.turn_order.get(trip.turns.size) == player.seat {
       <span class="badge primary end">"Has the strap"</span>
+    }
+    if player.progress is some(progress) {
+      <span class="badge progress" class.end={not player.is_napping}>
+        {words.how_far(progress)}
+      </span>
     }
     if trip.allowed.has(:arrange_seats) and not player.is_host {
       <button

@@ -1,3 +1,5 @@
+import ../../src/progress { Progress }
+
 // Joins names as a sentence would.
 pub fn listed(names: [Text]) -> Text {
   last = names.last() else return ""
@@ -6,3 +8,11 @@ pub fn listed(names: [Text]) -> Text {
 
 expect listed(["Ann"]) == "Ann"
 expect listed(["Ann", "Bo", "Cy"]) == "Ann, Bo and Cy"
+
+pub fn how_far(progress: Progress) -> Text {
+  match progress {
+    :exactly(0) => "Not started"
+    :exactly(count) => "{count} guessed"
+    :at_least(count) => "{count}+ guessed"
+  }
+}
