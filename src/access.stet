@@ -236,8 +236,23 @@ pub fn own_guesses(db: State, user: User, id: Str, seat: Int) -> List<Guess> {
   own(user, stored)?.guesses else []
 }
 
+// What a trip's players may know of the sheet in `seat`. It judges `sheet_progress`, so never merge
+// the two.
+pub spec fn open_progress(db: State, id: Str, seat: Int) -> Progress? {
+  trip = try db.trips.row(id)
+  guesser = try trip.seats.get(seat)
+  if trip.departure is none or trip.turns.size < 10 or trip.is_called_off { return none }
+  if guesser.is_robot() or trip.handed_in.has(guesser.user_id) { return none }
+
+  guesses = db.guesses_of(guesser.user_id, id, seat) else []
+  limit = progress.fewest_guesses(trip.seats.size)
+  if guesses.size >= limit { Progress.at_least(limit) } else { Progress.exactly(guesses.size) }
+}
+
 // How far the person in `seat` has got, from the tenth bump until they hand in or the trip ends.
 pub fn sheet_progress(db: State, user: User, id: Str, seat: Int) -> Progress? {
+  claim result == if is_aboard(db, user, id) { open_progress(db, id, seat) } else { none }
+
   trip = try db.trips.get(id)
   if trip.stage() is not :guessing or trip.seat_of(user.id) is none { return none }
 

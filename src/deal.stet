@@ -1,5 +1,6 @@
 // Loading the roof, and deciding who owns what.
 import ../share/game { Bag, Load, max_players, min_players, pile_count, starting_height }
+import ./progress
 import ./trip_rules
 
 // Bags in the top three rows are far likelier to fall, so those are shared out by themselves.
@@ -79,6 +80,9 @@ pub fn Deal.hands(self, players: Int) -> List<List<Bag>> {
   claim every hand in result {
     hand.count(bag => top_three_rows(@load).has(bag)) == 12 / (players + 1)
   }
+
+  // With larger hands, a sheet's progress would give bags away.
+  claim every hand in result { hand.size + progress.fewest_guesses(players) == 10 }
 
   hands = List.filled_by(players, seat => @bags_for(seat, players))
   prove every seat in 0..players {

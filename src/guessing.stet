@@ -28,7 +28,15 @@ export mutation pencil_in(user: User, edit db: State, now: Now, id: Text, guess:
       and saved == earlier.filter(other => other.bag != guess.bag) + [guess]
   }
 
-  // Nothing that another player can see is touched, not even the trip's time.
+  // Changing a guess isn't progress.
+  claim if succeeds and still_guessing(old db, user, id) is some((_, own_seat)) {
+    spec earlier = (old db).guesses_of(user.id, id, own_seat) else []
+    if earlier.any(other => other.bag == guess.bag) {
+      db.guesses_of(user.id, id, own_seat) is some(saved) and saved.size <= earlier.size
+    }
+  }
+
+  // Only a sheet is touched, and not even the trip's time, so nobody's rights change.
   claim identical(db, State { ..old db, sheets: db.sheets })
 
   (trip, seat) = access.trip_to(:pencil_in, db, user, id, now)

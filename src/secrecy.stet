@@ -43,7 +43,8 @@ fn outcome<T, E>(call: fn() -> T fails E) -> Outcome<T, E> {
 
 // ## Queries
 
-pub fn the_screen_tells_nothing(
+// The screen tells a sheet's progress and no more, so this is for any swap that leaves that alone.
+pub fn the_screen_tells_only_progress(
   edit db: State,
   user: User,
   swap: Swap,
@@ -53,10 +54,13 @@ pub fn the_screen_tells_nothing(
   claim result
 
   if not swap.is_hidden_from(user.id, db) { return proof_only(true) }
+  spec progress = access.open_progress(db, swap.id, swap.seat)
   before = outcome(() => showing.show(user, db, now, id))
   swap.make(edit db)
   after = outcome(() => showing.show(user, db, now, id))
-  proof_only(identical(before, after))
+  proof_only(
+    if access.open_progress(db, swap.id, swap.seat) == progress { identical(before, after) }
+  )
 }
 
 pub fn the_home_screen_tells_nothing(

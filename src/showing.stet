@@ -65,6 +65,11 @@ export query show(user: User, db: State, now: Now, id: Text) -> TripView {
     }
   }
 
+  // Each person's progress is sent under their own seat.
+  claim if succeeds {
+    every seat, player in result.players { player.progress == access.open_progress(db, id, seat) }
+  }
+
   // The screen names nobody but this trip's own players.
   claim if succeeds and db.trips.row(id) is some(trip) {
     result.players.map(player => player.name) == trip.seats.map(seat => seat.name)
