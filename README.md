@@ -2,7 +2,7 @@
 
 A road trip game for two to five friends, written in Stet. The luggage on the van's roof has secret owners. Each mile, one player moves a top bag and places the only strap, and then a bump throws a bag off the tallest unstrapped pile. After ten miles, everyone guesses who owned the lost bags. You score two points for each of your bags that arrives, and one for each right guess.
 
-Friends join by a code or a link, and robots can fill empty seats. If someone has to go, or has gone, they nap while a stand-in plays their seat. There's chatter for bluffing, a private sheet for hunches, and at the end a replay with every owner showing. NOTES.md has the rules in full, and what was decided where the brief is silent.
+Friends join by a code or a link, and robots can fill empty seats. If someone has to go, or has gone, they nap while a stand-in plays their seat. There's chatter for bluffing, a private sheet for hunches, a rough count of how far each sheet has got after the tenth mile, and at the end a replay with every owner showing. NOTES.md has the rules in full, and what was decided where the brief is silent.
 
     stet run --watch    # serves it at http://127.0.0.1:8081, and needs Node 22.15 or later
     stet test           # checks the code and runs its tests
@@ -15,6 +15,7 @@ Staff invite and disable members, and admins give roles and can demote or disabl
 ## Limits
 - In one day, by UTC, a person can host 200 new trips and make 2,000 remarks. Trips and chatter are never deleted, and requests aren't throttled.
 - A stand-in that's due at once may take up to a second, and a button that comes with time may take two to reach an open screen.
+- A sheet's progress stops at 6 guesses with five players, 5 with four, 3 with three and 1 with two. Counting further would tell how many of the lost bags are the guesser's.
 - Letters that only look alike make different names. So "Sam" with a Cyrillic a can sit beside "Sam", and gets no number.
 
 ## What's proved
@@ -27,18 +28,20 @@ Staff invite and disable members, and admins give roles and can demote or disabl
 - **The pace** (src/trips.stet, src/state.stet). A planned trip is Live, and one that "Go again" starts has the last one's pace. Changing it is accepted exactly when the host asks while boarding.
 - **Naps** (src/naps.stet, src/state.stet, src/showing.stet). Napping, waking and carrying on are each accepted, and sent to the page as allowed, exactly when NOTES.md says. They change only who is napping, and a refusal changes nothing. Carrying on sends just those whom the trip is waiting for to nap. Nobody is made to nap by another unless the trip is waiting for them and has stood still for its whole wait, and only the napper ends a nap. A new trip has no nap.
 - **Stand-ins** (src/robots.stet, src/trip.stet, src/state.stet). The server plays only for a robot or for someone who is napping. A stand-in hands in only when every awake person has, and keeps every guess that its person penciled. Just what's played for a napper is saved as a stand-in's. A trip that's under way always has a person to wait for, or a seat for the server to play.
+- **Progress** (src/progress.stet, src/access.stet, src/showing.stet, src/guessing.stet). From the tenth bump until the trip ends, its players are sent the progress of each person who hasn't handed in, and none is sent otherwise. It's the number of guesses on their saved sheet, up to the limit, and never more. Changing a guess doesn't add to it, and penciling changes nothing but a sheet. The limit is ten less the size of a hand, so every whole sheet reaches it, whoever owns what.
 - **Going again** (src/trips.stet, src/state.stet). While the next trip is boarding, going again leads to it and starts no other, however its code changes. A player is turned away exactly when they have no seat on it, and were removed or find it full. Every removal of a person is remembered.
 - **Giving up a seat** (src/boarding.stet). Just that seat goes, and the others stay in order.
 - **Codes** (src/boarding.stet, src/state.stet). Joining by a code only works for the trip that has it now. Removing a person changes it, and each new code has at least 12 characters.
 - **Limits** (src/state.stet, src/home.stet). Each new trip or remark is counted against its maker, who gets at most 200 and 2,000 a day. That's also checked on every write. A home screen lists at most 36 trips at a time.
 - **Who sees a trip** (src/showing.stet, src/chatter.stet, src/home.stet). Its screen and its chatter are sent to its players and nobody else, only they are listed as going again, and your home screen lists no one else's trips. You're sent the saved load and turns and your own bags, and everyone's bags and guesses once all have handed in.
-- **The secrets** (src/access.stet, src/secrecy.stet). Another player's saved bags and guesses can only be opened for someone on that trip, once everyone on it has handed in. Until then, and for good if the trip is called off, swapping them changes no reply or refusal that the game sends you, and nothing that your requests save. Nor does it change what a robot or a stand-in does with the same luck. Setting off publishes only the load and who was drawn to go first, and a robot or a stand-in only its turn or that it has handed in, with a stand-in's mark.
+- **The secrets** (src/access.stet, src/secrecy.stet). Apart from a sheet's progress, another player's saved bags and guesses can only be opened for someone on that trip, once everyone on it has handed in. Until then, and for good if the trip is called off, swapping them changes nothing that your requests save. It changes no reply or refusal that the game sends you either, except for the trip's screen if it changes that progress. It doesn't change what a robot or a stand-in does with the same luck. Setting off publishes only the load and who was drawn to go first, and a robot or a stand-in only its turn or that it has handed in, with a stand-in's mark.
 
 ### Where the proofs stop
 - They take Stet's store, sign-in and random numbers on trust. Whoever runs the server can read its data files.
 - Apart from the bump's, they say nothing of a request that panics. None says how long a reply takes.
 - The store's rules are about changes, so trips that were saved before a rule was added aren't checked against it. A removal from before removals were saved isn't remembered, and "Go again" can't find that trip.
 - The count of right guesses supposes that no bag has two owners, and that no sheet has a bag twice. Each of those is proved by itself, but no one claim runs from the deal to the scoreboard.
+- In the same way, that every whole sheet reaches the limit on progress supposes that the ten lost bags are all different, and that the hand has the size that's dealt. Each of those is proved by itself.
 - src/secrecy.stet names the game's exports one by one, and leaves out those for accounts. A new export isn't covered until it's added there, though the compiler won't let it open a hand or a sheet by itself until src/main.stet lists it.
 - The limits are for each account, and anyone can create more accounts. A new table isn't limited until the rule counts its rows.
 - How someone plays can still hint at their bags, and that goes for a robot or a stand-in too. That's the game.
@@ -53,7 +56,7 @@ Staff invite and disable members, and admins give roles and can demote or disabl
 - That a screen is told who is napping, who is awaited and whose sheet a stand-in handed in. Those, and the rules for naps, are compared with a plain model over random comings and goings.
 - That a trip which was saved without a pace opens as Slow. The test is of the default, and an older release's data was opened by hand.
 - That the exports for accounts give away no secret. Scenes are played twice, with different owners or guesses, and the replies are compared. They don't reach the export that resets a password.
-- All that the page shows, which is also compared with a plain model over whole trips. The animations have no tests.
+- All that the page shows, including the words for progress and where they appear. The game on it is also compared with a plain model over whole trips. The animations have no tests.
 - Old screens, simultaneous requests, lost replies, crashes and restarts.
 
 That only staff can set someone else's name is checked on every write, and isn't proved.

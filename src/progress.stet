@@ -39,7 +39,7 @@ pub proof fn a_whole_sheet_reaches_the_limit(
   require trip_rules.sheet_is_whole(guesses, lost, own_bags, seat, players)
   claim Progress.of(guesses.size, players) == :at_least(fewest_guesses(players))
 
+  // The player can't have lost more bags than they had, and each of the rest has a guess.
   pigeonhole(lost.filter(bag => own_bags.has(bag)), bag => bag, own_bags)
-  prove lost.count(bag => own_bags.has(bag)) <= own_bags.size
   prove lost.count(bag => own_bags.has(bag)) + lost.count(bag => not own_bags.has(bag)) == 10
 }
