@@ -22,27 +22,31 @@ Staff invite and disable members, and admins give roles and can demote or disabl
 - **The bump** (share/rack.stet, share/rulebook.stet). Every legal turn moves one top bag, and then exactly one bag falls: the top one of the tallest unstrapped pile, and the rearmost in a tie. There's always one to take. The strapped pile loses nothing to it, and no bag vanishes or is doubled. The piles, the lost bags and the log follow that rule for a whole trip.
 - **The deal** (src/deal.stet, src/driving.stet). A trip leaves with each bag loaded once. Every seat gets a hand, no bag has two owners, and all get as many bags, and as many in the top three rows.
 - **The scores** (share/scoring.stet). You get two points for each of your bags that wasn't lost, and one for each other lost bag whose owner you named, and your total is the sum of those two parts. Your place is one more than the number who beat you, so ties share a place and someone always wins.
-- **How a trip may change** (src/state.stet), for every mutation and for the robots and stand-ins. A stand-in counts here as its person. Each player takes only their own turns, which go round the seats and are never undone. Once the van leaves, its players and their bags are fixed. Each player writes only their own guesses, hands in a whole, valid sheet after the tenth mile, and can't then change it. Only the host starts a trip, removes someone or changes its code, and the host keeps their seat. Only a trip's players talk on it. These are also checked on every write.
-- **Fair requests** (src/driving.stet, src/guessing.stet). Setting off, a turn, a guess and a sheet are each accepted exactly when they're legal, which a napper's own turn or sheet never is. The last three are saved as they were sent. Setting off is legal only if the host sends the names that are in the seats.
-- **Calling off** (src/driving.stet, src/state.stet, src/showing.stet). It's accepted, and sent to the page as allowed, in exactly two cases, if the trip hasn't ended. The host may call off before the first turn, or when all the others are robots. Anyone aboard who is awake, and whom it isn't waiting for, may once the van has left and stood still for 24 hours. So if it has two people and a turn has been taken, nobody can end it sooner, and a napper or someone who is holding it up never can. Setting off, a turn and a hand-in reset the count, and nothing else does. Calling off changes nothing else, and a refusal changes nothing.
+- **How a trip may change** (src/state.stet), whether a person, a robot or a stand-in changes it. What a stand-in does counts here as done by its person. Each player takes only their own turns, which go round the seats and are never undone. Once the van leaves, its players and their bags are fixed. Each player writes only their own guesses, hands in a whole, valid sheet after the tenth mile, and can't then change it. Only the host starts a trip, removes someone or changes its code, and the host keeps their seat. Only a trip's players talk on it. These are also checked on every write.
+- **Fair requests** (src/driving.stet, src/guessing.stet). Setting off, a turn, a penciled guess and a hand-in are each accepted exactly when they're legal. Turns and guesses are saved as they were sent. Someone napping can't take a turn or hand in, and the van only leaves with the names that the host was looking at.
+- **Calling off** (src/driving.stet, src/state.stet, src/showing.stet). A trip that hasn't ended can be called off in just two cases, and the page is told when. Doing so changes nothing else, and a refusal changes nothing.
+  - The host may call it off before the first turn, or if all the others are robots.
+  - Once the van has left and stood still for 24 hours, so may anyone aboard who is awake and isn't holding it up. Setting off, a turn and a hand-in reset that count, and nothing else does.
 - **The pace** (src/trips.stet, src/state.stet). A planned trip is Live, and one that "Go again" starts has the last one's pace. Changing it is accepted exactly when the host asks while boarding.
-- **Naps** (src/naps.stet, src/state.stet, src/showing.stet). Napping, waking and carrying on are each accepted, and sent to the page as allowed, exactly when NOTES.md says. They change only who is napping, and a refusal changes nothing. Carrying on sends just those whom the trip is waiting for to nap. Nobody is made to nap by another unless the trip is waiting for them and has stood still for its whole wait, and only the napper ends a nap. A new trip has no nap.
-- **Stand-ins** (src/robots.stet, src/trip.stet, src/state.stet). The server plays only for a robot or for someone who is napping. A stand-in hands in only when every awake person has, and keeps every guess that its person penciled. Just what's played for a napper is saved as a stand-in's. A trip that's under way always has a person to wait for, or a seat for the server to play.
-- **Progress** (src/progress.stet, src/access.stet, src/showing.stet, src/guessing.stet). From the tenth bump until the trip ends, its players are sent the progress of each person who hasn't handed in, and none is sent otherwise. It's the number of guesses on their saved sheet, up to the limit, and never more. Changing a guess doesn't add to it, and penciling changes nothing but a sheet. The limit is ten less the size of a hand, so every whole sheet reaches it, whoever owns what.
-- **Going again** (src/trips.stet, src/state.stet). While the next trip is boarding, going again leads to it and starts no other, however its code changes. A player is turned away exactly when they have no seat on it, and were removed or find it full. Every removal of a person is remembered.
+- **Naps** (src/naps.stet, src/state.stet, src/showing.stet). Once the van has left, you can nap until you hand in, and only you can end your nap. Others can make you nap only by carrying on, when the trip is waiting for you and has stood still for its whole wait. Any awake person aboard who isn't holding it up may then carry on, and the page is told who may do what. These requests change only who is napping, and a refusal changes nothing. A new trip has no nap.
+- **Stand-ins** (src/robots.stet, src/trip.stet, src/state.stet). The server plays only for a robot or for someone who is napping. A stand-in hands in only when every awake person has, and keeps every guess that's then on its person's sheet. It also leaves those guesses alone when it takes a turn, but that isn't proved. A turn or a sheet is marked as a stand-in's exactly when it was played for a napper. A trip that's under way always has a person to wait for, or a seat for the server to play.
+- **Progress** (src/progress.stet, src/access.stet, src/showing.stet, src/guessing.stet). From the tenth bump until the trip ends, its players are sent the progress of each person who hasn't handed in, and none is sent otherwise. It's the number of guesses on their saved sheet, up to the limit, and never more. Changing a guess doesn't add to it, and penciling changes nothing but a sheet. Every whole sheet reaches the limit, so all whole sheets look the same, whoever owns what.
+- **Going again** (src/trips.stet, src/state.stet). While the next trip is boarding, going again leads to it and starts no other, however its code changes. A player who has no seat on it is turned away if it's full or its host removed them, and otherwise gets one. Every removal of a person is remembered.
 - **Giving up a seat** (src/boarding.stet). Just that seat goes, and the others stay in order.
 - **Codes** (src/boarding.stet, src/state.stet). Joining by a code only works for the trip that has it now. Removing a person changes it, and each new code has at least 12 characters.
 - **Limits** (src/state.stet, src/home.stet). Each new trip or remark is counted against its maker, who gets at most 200 and 2,000 a day. That's also checked on every write. A home screen lists at most 36 trips at a time.
-- **Who sees a trip** (src/showing.stet, src/chatter.stet, src/home.stet). Its screen and its chatter are sent to its players and nobody else, only they are listed as going again, and your home screen lists no one else's trips. You're sent the saved load and turns and your own bags, and everyone's bags and guesses once all have handed in.
-- **The secrets** (src/access.stet, src/secrecy.stet). Apart from a sheet's progress, another player's saved bags and guesses can only be opened for someone on that trip, once everyone on it has handed in. Until then, and for good if the trip is called off, swapping them changes nothing that your requests save. It changes no reply or refusal that the game sends you either, except for the trip's screen if it changes that progress. It doesn't change what a robot or a stand-in does with the same luck. Setting off publishes only the load and who was drawn to go first, and a robot or a stand-in only its turn or that it has handed in, with a stand-in's mark.
+- **Who sees a trip** (src/showing.stet, src/chatter.stet, src/home.stet). Only its players can open its screen or its chatter, and only they are listed as going again. Your home screen lists no one else's trips. You're sent the saved load and turns and your own bags, and everyone's bags and guesses once all have handed in. That no other request shows an outsider a trip's roof or chatter is only tested.
+- **The secrets** (src/access.stet, src/secrecy.stet). You're shown another player's bags and guesses only if you're on that trip, and everyone on it has handed in. Until then, and for good if the trip is called off:
+  - Whatever those bags and guesses are, you get the same replies and refusals, and your requests save the same things. The one exception is a sheet's progress on the trip's screen.
+  - A robot or a stand-in plays without looking at them. The others see only its turn, or that it has handed in.
+  - Setting off shows everyone only the load and who goes first. That a bag's place in the load doesn't give its owner away depends on the shuffle, which is only tested.
 
 ### Where the proofs stop
 - They take Stet's store, sign-in and random numbers on trust. Whoever runs the server can read its data files.
 - Apart from the bump's, they say nothing of a request that panics. None says how long a reply takes.
 - The store's rules are about changes, so trips that were saved before a rule was added aren't checked against it. A removal from before removals were saved isn't remembered, and "Go again" can't find that trip.
-- The count of right guesses supposes that no bag has two owners, and that no sheet has a bag twice. Each of those is proved by itself, but no one claim runs from the deal to the scoreboard.
-- In the same way, that every whole sheet reaches the limit on progress supposes that the ten lost bags are all different, and that the hand has the size that's dealt. Each of those is proved by itself.
-- src/secrecy.stet names the game's exports one by one, and leaves out those for accounts. A new export isn't covered until it's added there, though the compiler won't let it open a hand or a sheet by itself until src/main.stet lists it.
+- No one claim runs from the deal to the end of a trip. The proofs about right guesses and about the limit on progress suppose that the hands are as they were dealt, and that no bag has two owners, falls twice or is on a sheet twice. Each of those is proved by itself.
+- The proofs about secrets name the game's requests one by one, and leave out those for accounts. A new one isn't covered until it's added to src/secrecy.stet, though the compiler won't let it open a hand or a sheet by itself until src/main.stet lists it.
 - The limits are for each account, and anyone can create more accounts. A new table isn't limited until the rule counts its rows.
 - How someone plays can still hint at their bags, and that goes for a robot or a stand-in too. That's the game.
 
