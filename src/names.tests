@@ -1,7 +1,8 @@
 // How an account's name is shown, on a trip and outside one.
 import test_tabs { BrowserTab, css }
+import unicode
 import server/scenarios { TestClient }
-import ./account { joined, joined_as, signed_in }
+import ./account { UserName, joined, joined_as, signed_in }
 import ./boarding
 import ./main { play }
 import ./parties { Party }
@@ -46,5 +47,47 @@ test "an invitation and People tidy a name as a trip does" with scenarios, test_
     expect joined("bo").open_tab("/join/{party.code()}").is_visible("A road trip with {shown}")
     people = signed_in("admin").open_tab("/people")
     expect people.texts(css(".person-name")) == ["Admin", shown, "bo"]
+  })
+}
+
+// What a name may be made of: things to read, things to turn them round, and things that don't
+// show.
+table Piece   | text: Str {
+  word        | "Ed"
+  hebrew      | "\u{5d0}\u{5d1}"
+  address     | "(ed@example.com)"
+  wide        | "WWWWWWWWWWWWWWWWWWWW"
+  space       | " "
+  line_break  | "\n"
+  wide_space  | "\u{2003}"
+  override    | "\u{202e}"
+  isolate     | "\u{2067}"
+  arabic_mark | "\u{61c}"
+  soft_hyphen | "\u{ad}"
+  filler      | "\u{3164}"
+}
+
+fn can_be_seen(text: Str) -> Bool {
+  text.chars.any(c => not c.is_space() and not unicode.is_default_ignorable(c))
+}
+
+test "whatever an account is named, each screen shows the name that its trip does" (
+  pieces: [Piece; 4],
+) with scenarios, test_tabs {
+  set_time_limit(5m)
+  name = UserName.of(pieces.map(piece => piece.text).join("")) else return
+  play(() => {
+    party = planned_by(joined_as(name, "1@example.com"))
+    (host, admin, shown) = (party.players[0], signed_in("admin"), party.names()[0])
+    expect can_be_seen(shown) and not shown.chars.any(c => c.is_unsafe_to_print())
+    expect host.send(Server.account.my_name()) == shown
+    expect admin.send(Server.boarding.invitation(party.code())).host == shown
+
+    tab = admin.open_tab("/people")
+    tab.resize(390, 800)
+    expect tab.texts(css(".person-name")) == ["Admin", shown]
+    expect tab.texts(css(".person-email")) == ["admin@example.com", "1@example.com"]
+    expect_addresses_set_apart(tab)
+    expect can_be_seen(host.open_tab("/account").texts(css(".account"))[0])
   })
 }
