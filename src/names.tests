@@ -40,6 +40,23 @@ test "People shows each account's real address, apart from its name" with scenar
   })
 }
 
+test "on a phone, no kind of name pushes an address aside or runs into it"
+    with scenarios, test_tabs {
+  set_time_limit(2m)
+  play(() => {
+    for piece in Piece.all {
+      _ = joined_as(
+        "Ed{piece.text.repeat(98 / piece.text.char_count())}",
+        "{piece.name}@example.com",
+      )
+    }
+
+    people = signed_in("admin").open_tab("/people")
+    people.resize(390, 800)
+    expect_addresses_set_apart(people)
+  })
+}
+
 test "an invitation and People tidy a name as a trip does" with scenarios, test_tabs {
   (name, shown) = each(("\u{ad}", "Player"), ("\u{202e}Ann", "Ann"))
   play(() => {
@@ -48,6 +65,13 @@ test "an invitation and People tidy a name as a trip does" with scenarios, test_
     people = signed_in("admin").open_tab("/people")
     expect people.texts(css(".person-name")) == ["Admin", shown, "bo"]
   })
+}
+
+test "a name has an initial to show, and keeps what its script or an emoji needs" {
+  expect readable("\u{3164}Ann \u{ad}Lee") == "Ann Lee" and readable("\u{316}") == "Player"
+  for name in ["Zoe\u{308}", "\u{645}\u{6cc}\u{200c}\u{631}", "\u{1f469}\u{200d}\u{1f527}"] {
+    expect readable(name) == name
+  }
 }
 
 // What a name may be made of: things to read, things to turn them round, and things that don't
@@ -65,16 +89,17 @@ table Piece   | text: Str {
   arabic_mark | "\u{61c}"
   soft_hyphen | "\u{ad}"
   filler      | "\u{3164}"
+  accent      | "\u{316}"
 }
 
 fn can_be_seen(text: Str) -> Bool {
-  text.chars.any(c => not c.is_space() and not unicode.is_default_ignorable(c))
+  text.chars.any(c => not c.is_space() and not unicode.is_default_ignorable(c) and c != '\u{316}')
 }
 
 test "whatever an account is named, each screen shows the name that its trip does" (
   pieces: [Piece; 4],
 ) with scenarios, test_tabs {
-  set_time_limit(5m)
+  set_time_limit(2m)
   name = UserName.of(pieces.map(piece => piece.text).join("")) else return
   play(() => {
     party = planned_by(joined_as(name, "1@example.com"))
@@ -84,10 +109,8 @@ test "whatever an account is named, each screen shows the name that its trip doe
     expect admin.send(Server.boarding.invitation(party.code())).host == shown
 
     tab = admin.open_tab("/people")
-    tab.resize(390, 800)
     expect tab.texts(css(".person-name")) == ["Admin", shown]
     expect tab.texts(css(".person-email")) == ["admin@example.com", "1@example.com"]
-    expect_addresses_set_apart(tab)
     expect can_be_seen(host.open_tab("/account").texts(css(".account"))[0])
   })
 }

@@ -1,7 +1,7 @@
 // A trip as it's saved. Every player on it may see all of this.
-import unicode
 import ../share/game { Load, Pace, Turn, max_players, trip_miles }
 import ../share/rack { Mile, Rack }
+import ./names { appearance, readable }
 import ./trip_rules
 
 pub type Title = Text
@@ -155,22 +155,4 @@ fn Trip.unused_name(self, wanted: Str) -> Text {
   }
 
   name
-}
-
-// The page shows a run of spaces as one, and a change of direction would spill into the sentence
-// that the name is in. Other invisible characters stay, since some scripts and emoji need them.
-fn readable(name: Str) -> Text {
-  words = unicode
-    .split_where(name, c => c.is_space())
-    .map(word => without(word, c => c.is_unsafe_to_print()))
-    .filter(word => not appearance(word).is_empty())
-  if words.is_empty() { "Player" } else { words.join(" ") }
-}
-
-fn appearance(name: Str) -> Text {
-  unicode.name_key(without(name, unicode.is_default_ignorable))
-}
-
-fn without(text: Str, is_dropped: fn(Char) -> Bool) -> Text {
-  unicode.split_where(text, is_dropped).join("")
 }

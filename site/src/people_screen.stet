@@ -42,14 +42,19 @@ view PeopleScreen() at "/people" in Shell {
 }
 
 view PersonRow(person: Person, is_admin: Bool) {
-  <li tabindex="-1">
-    <div>
-      "{person.name} ({person.email})"
-      <small>
+  <li class="person" tabindex="-1">
+    // Anyone can choose any name, so the address has a label and a line of its own.
+    <dl>
+      <dt>"Name"</dt>
+      <dd class="person-name">{person.name}</dd>
+      <dt>"Email"</dt>
+      <dd class="person-email">{person.email}</dd>
+      <dt>"Role"</dt>
+      <dd>
         {person.role.name}
         if person.is_invited { ", invited" }
-      </small>
-    </div>
+      </dd>
+    </dl>
     if person.may_change {
       for role in Role.all.filter(it => is_admin and it != person.role) key role {
         <button
