@@ -85,6 +85,7 @@
 - Carrying on is refused while the trip is waiting for nobody, as when a robot or a stand-in is about to act.
 - Until a trip ends, everyone aboard sees who is napping, and the napper's home screen says "Napping". The travel log and the replay mark a stand-in's turns, and the results mark a sheet that it handed in.
 - A stand-in's hand-in is final, even if its person wakes before the trip ends.
+- A trip's tab is titled "Your turn · The seaside" or "Your guesses are due · The seaside" while the trip is waiting for you, and otherwise has the trip's name. A hidden tab catches up within about a minute.
 - Once the tenth bump has played, the guess sheet moves above the van and is brought into view.
 - Progress reads "Not started", then "1 guessed" and so on, and at its limit has a plus, as in "6+ guessed". It's beside each name in "In the van", your own included, and next to "Carry on without them" for those whom the trip is waiting for. A robot says "Guessing" until it hands in.
 - The results give the points that bags earned, the points that guesses earned, and their total.

@@ -15,6 +15,7 @@ Staff invite and disable members, and admins give roles and can demote or disabl
 ## Limits
 - In one day, by UTC, a person can host 200 new trips and make 2,000 remarks. Trips and chatter are never deleted, and requests aren't throttled.
 - A stand-in that's due at once may take up to a second, and a button that comes with time may take two to reach an open screen.
+- A hidden tab's title may be about a minute behind. A phone may stop a hidden page altogether, and it then says nothing of your turn until you look at it.
 - A sheet's progress stops at 6 guesses with five players, 5 with four, 3 with three and 1 with two. Counting further would tell how many of the lost bags are the guesser's.
 - Letters that only look alike make different names. So "Sam" with a Cyrillic a can sit beside "Sam", and gets no number.
 

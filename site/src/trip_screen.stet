@@ -1,4 +1,5 @@
 // One trip, from its first seat to its scores.
+import tab
 import widgets/dialog
 import ../../src/chatter
 import ../../src/driving
@@ -17,9 +18,17 @@ view TripScreen(id: Text) at "/trips/{id}" in Shell {
   live trip = await Server.showing.show(id)
   live lines = await Server.chatter.lines(id)
 
-  <title>
-    {if @trip.allowed.has(:take_turn) { "Your turn · {@trip.title}" } else { @trip.title }}
-  </title>
+  // The page stops following changes while it's hidden, but its title still shows.
+  task refresh_title {
+    run while not tab.visible and @trip.stage is :boarding | :driving | :guessing
+
+    loop {
+      await sleep(30s)
+      Server.refresh()
+    }
+  }
+
+  <title>{tab_title(@trip)}</title>
   <main class="trip">
     <header>
       <h1>{@trip.title}</h1>
@@ -35,6 +44,11 @@ view TripScreen(id: Text) at "/trips/{id}" in Shell {
       if @trip.allowed.has(:call_off) { <CallOffButton id={id}/> }
     </aside>
   </main>
+}
+
+fn tab_title(trip: TripView) -> Text {
+  if trip.allowed.has(:take_turn) { return "Your turn · {trip.title}" }
+  if trip.allowed.has(:hand_in) { "Your guesses are due · {trip.title}" } else { trip.title }
 }
 
 view Board(trip: TripView) {
