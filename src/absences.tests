@@ -120,9 +120,21 @@ fn Model.ask(edit self, seat: Int, request: Request, party: Party) {
   match request {
     :nap => _ = @napping.add(seat)
     :wake => _ = @napping.swap_remove(seat)
-    :carry_on => for awaited in @awaited() { _ = @napping.add(awaited) }
+    :carry_on => for awaited in @awaited() {
+      _ = @napping.add(awaited)
+      @expect_no_waking_until_play(awaited, party)
+    }
     :play => @play(seat)
   }
+}
+
+// The server is about to play, and may have. It always has by the next step, so nobody has to sit
+// out the ten seconds here.
+fn Model.expect_no_waking_until_play(self, seat: Int, party: Party) {
+  seen = party.seen_by(seat)
+  has_played = seen.turns.size > @miles
+    or seen.players.count(player => player.has_handed_in) > @handed_in.size
+  expect seen.allowed.has(:wake) == (has_played and seen.stage is not :finished)
 }
 
 // Drives a few miles or hands in a sheet, so that a run gets to the end of the trip.

@@ -1,6 +1,9 @@
 // Someone who holds a trip up can't keep the others from carrying on.
 import tasks
 import server/scenarios { wait }
+import ./chatter
+import ./driving
+import ./guessing
 import ./main { play }
 import ./naps
 import ./parties { Party, departed_with_bo_first, server_time }
@@ -57,5 +60,56 @@ test "of two stallers after the tenth mile, one has their sheet handed in and th
     seen = party.seen_by(0)
     expect seen.stage is :finished
     expect seen.players.map(player => player.stand_in_handed_in) == [false, true, false]
+  })
+}
+
+// All that Bo can send, short of playing.
+type Trick = wake | nap | carry_on | call_off | pencil_in | talk
+
+fn try_trick(party: Party, trick: Trick) {
+  _ = party.players[1].post_call(match trick {
+    :wake => Server.naps.wake(party.id)
+    :nap => Server.naps.take_nap(party.id)
+    :carry_on => Server.naps.carry_on(party.id)
+    :call_off => Server.driving.call_off(party.id)
+    :pencil_in => Server.guessing.pencil_in(party.id, party.sheet_naming(1, :hitchhiker)[0])
+    :talk => Server.chatter.say(party.id, "One moment")
+  })
+}
+
+// Bo has mile 7 to take, or the only sheet that isn't in.
+fn held_up_by_bo(has_arrived: Bool) -> Party {
+  party = departed_with_bo_first()
+  party.drive_through(if has_arrived { 10 } else { 6 })
+  if has_arrived {
+    for seat in [0, 2] { party.hand_in(seat) }
+  }
+
+  wait(3m)
+  party
+}
+
+fn stand_in_has_played(party: Party) -> Bool {
+  seen = party.seen_by(0)
+  seen.stand_in_miles == [7] or seen.players[1].stand_in_handed_in
+}
+
+test "whatever a staller sends and whenever, carrying on once gets the trip moving" (
+  has_arrived: Bool,
+  delay_ms: u8,
+  script: [(Trick, u8); 12],
+) with scenarios {
+  set_time_limit(2m)
+  play(() => {
+    party = held_up_by_bo(has_arrived)
+    wait(4ms * Int(delay_ms))
+    party.carry_on(0)
+    for (trick, gap_ms) in script {
+      try_trick(party, trick)
+      wait(1ms * Int(gap_ms))
+    }
+
+    wait(1.1s)
+    expect stand_in_has_played(party)
   })
 }
