@@ -40,6 +40,8 @@
 - Nobody naps in any other way. So nobody is made to nap by another until the trip has stood still for its whole wait, and is waiting for them.
 - Someone who has just woken gets no wait of their own.
 - Someone napping can watch, talk and pencil in, but can't take a turn or hand in. Until the trip ends they, and nobody else, can end the nap.
+- A nap that you chose can be ended at once. One that carrying on began can't be ended until the next turn or hand-in, or until ten seconds have passed if that's sooner.
+- No one player can keep a trip from finishing, if another awake player keeps carrying on.
 - Any other such request is refused with the reason, and changes nothing.
 
 ### Stand-ins
@@ -94,4 +96,4 @@
 - The first player to press "Go again" hosts a new trip, with the same name, pace and robots, and no nap or stand-in. While that's boarding, the button leads to it, and "Already back in the van" lists its returning players, whoever has been removed. Once it has left or been called off, the next press starts another.
 - "Go again" takes someone who has a seat on the next trip there. Someone whom its host removed, and who has no seat, is refused and told why, and isn't shown the new code. That holds even if they've since come back by the code and left again.
 - If a next trip's code changed before removals were saved, nothing ties it to the finished trip. So "Go again" starts another, which it then keeps to.
-- A trip's screen offers "Take a nap", "I'm back", "Carry on without them" and "Call off the trip" just to those who may use them, without a reload.
+- A trip's screen offers "Take a nap", "I'm back", "Carry on without them" and "Call off the trip" just to those who may use them, without a reload. It tells someone that they're napping even while they can't yet come back.

@@ -132,8 +132,8 @@ fn Model.ask(edit self, seat: Int, request: Request, party: Party) {
 // out the ten seconds here.
 fn Model.expect_no_waking_until_play(self, seat: Int, party: Party) {
   seen = party.seen_by(seat)
-  has_played = seen.turns.size > @miles
-    or seen.players.count(player => player.has_handed_in) > @handed_in.size
+  has_played =
+    seen.turns.size > @miles or seen.players.count(player => player.has_handed_in) > @handed_in.size
   expect seen.allowed.has(:wake) == (has_played and seen.stage is not :finished)
 }
 

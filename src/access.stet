@@ -94,6 +94,7 @@ pub fn is_napping(trip: Trip, user: User) -> Bool { trip.is_napping(user.id) }
 
 const while_napping = "You can't do that while you're napping."
 const while_awaited = "You can't do that while the trip is waiting for you."
+const too_soon_to_wake = "The others carried on without you. You can come back after the next turn or hand-in, or within ten seconds."
 
 fn refusal(action: Action, trip: Trip, user: User, now: Moment) -> Text? {
   if wrong_time(action, trip.stage()) is some(reason) { return reason }
@@ -108,6 +109,7 @@ fn refusal(action: Action, trip: Trip, user: User, now: Moment) -> Text? {
     :take_turn if trip.next_player()?.user_id != user.id => "It isn't your turn."
     :nap if is_napping(trip, user) => "You're already napping."
     :wake if not is_napping(trip, user) => "You aren't napping."
+    :wake if trip.keeps_napping(user.id, now) => too_soon_to_wake
     :carry_on => carry_on_refusal(trip, user, now)
     else => none
   }

@@ -3,7 +3,7 @@
 import server/backend { Now, User }
 import ./access
 import ./state { State }
-import ./trip { Trip }
+import ./trip { ForcedNap, Trip }
 import ./trip_rules
 
 export mutation take_nap(user: User, edit db: State, now: Now, id: Text) {
@@ -14,7 +14,9 @@ export mutation take_nap(user: User, edit db: State, now: Now, id: Text) {
 
   claim if fails { identical(db, old db) }
   claim if succeeds and (old db).trips.row(id) is some(was) {
-    only_naps_differ(old db, db, id) and db.trips.row(id)?.napping == was.napping + [user.id]
+    only_naps_differ(old db, db, id)
+      and db.trips.row(id)?.napping == was.napping + [user.id]
+      and db.trips.row(id)?.forced_naps == was.forced_naps
   }
 
   var (trip, _) = access.trip_to(:nap, db, user, id, now)
@@ -27,7 +29,8 @@ export mutation wake(user: User, edit db: State, now: Now, id: Text) {
     == ((old db).trips.row(id) is some(was)
       and access.is_aboard(old db, user, id)
       and was.is_under_way()
-      and was.napping.has(user.id))
+      and was.napping.has(user.id)
+      and not trip_rules.is_too_soon_to_wake(was, user.id, now))
 
   claim if fails { identical(db, old db) }
   claim if succeeds and (old db).trips.row(id) is some(was) {
@@ -38,6 +41,7 @@ export mutation wake(user: User, edit db: State, now: Now, id: Text) {
 
   var (trip, _) = access.trip_to(:wake, db, user, id, now)
   trip.napping.retain(napper => napper != user.id)
+  trip.forced_naps.retain(nap => nap.user_id != user.id)
   db.trips.put(id, trip)
 }
 
@@ -59,14 +63,16 @@ export mutation carry_on(user: User, edit db: State, now: Now, id: Text) {
   }
 
   var (trip, _) = access.trip_to(:carry_on, db, user, id, now)
-  trip.napping += trip.awaited_people().map(seat => seat.user_id)
+  awaited = trip.awaited_people().map(seat => seat.user_id)
+  trip.napping += awaited
+  trip.forced_naps += awaited.map(user_id => ForcedNap { user_id, since: now, plays: trip.plays() })
   db.trips.put(id, trip)
 }
 
 spec fn only_naps_differ(before: State, after: State, id: Str) -> Bool {
   before.trips.row(id) is some(was)
     and after.trips.row(id) is some(now)
-    and now == Trip { ..was, napping: now.napping }
+    and now == Trip { ..was, napping: now.napping, forced_naps: now.forced_naps }
     and after.trips.differs_only_at(before.trips, id)
     and identical(after, State { ..before, trips: after.trips })
 }

@@ -87,7 +87,10 @@ export query show(user: User, db: State, now: Now, id: Text) -> TripView {
   // So are napping, waking and carrying on.
   claim if succeeds and db.trips.row(id) is some(trip) {
     result.allowed.has(:nap) == trip_rules.may_nap(trip, user.id)
-      and result.allowed.has(:wake) == (trip.is_under_way() and trip.napping.has(user.id))
+      and result.allowed.has(:wake)
+        == (trip.is_under_way()
+          and trip.napping.has(user.id)
+          and not trip_rules.is_too_soon_to_wake(trip, user.id, now))
       and result.allowed.has(:carry_on) == trip_rules.may_carry_on(trip, user.id, now)
   }
 

@@ -1,12 +1,13 @@
 // Someone who holds a trip up can't keep the others from carrying on.
 import tasks
-import server/scenarios { wait }
+import test_tabs { css }
+import server/scenarios { becomes_true, kill, start, wait }
 import ./chatter
 import ./driving
 import ./guessing
 import ./main { play }
 import ./naps
-import ./parties { Party, departed_with_bo_first, server_time }
+import ./parties { Party, departed_with_bo_first, server_time, wait_until }
 
 // Sends "I'm back" again and again, until it's accepted.
 fn wake_at_first_chance(party: Party, seat: Int) {
@@ -60,6 +61,77 @@ test "of two stallers after the tenth mile, one has their sheet handed in and th
     seen = party.seen_by(0)
     expect seen.stage is :finished
     expect seen.players.map(player => player.stand_in_handed_in) == [false, true, false]
+  })
+}
+
+const too_soon = "The others carried on without you. You can come back after the next turn or hand-in, or within ten seconds."
+
+fn expect_no_waking(party: Party, seat: Int) {
+  party.expect_refused(seat, :wake, Server.naps.wake(party.id), too_soon)
+}
+
+// Ann has handed in, and Cy has chosen to nap. Bo has held the trip up for its whole wait.
+fn with_cy_napping() -> Party {
+  party = departed_with_bo_first()
+  party.drive_through(10)
+  party.nap(2)
+  party.hand_in(0)
+  wait(3m)
+  party
+}
+
+// Cy is back before any stand-in hands in, so nothing is played. Returns when Bo was sent to nap.
+fn carry_on_as_cy_wakes(party: Party) -> Moment {
+  party.carry_on(0)
+  sent_at = server_time()
+  party.wake(2)
+  expect party.seen_by(0).players.map(player => player.is_awaited) == [false, false, true]
+  expect not party.seen_by(0).players[1].has_handed_in
+  sent_at
+}
+
+test "if nothing is played, the nap can be ended after ten seconds, despite a restart"
+    with scenarios {
+  play(() => {
+    party = with_cy_napping()
+    sent_at = carry_on_as_cy_wakes(party)
+    expect_no_waking(party, 1)
+    kill()
+    start([])
+    wait_until(sent_at + 9.9s)
+    expect_no_waking(party, 1)
+    wait_until(sent_at + 10s)
+    party.wake(1)
+
+    // The next nap is his own choice.
+    party.nap(1)
+    party.wake(1)
+  })
+}
+
+test "a person's hand-in lets the napper wake before the ten seconds are up" with scenarios {
+  play(() => {
+    party = with_cy_napping()
+    _ = carry_on_as_cy_wakes(party)
+    party.hand_in(2)
+    party.wake(1)
+    party.hand_in(1)
+  })
+}
+
+test "someone who can't yet come back is still told that they're napping"
+    with scenarios, test_tabs {
+  play(() => {
+    party = with_cy_napping()
+    bo = party.open(1)
+    sent_at = carry_on_as_cy_wakes(party)
+    wait_until(sent_at + 9s)
+    expect bo.has_text(css(".nap-bar"), "You're napping.") and not bo.is_visible("I'm back")
+    expect bo.is_visible("The others carried on, so you can come back in a few seconds.")
+    expect becomes_true(3.5s, () => bo.is_visible("I'm back"))
+    wait(1s)
+    bo.click("I'm back")
+    expect party.nappers().is_empty()
   })
 }
 

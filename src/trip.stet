@@ -22,6 +22,12 @@ fn has_nobody_twice(seats: [Seat]) -> Bool {
 
 pub data Departure { load: Load, first_seat: Int }
 
+// A nap that carrying on began. `plays` is how many turns and hand-ins there had been by then.
+pub data ForcedNap { user_id: Text, since: Moment, plays: Int }
+
+// A stand-in needs less than this, but may be kept waiting by someone else who has woken.
+const forced_nap_time = 10s
+
 pub data Trip {
   title: Title,
   host_id: Text,
@@ -36,6 +42,7 @@ pub data Trip {
   original_code: Text? = none,  // It's none until a removal changes the code.
   pace: Pace = :slow,  // The default is for trips that were saved without one.
   napping: List<Text> = [],  // The ids of the people who are napping, or were when it ended.
+  forced_naps: List<ForcedNap> = [],  // One for each napper who didn't choose to nap.
   stand_in_miles: List<Int> = [],  // The miles that a stand-in took, counting from 1.
   stand_in_sheets: List<Text> = [],  // The ids of the people whose stand-in handed in.
 }
@@ -96,6 +103,15 @@ pub fn Trip.next_player(self) -> Seat? {
 }
 
 pub fn Trip.is_napping(self, user_id: Str) -> Bool { @napping.has(user_id) }
+
+pub fn Trip.plays(self) -> Int { @turns.size + @handed_in.size }
+
+// Whether carrying on sent this person to nap too recently for them to wake.
+pub fn Trip.keeps_napping(self, user_id: Str, now: Moment) -> Bool {
+  @forced_naps.any(nap => {
+    nap.user_id == user_id and nap.plays == @plays() and now - nap.since < forced_nap_time
+  })
+}
 
 // Whether this player has a turn to take, or guesses to hand in.
 fn Trip.is_up(self, user_id: Str) -> Bool {

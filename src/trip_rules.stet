@@ -1,6 +1,6 @@
 // The ways in which a trip may change. `State.rules` holds every mutation and job to these.
 import ../share/game { Bag, Guess, Load, Owner, min_players }
-import ./trip { Trip, robot_prefix }
+import ./trip { ForcedNap, Trip, robot_prefix }
 
 pub fn is_fresh(trip: Trip, user_id: Str) -> Bool {
   trip.host_id == user_id
@@ -88,6 +88,15 @@ pub fn may_nap(trip: Trip, user_id: Str) -> Bool {
     and trip.seat_of(user_id) is not none
     and not trip.napping.has(user_id)
     and not trip.handed_in.has(user_id)
+}
+
+// It judges `Trip.keeps_napping`, so never merge the two.
+pub fn is_too_soon_to_wake(trip: Trip, user_id: Str, now: Moment) -> Bool {
+  trip.forced_naps.any(nap => nap.user_id == user_id and still_binds(nap, trip, now))
+}
+
+fn still_binds(nap: ForcedNap, trip: Trip, now: Moment) -> Bool {
+  nap.plays == trip.turns.size + trip.handed_in.size and now - nap.since < 10s
 }
 
 pub fn nobody_else_is_woken(before: Trip, after: Trip, user_id: Str) -> Bool {

@@ -26,7 +26,7 @@ pub view HowToPlay() {
   <p class="muted small-print">
     <strong>"If someone has gone. "</strong>
     "A Live trip waits {Pace.live.wait_in_words} for a turn or a hand-in, and a Slow one {Pace.slow.wait_in_words}. The host picks the pace while boarding. "
-    "After that wait, anyone who is awake and isn't holding things up can carry on without those who are, and they then nap. "
+    "After that wait, anyone who is awake and isn't holding things up can carry on without those who are, and they then nap at least until the next turn or hand-in, or for ten seconds if that's sooner. "
     "From the tenth bump, everyone sees roughly how far along each person's guess sheet is, but not what's on it."
   </p>
   <p class="muted small-print">

@@ -15,10 +15,14 @@ pub view NapButton(trip: TripView) {
 pub view NapBar(trip: TripView) {
   live awaited = trip.players.filter(player => player.is_awaited).map(name_and_progress)
 
-  if trip.allowed.has(:wake) {
+  if trip.players[trip.my_seat].is_napping {
     <section class="card nap-bar">
       <p role="status"><strong>"You're napping. "</strong>"A stand-in is playing your seat."</p>
-      <button class="primary" on.click={await Server.naps.wake(trip.id)}>"I'm back"</button>
+      if trip.allowed.has(:wake) {
+        <button class="primary" on.click={await Server.naps.wake(trip.id)}>"I'm back"</button>
+      } else {
+        <p class="muted">"The others carried on, so you can come back in a few seconds."</p>
+      }
     </section>
   } else if trip.allowed.has(:carry_on) {
     <section class="card nap-bar">
