@@ -62,6 +62,29 @@ export mutation carry_on(user: User, edit db: State, now: Now, id: Text) {
     now - was.changed_at >= 3m and db.trips.row(id)?.napping.has(user.id) == false
   }
 
+  claim if succeeds and (old db).trips.row(id) is some(was) and db.trips.row(id) is some(saved) {
+    every nap: ForcedNap {
+      saved.forced_naps.has(nap)
+        == (was.forced_naps.has(nap)
+          or (trip_rules.holds_up(was, nap.user_id)
+            and nap.since == now
+            and nap.plays == was.turns.size + was.handed_in.size))
+    }
+  }
+
+  // A staller can't undo it. The server then has a seat to play, and ten seconds in which to do so.
+  claim if succeeds and db.trips.row(id) is some(saved) and saved.seat_to_play() returns due {
+    due is not none
+  }
+
+  claim if succeeds and (old db).trips.row(id) is some(was) and db.trips.row(id) is some(saved) {
+    every person: Text, later: Moment {
+      if trip_rules.holds_up(was, person) and later - now < 10s {
+        trip_rules.is_too_soon_to_wake(saved, person, later)
+      }
+    }
+  }
+
   var (trip, _) = access.trip_to(:carry_on, db, user, id, now)
   awaited = trip.awaited_people().map(seat => seat.user_id)
   trip.napping += awaited

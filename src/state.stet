@@ -168,6 +168,17 @@ pub State is saved_state.Stored {
     kept_own_waking = tx.keeps_rule("only the napper ends a nap", own_waking)
     proved require kept_own_waking
 
+    stays_asleep = all_edits(before, after, (was, now) => {
+      trip_rules.forced_naps_are_noted(was, now, tx.user_id, tx.now)
+        and trip_rules.forced_naps_last(was, now, tx.now)
+    })
+
+    kept_stays_asleep = tx.keeps_rule(
+      "just a nap that carrying on began lasts until the next play, or for ten seconds",
+      stays_asleep,
+    )
+    proved require kept_stays_asleep
+
     called_off_fairly = all_edits(
       before,
       after,

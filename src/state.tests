@@ -2,7 +2,7 @@
 // would notice if a rule were weakened or removed. The same works for a rule that you add.
 
 import ../share/game { Load, Owner, Pace, Turn }
-import ./trip { Departure, Seat }
+import ./trip { Departure, ForcedNap, Seat }
 
 fn seat_for(user_id: Str) -> Seat { Seat { user_id, name: user_id } }
 
@@ -155,7 +155,13 @@ test "a person naps by choice, once the van has left and until they hand in" {
 fn who_may_send_to_nap(napper: Str, trip: Trip, still_for: Duration) -> List<Text> {
   waiting = Trip { ..trip, changed_at: Moment.epoch() - still_for }
   others = ["ann", "bo", "mal"].map(user_id => Text(user_id)).filter(user_id => user_id != napper)
-  others.filter(user_id => may_change(user_id, waiting, it => it.napping.push(napper)))
+  others.filter(user_id => may_change(user_id, waiting, it => send_to_nap(edit it, napper)))
+}
+
+fn send_to_nap(edit trip: Trip, napper: Str, ago: Duration = 0s) {
+  trip.napping.push(napper)
+  since = Moment.epoch() - ago
+  trip.forced_naps.push(ForcedNap { user_id: napper, since, plays: trip.plays() })
 }
 
 test "nobody is made to nap until the trip has stood still for its wait, waiting for them" {
@@ -177,6 +183,29 @@ test "only the napper ends a nap" {
   bo_naps = Trip { ..driving(), napping: ["bo"] }
   expect may_change("bo", bo_naps, trip => trip.napping.clear())
   expect not may_change("ann", bo_naps, trip => trip.napping.clear())
+}
+
+test "a nap that carrying on began lasts until the next play, or for ten seconds" {
+  (ago, has_played) = (each(0s, 10s - 1ms, 10s), each(false, true))
+  var trip = driving()
+  send_to_nap(edit trip, "ann", ago)
+  if has_played { trip.turns.push(guessing().turns[0]) }
+  is_over = has_played or ago == 10s
+  expect trip.keeps_napping("ann", Moment.epoch()) != is_over
+  expect may_change("ann", trip, it => it.napping.clear()) == is_over
+  expect may_change("ann", trip, it => it.forced_naps.clear()) == is_over
+}
+
+test "ten seconds start for just those whom a press sends to nap" {
+  waiting = Trip { ..driving(), changed_at: Moment.epoch() - 24h }
+  expect may_change("bo", waiting, trip => send_to_nap(edit trip, "ann"))
+  expect not may_change("bo", waiting, trip => trip.napping.push("ann"))
+  expect not may_change("bo", waiting, trip => send_to_nap(edit trip, "ann", each(1s, 0s - 1s)))
+  expect not may_change("ann", waiting, trip => send_to_nap(edit trip, "ann"))
+  expect not may_change("bo", Trip { ..waiting, napping: ["ann"] }, trip => {
+    trip.napping.clear()
+    send_to_nap(edit trip, "ann")
+  })
 }
 
 // Those whom the rules let call off this trip, once it has stood still for this long.

@@ -8,6 +8,7 @@ pub fn is_fresh(trip: Trip, user_id: Str) -> Bool {
     and trip.turns.is_empty()
     and trip.handed_in.is_empty()
     and trip.napping.is_empty()
+    and trip.forced_naps.is_empty()
     and trip.stand_in_miles.is_empty()
     and trip.stand_in_sheets.is_empty()
     and trip.seats.all(seat => seat.user_id == user_id or seat.is_robot())
@@ -97,6 +98,24 @@ pub fn is_too_soon_to_wake(trip: Trip, user_id: Str, now: Moment) -> Bool {
 
 fn still_binds(nap: ForcedNap, trip: Trip, now: Moment) -> Bool {
   nap.plays == trip.turns.size + trip.handed_in.size and now - nap.since < 10s
+}
+
+// Nobody's ten seconds start again while they nap, and a nap that was chosen has none.
+pub fn forced_naps_are_noted(before: Trip, after: Trip, user_id: Str, now: Moment) -> Bool {
+  sent = after.napping.filter(napper => napper != user_id and not before.napping.has(napper))
+  plays = after.turns.size + after.handed_in.size
+  sent.all(napper => after.forced_naps.has(ForcedNap { user_id: napper, since: now, plays }))
+    and after.forced_naps.all(nap => {
+      before.forced_naps.has(nap) or (sent.has(nap.user_id) and nap.since == now)
+    })
+}
+
+pub fn forced_naps_last(before: Trip, after: Trip, now: Moment) -> Bool {
+  before.forced_naps.all(nap => {
+    not still_binds(nap, before, now)
+      or (after.forced_naps.has(nap)
+        and (after.napping.has(nap.user_id) or not before.napping.has(nap.user_id)))
+  })
 }
 
 pub fn nobody_else_is_woken(before: Trip, after: Trip, user_id: Str) -> Bool {
