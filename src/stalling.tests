@@ -185,3 +185,26 @@ test "whatever a staller sends and whenever, carrying on once gets the trip movi
     expect stand_in_has_played(party)
   })
 }
+
+// Each press comes while Bo is napping by choice, so it's refused. One of these rhythms has him
+// awake whenever a job that looks once a second does so.
+test "a staller can't dodge both his stand-in and every press, by napping in a rhythm"
+    with scenarios {
+  set_time_limit(2m)
+  (has_arrived, offset) = (each(false, true), each(0ms, 250ms, 500ms, 750ms))
+  play(() => {
+    party = held_up_by_bo(has_arrived)
+    try_trick(party, :talk)
+    first_nap = server_time() + 1s + offset
+    for second in 0..40 {
+      wait_until(first_nap + 1s * second)
+      try_trick(party, :nap)
+      _ = party.players[0].post_call(Server.naps.carry_on(party.id))
+      wait_until(first_nap + 1s * second + 500ms)
+      try_trick(party, :wake)
+      if stand_in_has_played(party) { break }
+    }
+
+    expect stand_in_has_played(party)
+  })
+}
