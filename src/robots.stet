@@ -2,6 +2,7 @@
 // same rules as everyone else.
 import calls
 import random
+import tasks
 import server/backend { Now, Tx, User }
 import server/jobs
 import server/private_rows { Private }
@@ -24,17 +25,25 @@ export mutation add(user: User, edit db: State, now: Now, id: Text) {
   db.trips.put(id, trip)
 }
 
+// `when_due` looks as it starts, and then once a second. A staller could wake for each look, and
+// nap in between so that nobody can carry on. So it's started afresh at times that they can't
+// foresee.
 pub fn add_job(edit router: backend.Router) {
   database.background(edit router, operator => {
-    jobs.when_due(
-      database,
-      db => db.trips.times(it => it.robot_due),
-      (db, tx, id) => {
-        seat = db.trips.get(id)?.seat_to_play() else panic("a trip that's due has a seat to play")
-        tx.act_for(operator, seat.user_id)
-        act(edit db, tx, id)
-      },
-    )
+    while not tasks.is_canceled() {
+      tasks.limit_waits(1s + 1ms * Random.below(9000), () => {
+        jobs.when_due(
+          database,
+          db => db.trips.times(it => it.robot_due),
+          (db, tx, id) => {
+            seat =
+              db.trips.get(id)?.seat_to_play() else panic("a trip that's due has a seat to play")
+            tx.act_for(operator, seat.user_id)
+            act(edit db, tx, id)
+          },
+        )
+      })
+    }
   })
 }
 

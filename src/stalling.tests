@@ -80,11 +80,15 @@ fn with_cy_napping() -> Party {
   party
 }
 
-// Cy is back before any stand-in hands in, so nothing is played. Returns when Bo was sent to nap.
+// Cy's request comes just behind Ann's and ahead of any stand-in, so nothing is played. Returns
+// when Bo was sent to nap.
 fn carry_on_as_cy_wakes(party: Party) -> Moment {
-  party.carry_on(0)
+  _ = tasks.map_index(2, i => {
+    wait(5ms * i)
+    if i == 0 { party.carry_on(0) } else { party.wake(2) }
+  })
+
   sent_at = server_time()
-  party.wake(2)
   expect party.seen_by(0).players.map(player => player.is_awaited) == [false, false, true]
   expect not party.seen_by(0).players[1].has_handed_in
   sent_at
