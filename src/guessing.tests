@@ -6,7 +6,7 @@ import ../share/scoring { Secrets }
 import ./deal { fix_next_first_seat }
 import ./driving
 import ./main { play }
-import ./parties { arrived, departed, departed_with_bo_first }
+import ./parties { Party, arrived, departed, departed_with_bo_first }
 
 test "a guess has to be at someone else's lost bag, and name someone else" with scenarios {
   play(() => {
@@ -229,5 +229,42 @@ test "once the tenth bump has played, the sheet's first rows are in view"
     party.hand_in(1)
     wait(3s)
     expect not first_rows_are_in_view(tab)
+  })
+}
+
+// Ann has a hunch for each bag that has fallen and isn't hers, and is looking at her sheet.
+fn penciling_before_the_tenth_bump(width: Int) -> (Party, BrowserTab) {
+  party = departed_with_bo_first()
+  party.drive_through(9)
+  party.pencil_in(0, party.sheet_naming(0, :hitchhiker).size)
+  tab = party.open(0)
+  tab.resize(width, 800)
+  tab.scroll_by(css("html"), 0.0, tab.bounding_box(css(".lost")).y - 250.0)
+  (party, tab)
+}
+
+// Unlike `tap`, this doesn't mind whether the button is available.
+fn put_a_finger_on(tab: BrowserTab, label: Str) {
+  tab.finger_down(label, 8.0, 8.0)
+  tab.finger_up()
+}
+
+test "a tap just after the sheet has moved does nothing, and a second later it's saved"
+    with scenarios, test_tabs {
+  set_time_limit(2m)
+  play(() => {
+    (party, tab) = penciling_before_the_tenth_bump(390)
+    party.drive_through(10)
+    party.pencil_in(0, party.sheet_naming(0, :hitchhiker).size)
+    (hunches, change) = (party.seen_by(0).my_guesses, party.sheet_naming(0, :player(1))[0])
+    expect becomes_true(3s, () => tab.count(css(".above-van")) == 1)
+
+    wait(500ms)
+    put_a_finger_on(tab, choice_of(change, "bo"))
+    wait(1s)
+    expect party.seen_by(0).my_guesses == hunches
+    put_a_finger_on(tab, choice_of(change, "bo"))
+    expect becomes_true(1s, () => party.seen_by(0).my_guesses == hunches[1..] + [change])
+    expect tab.is_enabled("Hand in my guesses")
   })
 }
