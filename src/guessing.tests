@@ -1,12 +1,12 @@
 import tasks
-import test_tabs { BrowserTab, css }
+import test_tabs { BoundingBox, BrowserTab, css }
 import server/scenarios { becomes_true, wait }
 import ../share/game { Owner }
 import ../share/scoring { Secrets }
 import ./deal { fix_next_first_seat }
 import ./driving
 import ./main { play }
-import ./parties { Party, arrived, departed, departed_with_bo_first }
+import ./parties { Party, arrived, departed, departed_with_bo_first, server_time }
 
 test "a guess has to be at someone else's lost bag, and name someone else" with scenarios {
   play(() => {
@@ -239,7 +239,7 @@ fn penciling_before_the_tenth_bump(width: Int) -> (Party, BrowserTab) {
   party.pencil_in(0, party.sheet_naming(0, :hitchhiker).size)
   tab = party.open(0)
   tab.resize(width, 800)
-  tab.scroll_by(css("html"), 0.0, tab.bounding_box(css(".lost")).y - 250.0)
+  tab.scroll_by(css("html"), 0.0, tab.bounding_box(css(".lost")).y - 460.0)
   (party, tab)
 }
 
@@ -266,5 +266,36 @@ test "a tap just after the sheet has moved does nothing, and a second later it's
     put_a_finger_on(tab, choice_of(change, "bo"))
     expect becomes_true(1s, () => party.seen_by(0).my_guesses == hunches[1..] + [change])
     expect tab.is_enabled("Hand in my guesses")
+  })
+}
+
+const sheet_buttons = ".card:has(.lost) button"
+
+fn first_row(tab: BrowserTab) -> BoundingBox { tab.bounding_box(css(".lost li:first-child")) }
+
+test "the sheet takes no press for a second after any jump, and takes them at every other time"
+    with scenarios, test_tabs {
+  set_time_limit(3m)
+  (width, is_napping) = (each(390, 1280), each(false, true))
+  play(() => {
+    (party, tab) = penciling_before_the_tenth_bump(width)
+    if is_napping { party.nap(0) }
+    wait(1s)
+    var (row, jumped_at) = (first_row(tab), Moment.epoch())
+    party.drive_through(10)
+    party.pencil_in(0, party.sheet_naming(0, :hitchhiker).size)
+    for _ in 0..45 {
+      wait(100ms)
+      if (first_row(tab).y - row.y).abs() > row.height { jumped_at = server_time() }
+      row = first_row(tab)
+      since_jump = server_time() - jumped_at
+      if since_jump < 900ms { expect tab.count(css("{sheet_buttons}:enabled")) == 0 }
+      if since_jump > 1s { expect tab.count(css(".suspects :disabled")) == 0 }
+    }
+
+    expect jumped_at != Moment.epoch()
+
+    // Nothing jumps on a screen that's opened now.
+    expect party.open(0).count(css("{sheet_buttons}:disabled")) == 0
   })
 }
