@@ -243,9 +243,10 @@ fn penciling_before_the_tenth_bump(width: Int) -> (Party, BrowserTab) {
   (party, tab)
 }
 
-// Unlike `tap`, this doesn't mind whether the button is available.
+// This goes by position, since `tap` refuses a button that's disabled.
 fn put_a_finger_on(tab: BrowserTab, label: Str) {
-  tab.finger_down(label, 8.0, 8.0)
+  (sheet, button) = (tab.bounding_box(css(".lost")), tab.bounding_box(label))
+  tab.finger_down(css(".lost"), button.x - sheet.x + 8.0, button.y - sheet.y + 8.0)
   tab.finger_up()
 }
 

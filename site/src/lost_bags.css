@@ -10,4 +10,7 @@
 
 .suspects { display: flex; flex-wrap: wrap; gap: 0.25rem }
 .suspects button { display: block; max-width: 100%; height: auto; padding-inline: 0.55rem; overflow-wrap: anywhere; white-space: normal }
-.suspects [aria-pressed=true] { background: var(--seat, #57534e); color: white; opacity: 1 }
+.suspects [aria-pressed=true] { background: var(--seat, #57534e); color: white }
+
+/* A sheet that has been handed in still shows its guesses clearly. */
+:not(.paused) > .lost [aria-pressed=true] { opacity: 1 }

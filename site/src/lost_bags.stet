@@ -10,20 +10,35 @@ import ./words
 // How long a bump takes to play, as `.falling` in roof.css has it.
 const bump_time = 2.1s
 
+// A finger may be on its way to where a button was before the sheet moved.
+const pause_after_move = 1s
+
 pub view LostBags(trip: TripView, load: Load) {
   var is_above_van = trip.stage is :guessing
+  var is_paused = false
 
   // After the tenth mile there's nothing else to do, but an open screen shows the bump first.
   task bring_into_view {
     run while trip.stage is :guessing
 
-    if not @is_above_van { await sleep(bump_time) }
-    @is_above_van = true
+    if not @is_above_van {
+      await sleep(bump_time)
+      @is_above_van = true
+      @is_paused = true
+    }
+
     if trip.players[trip.my_seat].has_handed_in { return }
 
     await next_draw()
     Window.scroll("html", 0, 0)
     Window.scroll_into_view("lost-3")  // Long names can make the first rows very tall.
+  }
+
+  task end_pause {
+    run while @is_paused
+
+    await sleep(pause_after_move)
+    @is_paused = false
   }
 
   live lost = Rack.after(load, trip.turns).fallen
@@ -34,7 +49,7 @@ pub view LostBags(trip: TripView, load: Load) {
   live written = trip.my_guesses + @unsaved.map(call => call.args.guess)
   live sheet = @mysteries.filter_map(bag => @written.last_where(guess => guess.bag == bag))
 
-  <section class="card stack" class.above-van={@is_above_van}>
+  <section class="card stack" class.above-van={@is_above_van} class.paused={@is_paused}>
     <hgroup>
       <h2>"Lost on the road"</h2>
       if @lost.is_empty() {
@@ -53,17 +68,18 @@ pub view LostBags(trip: TripView, load: Load) {
             bag={bag}
             mile={index + 1}
             suspect={@sheet.first_where(guess => guess.bag == bag)?.owner}
+            is_paused={@is_paused}
           />
         }
       </ul>
     }
     if trip.stage is :guessing {
-      <HandIn trip={trip} sheet={@sheet} missing={@mysteries.size - @sheet.size}/>
+      <HandIn trip={trip} sheet={@sheet} missing={@mysteries.size - @sheet.size} is_paused={@is_paused}/>
     }
   </section>
 }
 
-view LostBag(trip: TripView, bag: Bag, mile: Int, suspect: Owner?) {
+view LostBag(trip: TripView, bag: Bag, mile: Int, suspect: Owner?, is_paused: Bool) {
   <li id="lost-{mile}">
     <Luggage bag={bag}/>
     if trip.my_bags.has(bag) {
@@ -75,7 +91,7 @@ view LostBag(trip: TripView, bag: Bag, mile: Int, suspect: Owner?) {
             class="small seat-{seat_of(owner) else -1}"
             aria-label="The {bag.name}: {name_of(trip, owner)}"
             aria-pressed={suspect == owner}
-            disabled={not trip.allowed.has(:pencil_in)}
+            disabled={is_paused or not trip.allowed.has(:pencil_in)}
             on.click={Server.guessing.pencil_in(trip.id, Guess { bag, owner })}
           >
             {name_of(trip, owner)}
@@ -94,14 +110,14 @@ fn suspects(trip: TripView) -> List<Owner> {
   others.map(player => Owner.player(player.seat)) + [Owner.hitchhiker]
 }
 
-view HandIn(trip: TripView, sheet: List<Guess>, missing: Int) {
+view HandIn(trip: TripView, sheet: List<Guess>, missing: Int, is_paused: Bool) {
   live awaited = trip.players.filter(player => not player.has_handed_in).map(player => player.name)
 
   <div class="row" tabindex="-1">
     if trip.allowed.has(:hand_in) {
       <button
         class="primary"
-        disabled={missing > 0}
+        disabled={is_paused or missing > 0}
         on.click={await Server.guessing.hand_in(trip.id, sheet)}
       >
         "Hand in my guesses"
