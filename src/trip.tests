@@ -22,6 +22,11 @@ test "a name can be seen, and doesn't turn the rest of its line backward" {
   expect seated(["\u{3164}", "Sam\u{202e}"]) == ["Player", "Sam"]
 }
 
+test "the Braille blank counts as a space" {
+  expect seated(["Sam", "Sam\u{2800}", "\u{2800}", "Hitchhiker\u{2800}"])
+    == ["Sam", "Sam 2", "Player", "Hitchhiker 2"]
+}
+
 const plain_names: List<Text> = ["Sam", "sam 2", "Mary Ann", "Hitchhiker", "Player", ""]
 const gaps: List<Text> = [" ", "  ", "\t", "\n", "\u{a0}", "\u{2003} "]
 
