@@ -82,6 +82,7 @@ table Piece   | text: Str {
   address     | "(ed@example.com)"
   wide        | "WWWWWWWWWWWWWWWWWWWW"
   space       | " "
+  blank       | "\u{2800}"
   line_break  | "\n"
   wide_space  | "\u{2003}"
   override    | "\u{202e}"
@@ -93,7 +94,7 @@ table Piece   | text: Str {
 }
 
 fn can_be_seen(text: Str) -> Bool {
-  text.chars.any(c => not c.is_space() and not unicode.is_default_ignorable(c) and c != '\u{316}')
+  text.chars.any(c => not c.is_space() and not unicode.is_default_ignorable(c) and c is not '\u{316}' | '\u{2800}')
 }
 
 test "whatever an account is named, each screen shows the name that its trip does" (

@@ -28,7 +28,7 @@ test "the Braille blank counts as a space" {
 }
 
 const plain_names: List<Text> = ["Sam", "sam 2", "Mary Ann", "Hitchhiker", "Player", ""]
-const gaps: List<Text> = [" ", "  ", "\t", "\n", "\u{a0}", "\u{2003} "]
+const gaps: List<Text> = [" ", "  ", "\t", "\n", "\u{a0}", "\u{2003} ", "\u{2800}"]
 
 const unseen: List<Text> = [
   "\u{1}",
@@ -65,4 +65,15 @@ test "however names are spaced or padded, each suspect on a sheet looks differen
   seen = seated(disguises.map(disguise => disguise.text())).map(name => as_seen(name))
   expect Set.of(seen + ["hitchhiker", ""]).size == 7
   expect seen == seated(disguises.map(it => pick(plain_names, it.name))).map(name => as_seen(name))
+}
+
+test "a seat that was saved untidied keeps its name, and a newcomer who looks the same is numbered" (
+  disguise: Disguise,
+) {
+  (saved, plain) = (disguise.text(), pick(plain_names, disguise.name))
+  seats: List<Seat> = [Seat { user_id: "0", name: saved }]
+  var trip = Trip { title: "Coast", host_id: "0", code: "", changed_at: Moment.epoch(), seats }
+  trip.add_seat("1", plain)
+  expect trip.seats.map(seat => seat.name)
+    == [saved, if plain == "" { "Player" } else { "{plain} 2" }]
 }
