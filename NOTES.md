@@ -16,7 +16,7 @@
 
 ### Names
 - No name can change how an address reads, or pass for one. People shows each account's real address, set apart from its name.
-- No name shows as nothing on any screen, within the limit in README.md.
+- No name shows as nothing on any screen, within the limits in README.md.
 
 ### The trip
 - A trip leaves with two to five players. Nobody has two seats, and nobody is given one without asking for it.
@@ -79,7 +79,7 @@
 - The van doesn't leave if the names in its seats aren't those that the host was looking at.
 - A trip's code has 12 characters, so that a stranger can't guess it. A trip that was saved with one of six keeps it.
 - Removing a player gives the trip a new code, which works for anyone who's given it, even that player. The host can't leave, and calls the trip off instead.
-- Every account's name is tidied wherever it's shown, on a trip or outside one. It loses extra spaces, changes of direction, and anything invisible or any loose accent that a word starts with. One with nothing left is shown as "Player".
+- Every account's name is tidied wherever it's shown, on a trip or outside one. It loses extra spaces, changes of direction, and anything invisible or any loose accent that a word starts with. The Braille blank, U+2800, counts as a space. A name with nothing left is shown as "Player". A seat keeps the name that it was taken with.
 - A second player with the same name gets a number after it on that trip, as in "Sam 2". Case, extra spaces and invisible characters don't make a name different. Letters that only look alike do make different names, so "Sam" with a Cyrillic a gets no number.
 - In one day, by UTC, a person can host 200 new trips and make 2,000 remarks. After that they can still join trips and play. Nothing is deleted, and requests aren't throttled.
 - A new trip is Live, and one that was saved before trips had a pace is Slow. Everyone aboard sees the pace.

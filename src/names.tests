@@ -67,6 +67,17 @@ test "an invitation and People tidy a name as a trip does" with scenarios, test_
   })
 }
 
+test "a trip's screen shows no blank or doubled name" with scenarios, test_tabs {
+  play(() => {
+    party = planned_by(joined_as("Sam", "sam@example.com"))
+    for position, name in ["Sam\u{2800}", "\u{2800}", "Hitchhiker\u{2800}"] {
+      _ = joined_as(name, "{position}@example.com").send(Server.boarding.take_seat(party.code()))
+    }
+
+    expect party.open(0).texts(css(".player .name")) == ["Sam", "Sam 2", "Player", "Hitchhiker 2"]
+  })
+}
+
 test "a name has an initial to show, and keeps what its script or an emoji needs" {
   expect readable("\u{3164}Ann \u{ad}Lee") == "Ann Lee" and readable("\u{316}") == "Player"
   for name in ["Zoe\u{308}", "\u{645}\u{6cc}\u{200c}\u{631}", "\u{1f469}\u{200d}\u{1f527}"] {
