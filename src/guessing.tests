@@ -300,3 +300,20 @@ test "the sheet takes no press for a second after any jump, and takes them at ev
     expect party.open(0).count(css("{sheet_buttons}:disabled")) == 0
   })
 }
+
+const sheet_status = ".card:has(.lost) [role=status]"
+
+test "a sheet that's in names just those whom the trip is waiting for" with scenarios, test_tabs {
+  play(() => {
+    party = arrived(["Ann", "Bo", "Cy", "Di", "Ed"])
+    party.nap(2)
+    party.hand_in(0)
+    ann = party.open(0)
+    expect ann.texts(css(sheet_status)) == ["Waiting for Bo, Di and Ed."]
+
+    for seat in [1, 3, 4] { party.hand_in(seat) }
+    wait(3s)
+    expect ann.texts(css(sheet_status)) == ["The last sheets are on their way."]
+    expect becomes_true(3s, () => ann.count(css(".scoreboard")) == 1)
+  })
+}
