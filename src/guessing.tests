@@ -6,7 +6,8 @@ import ../share/scoring { Secrets }
 import ./deal { fix_next_first_seat }
 import ./driving
 import ./main { play }
-import ./parties { Party, arrived, departed, departed_with_bo_first, server_time }
+import ./parties { Party, arrived, boarded, departed, departed_with_bo_first, server_time }
+import ./robots
 
 test "a guess has to be at someone else's lost bag, and name someone else" with scenarios {
   play(() => {
@@ -315,5 +316,45 @@ test "a sheet that's in names just those whom the trip is waiting for" with scen
     wait(3s)
     expect ann.texts(css(sheet_status)) == ["The last sheets are on their way."]
     expect becomes_true(3s, () => ann.count(css(".scoreboard")) == 1)
+  })
+}
+
+type Guesser = awake | napping | handed_in
+
+test "whoever is awake, napping or done, the sheet and the offer name the same people"
+    with scenarios, test_tabs {
+  set_time_limit(3m)
+  guessers = [each(Guesser.all), each(Guesser.all)]
+  play(() => {
+    party = boarded(["ann", "bo", "cy"])
+    party.players[0].send(Server.robots.add(party.id))
+    fix_next_first_seat(0)  // The robot has miles 4 and 8.
+    party.players[0].send(party.depart_call())
+    for last_mile in [3, 7, 10] {
+      wait(6s)
+      party.drive_through(last_mile)
+    }
+
+    party.hand_in(0)
+    var awake = List<Text>()
+    for index, guesser in guessers {
+      match guesser {
+        :awake => awake.push(party.names()[index + 1])
+        :napping => party.nap(index + 1)
+        :handed_in => party.hand_in(index + 1)
+      }
+    }
+
+    // The robot has yet to hand in.
+    ann = party.open(0)
+    if awake.is_empty() {
+      expect ann.texts(css(sheet_status)) == ["The last sheets are on their way."]
+      return
+    }
+
+    expect ann.texts(css(sheet_status)) == ["Waiting for {awake.join(" and ")}."]
+    wait(3m + 10s)
+    offer = ann.texts(css(".nap-bar strong"))[0].replace(" (Not started)", "")
+    expect [offer.replace("Still waiting", "Waiting")] == ann.texts(css(sheet_status))
   })
 }
