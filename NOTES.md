@@ -90,6 +90,7 @@
 - A trip's tab is titled "Your turn · The seaside" or "Your guesses are due · The seaside" while the trip is waiting for you, and otherwise has the trip's name. A hidden tab catches up within about a minute.
 - Once the tenth bump has played, the guess sheet moves above the van and is brought into view. For one second after that, its buttons do nothing and look unavailable. A screen that's opened after the tenth mile has no such pause.
 - Progress reads "Not started", then "1 guessed" and so on, and at its limit has a plus, as in "6+ guessed". It's beside each name in "In the van", your own included, and next to "Carry on without them" for those whom the trip is waiting for. A robot says "Guessing" until it hands in.
+- Once you've handed in, your sheet names just the people whom the trip is waiting for, so no napper or robot. If there are none, it says "The last sheets are on their way."
 - The results give the points that bags earned, the points that guesses earned, and their total.
 - If the host goes missing while a trip is boarding, it goes on boarding, and "Go again" goes on leading to it. The others can give up their seats and plan a trip.
 - Only a trip's players can read or add to its chatter, which shows the latest 100 remarks.

@@ -111,7 +111,7 @@ fn suspects(trip: TripView) -> List<Owner> {
 }
 
 view HandIn(trip: TripView, sheet: List<Guess>, missing: Int, is_paused: Bool) {
-  live awaited = trip.players.filter(player => not player.has_handed_in).map(player => player.name)
+  live awaited = trip.players.filter(player => player.is_awaited).map(player => player.name)
 
   <div class="row" tabindex="-1">
     if trip.allowed.has(:hand_in) {
@@ -135,7 +135,13 @@ view HandIn(trip: TripView, sheet: List<Guess>, missing: Int, is_paused: Bool) {
       </p>
     } else {
       <span class="badge success">"Yours are in"</span>
-      <p role="status">"Waiting for {words.listed(@awaited)}."</p>
+      <p role="status">
+        if @awaited.is_empty() {
+          "The last sheets are on their way."
+        } else {
+          "Waiting for {words.listed(@awaited)}."
+        }
+      </p>
     }
   </div>
 }
