@@ -5,7 +5,7 @@ import server/scenarios { TestClient }
 import ./account { UserName, joined, joined_as, signed_in }
 import ./boarding
 import ./main { play }
-import ./parties { Party }
+import ./parties { Party, arrived }
 import ./trips
 
 fn planned_by(host: TestClient) -> Party {
@@ -78,6 +78,19 @@ test "a trip's screen shows no blank or doubled name" with scenarios, test_tabs 
   })
 }
 
+test "on any phone, a napping host's badges leave room for their name" with scenarios, test_tabs {
+  play(() => {
+    party = arrived(["annabelle", "bartholomew-fitzgerald-montgomery", "christabel"])
+    for seat in [0, 1] { party.nap(seat) }
+    tab = party.open(0)
+    for width in [320, 340, 360, 390] {
+      tab.resize(width, 800)
+      for name in tab.bounding_boxes(css(".player .name")) { expect name.width >= 30.0 }
+      expect not tab.overflows_horizontally(css(".players"))
+    }
+  })
+}
+
 test "a name has an initial to show, and keeps what its script or an emoji needs" {
   expect readable("\u{3164}Ann \u{ad}Lee") == "Ann Lee" and readable("\u{316}") == "Player"
   for name in ["Zoe\u{308}", "\u{645}\u{6cc}\u{200c}\u{631}", "\u{1f469}\u{200d}\u{1f527}"] {
@@ -105,7 +118,11 @@ table Piece   | text: Str {
 }
 
 fn can_be_seen(text: Str) -> Bool {
-  text.chars.any(c => not c.is_space() and not unicode.is_default_ignorable(c) and c is not '\u{316}' | '\u{2800}')
+  text.chars.any(
+    c => not c.is_space()
+      and not unicode.is_default_ignorable(c)
+      and c is not '\u{316}' | '\u{2800}'
+  )
 }
 
 test "whatever an account is named, each screen shows the name that its trip does" (
