@@ -1,7 +1,7 @@
 # Notes
 
 ## Open questions
-- **Should progress keep moving on, even where that gives bags away?** It doesn't. Nobody guesses at their own bags, so a full count tells on them: ten guesses would show that none of the lost bags is Bo's, and seven and then a hand-in that three are. The rule on secrets comes first, so the count stops at the fewest guesses that any hand could need: 6 with five players, 5 with four, 3 with three and 1 with two. So on a trip of two, it only says whether someone has started. Counting further would mean loosening that rule.
+- **Should a nap that you chose still end at once, when the trip has already waited its whole wait for you?** It does. Carrying on is refused during such a nap, so a script that naps and wakes in turn can get presses refused until its stand-in catches it napping. That's down to chance, and usually takes seconds. Treating that nap as one that carrying on began would make it certain.
 
 ## Rules that always hold
 
@@ -65,7 +65,7 @@
 
 ### Secrets
 - Until everyone's final guesses are in, nobody is shown who owns a bag that isn't theirs, even one that has fallen. Nor are they shown another player's guesses, or any score. Naps and stand-ins make no exception.
-- Progress is all that shows of another player's sheet. It stops at the fewest guesses that any hand on that trip could need, so it never tells how many of the lost bags are theirs.
+- Progress is all that shows of another player's sheet. It stops at the fewest guesses that any hand on that trip could need, so it never tells how many of the lost bags are theirs. That comes before keeping the count moving.
 - Nobody but their stand-in writes or hands in another person's guesses.
 - Guesses are handed in only after the tenth mile, as a whole sheet, and can't be changed afterward. That goes for a robot and a stand-in too.
 - A robot or a stand-in uses no other player's secrets. Its luck is secret: it doesn't come from anything that a player is sent.

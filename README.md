@@ -15,6 +15,7 @@ Staff invite and disable members, and admins give roles and can demote or disabl
 ## Limits
 - In one day, by UTC, a person can host 200 new trips and make 2,000 remarks. Trips and chatter are never deleted, and requests aren't throttled.
 - A stand-in that's due at once may take up to a second, and a button that comes with time may take two to reach an open screen.
+- A script that naps and wakes in turn can get presses of "Carry on without them" refused, until its stand-in catches it napping. That's down to chance, since the stand-in also looks at random times, at least every ten seconds.
 - A hidden tab's title may be about a minute behind. A phone may stop a hidden page altogether, and it then says nothing of your turn until you look at it.
 - A sheet's progress stops at 6 guesses with five players, 5 with four, 3 with three and 1 with two. Counting further would tell how many of the lost bags are the guesser's.
 - Letters that only look alike make different names. So "Sam" with a Cyrillic a can sit beside "Sam", and gets no number.
@@ -30,7 +31,7 @@ Staff invite and disable members, and admins give roles and can demote or disabl
   - The host may call it off before the first turn, or if all the others are robots.
   - Once the van has left and stood still for 24 hours, so may anyone aboard who is awake and isn't holding it up. Setting off, a turn and a hand-in reset that count, and nothing else does.
 - **The pace** (src/trips.stet, src/state.stet). A planned trip is Live, and one that "Go again" starts has the last one's pace. Changing it is accepted exactly when the host asks while boarding.
-- **Naps** (src/naps.stet, src/state.stet, src/showing.stet). Once the van has left, you can nap until you hand in, and only you can end your nap. Others can make you nap only by carrying on, when the trip is waiting for you and has stood still for its whole wait. Any awake person aboard who isn't holding it up may then carry on, and the page is told who may do what. These requests change only who is napping, and a refusal changes nothing. A new trip has no nap.
+- **Naps** (src/naps.stet, src/state.stet, src/showing.stet). Once the van has left, you can nap until you hand in, and only you can end your nap. Others can make you nap only by carrying on, when the trip is waiting for you and has stood still for its whole wait. Any awake person aboard who isn't holding it up may then carry on, and the page is told who may do what. Carrying on leaves the server a seat to play, and those whom it sent to nap can't wake until the next turn or hand-in, or for ten seconds if that's sooner. No later press extends that, and nothing else keeps a napper from waking while the trip is under way. These requests change only the naps, and a refusal changes nothing. A new trip has no nap.
 - **Stand-ins** (src/robots.stet, src/trip.stet, src/state.stet). The server plays only for a robot or for someone who is napping. A stand-in hands in only when every awake person has, and keeps every guess that's then on its person's sheet. It also leaves those guesses alone when it takes a turn, but that isn't proved. A turn or a sheet is marked as a stand-in's exactly when it was played for a napper. A trip that's under way always has a person to wait for, or a seat for the server to play.
 - **Progress** (src/progress.stet, src/access.stet, src/showing.stet, src/guessing.stet). From the tenth bump until the trip ends, its players are sent the progress of each person who hasn't handed in, and none is sent otherwise. It's the number of guesses on their saved sheet, up to the limit, and never more. Changing a guess doesn't add to it, and penciling changes nothing but a sheet. Every whole sheet reaches the limit, so all whole sheets look the same, whoever owns what.
 - **Going again** (src/trips.stet, src/state.stet). While the next trip is boarding, going again leads to it and starts no other, however its code changes. A player who has no seat on it is turned away if it's full or its host removed them, and otherwise gets one. Every removal of a person is remembered.
@@ -54,15 +55,17 @@ Staff invite and disable members, and admins give roles and can demote or disabl
 
 ## What's only tested
 - That the shuffle is even, over 20,000 deals for three players, and that the luck of a robot or a stand-in doesn't come from the time.
-- That codes are random, and that players' names can be told apart.
+- That codes are random.
+- That names are tidied alike on a trip, an invitation, the header and People, that players' names can be told apart, and that People keeps each address apart from its name.
 - That a fair request to plan, join or leave a trip, arrange its seats, talk or start the next trip is accepted.
 - That a removal leaves the other seats in order and doesn't show that player the new code, and that the right players are listed as back in the van.
 - That the home screen's pages list all of your trips, and the status and result that it gives for each.
 - How well robots and stand-ins play, and that they do play when they're due, after four seconds. That their sheets are whole is checked on every hand-in.
+- That a staller can't keep a trip from moving. That rests on a stand-in playing within the ten seconds, and on its catching someone who naps and wakes in turn.
 - That a screen is told who is napping, who is awaited and whose sheet a stand-in handed in. Those, and the rules for naps, are compared with a plain model over random comings and goings.
 - That a trip which was saved without a pace opens as Slow. The test is of the default, and an older release's data was opened by hand.
 - That the exports for accounts give away no secret. Scenes are played twice, with different owners or guesses, and the replies are compared. They don't reach the export that resets a password.
-- All that the page shows, including the words for progress and where they appear. The game on it is also compared with a plain model over whole trips. The animations have no tests.
+- All that the page shows, including the words for progress and where they appear, a hidden tab's title, whom a sheet is waiting for, and the pause after it moves. The game on it is also compared with a plain model over whole trips. The animations have no tests.
 - Old screens, simultaneous requests, lost replies, crashes and restarts.
 
 That only staff can set someone else's name is checked on every write, and isn't proved.
