@@ -19,7 +19,7 @@ Staff invite and disable members, and admins give roles and can demote or disabl
 - A hidden tab's title may be about a minute behind. A phone may stop a hidden page altogether, and it then says nothing of your turn until you look at it.
 - A sheet's progress stops at 6 guesses with five players, 5 with four, 3 with three and 1 with two. Counting further would tell how many of the lost bags are the guesser's.
 - Letters that only look alike make different names. So "Sam" with a Cyrillic a can sit beside "Sam", and gets no number.
-- Spaces, Unicode's invisible characters and the Braille blank are tidied out of a name, but a font may draw other characters as blanks too. Such a name can still look empty, or like someone else's. So can one on a seat that was taken before it would have been tidied.
+- Extra spaces, Unicode's invisible characters and the Braille blank can't make a name blank or different, but a font may draw other characters as blanks too. Such a name can still look empty, or like someone else's. So can one on a seat that was taken before it would have been tidied.
 
 ## What's proved
 - **The bump** (share/rack.stet, share/rulebook.stet). Every legal turn moves one top bag, and then exactly one bag falls: the top one of the tallest unstrapped pile, and the rearmost in a tie. There's always one to take. The strapped pile loses nothing to it, and no bag vanishes or is doubled. The piles, the lost bags and the log follow that rule for a whole trip.

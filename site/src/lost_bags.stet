@@ -74,7 +74,12 @@ pub view LostBags(trip: TripView, load: Load) {
       </ul>
     }
     if trip.stage is :guessing {
-      <HandIn trip={trip} sheet={@sheet} missing={@mysteries.size - @sheet.size} is_paused={@is_paused}/>
+      <HandIn
+        trip={trip}
+        sheet={@sheet}
+        missing={@mysteries.size - @sheet.size}
+        is_paused={@is_paused}
+      />
     }
   </section>
 }
