@@ -3,6 +3,7 @@ import tasks
 import test_tabs { BrowserTab, css, open_tab }
 import server/scenarios { TestClient, anonymous, becomes_true }
 import ./account { join_by_form, joined, signed_in }
+import ./driving
 import ./main { play }
 import ./parties { boarded }
 import ./showing
@@ -25,6 +26,30 @@ test "a newcomer follows the host's link, creates an account and takes a seat"
     expect guest.address() == party.address()
     expect becomes_true(2s, () => host.texts(css(".player .name")) == ["ann", "bo"])
   })
+}
+
+test "an invitation leads a player back to their seat, and tells anyone else why they can't come"
+    with scenarios, test_tabs {
+  play(() => {
+    party = boarded(["ann", "bo", "cy", "di", "ed"])
+    (host, link) = (party.players[0], "/join/{party.code()}")
+    bo = party.players[1].open_tab(link)
+    expect not bo.is_visible("Hop in")
+    bo.click("Back to your seat")
+    expect bo.address() == party.address()
+
+    flo = joined("flo").open_tab(link)
+    expect_turned_away(flo, "All five seats are taken.")
+    host.send(party.depart_call())
+    expect_turned_away(flo, "The van has already left.")
+    host.send(Server.driving.call_off(party.id))
+    expect_turned_away(flo, "This trip has been called off.")
+  })
+}
+
+fn expect_turned_away(invitation: BrowserTab, reason: Str) {
+  expect becomes_true(2s, () => invitation.is_visible(reason))
+  expect not invitation.is_visible("Hop in") and not invitation.is_visible("Back to your seat")
 }
 
 test "a typed code may be untidy, and a wrong one is explained" with scenarios, test_tabs {

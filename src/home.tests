@@ -3,7 +3,7 @@ import server/scenarios
 import ./account { joined }
 import ./driving
 import ./main { play }
-import ./parties { Party, boarded }
+import ./parties { Party, boarded, departed }
 import ./trips
 
 fn status_for(party: Party, seat: Int) -> Text {
@@ -37,6 +37,20 @@ test "a trip's card says where it has got to, and whether it's waiting for you"
       verb = if losses[seat] <= losses[1 - seat] { "won with" } else { "scored" }
       expect status_for(party, seat)
         == "You {verb} {2 * (9 - losses[seat]) + losses[1 - seat]} points"
+    }
+  })
+}
+
+test "a trip that was called off is among the past ones, and needs nobody"
+    with scenarios, test_tabs {
+  play(() => {
+    party = departed(["ann", "bo"])
+    party.players[0].send(Server.driving.call_off(party.id))
+    for player in party.players {
+      tab = player.open_tab("/")
+      expect tab.texts(css(".trip-card .badge")) == ["Called off"]
+      expect tab.is_visible("Past trips") and not tab.is_visible("Under way")
+      expect tab.count(css(".needs-me")) == 0
     }
   })
 }

@@ -1,10 +1,11 @@
-import test_tabs { open_tab }
+import test_tabs { css, open_tab }
 import server/scenarios { TestClient, anonymous, checkpoint }
-import ./account { mailed_code, signed_in }
+import ./account { joined, mailed_code, sign_in_by_form, signed_in }
 import ./main { play }
 import ./people
 import ./reset
 import ./roles { Role }
+import ./trips
 
 // Returns someone whom the admin has invited, and their account's id.
 pub fn invited(name: Str, role: Role = :member) -> (TestClient, Text) {
@@ -36,6 +37,21 @@ test "an admin invites someone as staff, demotes them, and disables them"
     expect ann.send(Server.people.list()) fails e and e.kind is :forbidden
     office.click("Disable ann@example.com")
     expect ann.send(Server.people.list()) fails e and e.kind is :signed_out
+  })
+}
+
+test "someone who is disabled and then enabled has their password and their trips"
+    with scenarios, test_tabs {
+  play(() => {
+    _ = joined("bo").send(Server.trips.plan("Desert"))
+    (office, bo) = (signed_in("admin").open_tab("/people"), open_tab("/", browser: "phone"))
+    office.click("Disable bo@example.com")
+    sign_in_by_form(bo, "bo", "a-password")
+    expect bo.is_visible("Sign in") and not bo.is_visible("Your account")
+
+    office.click("Enable bo@example.com")
+    sign_in_by_form(bo, "bo", "a-password")
+    expect bo.texts(css(".trip-card h3")) == ["Desert"]
   })
 }
 

@@ -92,6 +92,22 @@ test "the host fills the empty seats with robots, and can take one out" with sce
   })
 }
 
+test "a robot is numbered if a person has its name, and removing it leaves the person"
+    with scenarios, test_tabs {
+  play(() => {
+    party = boarded(["Ann", "Rusty"])
+    tab = party.open(0)
+    tab.click("Add a robot")
+    expect tab.texts(css(".player .name")) == ["Ann", "Rusty", "Rusty 2"]
+
+    tab.click("Remove Rusty 2")
+    seen = party.seen_by(1)
+    expect seen.players.map(player => (player.name, player.is_robot))
+      == [("Ann", false), ("Rusty", false)]
+    expect seen.my_seat == 1
+  })
+}
+
 // Every player is told when a robot acted. If that gave them its luck, they could try each possible
 // hand against what it did.
 test "a robot's choices can't be worked out from the trip, its hand and the time" {

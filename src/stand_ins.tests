@@ -42,6 +42,20 @@ test "a stand-in plays once the trip has stood still for four seconds, until its
   })
 }
 
+test "a stand-in's turn leaves its person's hunches on their sheet" with scenarios {
+  play(() => {
+    party = departed_with_bo_first()
+    party.drive_through(6)
+    party.pencil_in(1, 2)
+    hunches = party.sheet_naming(1, :hitchhiker)[..2].list()
+    party.nap(1)
+    expect becomes_true(5s, () => party.seen_by(0).stand_in_miles == [7])
+    expect party.seen_by(1).my_guesses == hunches
+    party.wake(1)
+    expect party.seen_by(1).my_guesses == hunches
+  })
+}
+
 test "a stand-in hands in after everyone who is awake, and keeps its person's hunches"
     with scenarios {
   play(() => {

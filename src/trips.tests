@@ -23,6 +23,23 @@ test "someone's own trips are listed, newest first" with scenarios, test_tabs {
   })
 }
 
+test "a trip's name has up to 40 characters, however many bytes they take"
+    with scenarios, test_tabs {
+  play(() => {
+    (ann, too_long) = (joined("ann"), "a".repeat(41))
+    (tab, reason) = (ann.open_tab("/"), "Name the trip, in up to 40 characters.")
+    tab.type("Where to?", too_long)
+    tab.click("Plan a trip")
+    expect tab.is_visible(reason)
+    expect ann.post("/_calls/trips/plan", `{"title":"` + too_long + `"}`).contains(reason)
+
+    tab.type("Where to?", "é".repeat(40))
+    tab.click("Plan a trip")
+    tab.visit("/")
+    expect tab.texts(css(".trip-card h3")) == ["é".repeat(40)]
+  })
+}
+
 test "a sign-out clears every tab" with scenarios, test_tabs {
   play(() => {
     tab = open_tab("/")
