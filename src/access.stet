@@ -9,9 +9,9 @@ import ../share/game { Bag, Guess, max_players }
 import ../share/scoring { Secrets }
 import ./codes
 import ./progress { Progress }
+import ./rights
 import ./state { Remark, State }
 import ./trip { Stage, Trip }
-import ./trip_rules
 
 pub spec fn is_aboard(db: State, user: User, id: Str) -> Bool {
   db.trips.row(id) is some(trip) and any seat in trip.seats { seat.user_id == user.id }
@@ -80,8 +80,8 @@ pub fn trip_to(action: Action, db: State, user: User, id: Str, now: Moment) -> (
 // The page offers just these, so it never shows a button that the server would refuse.
 pub fn allowed_actions(trip: Trip, user: User, now: Moment) -> List<Action> {
   claim if trip.seat_of(user.id) is not none {
-    result.has(:nap) == trip_rules.may_nap(trip, user.id)
-      and result.has(:carry_on) == trip_rules.may_carry_on(trip, user.id, now)
+    result.has(:nap) == rights.may_nap(trip, user.id)
+      and result.has(:carry_on) == rights.may_carry_on(trip, user.id, now)
   }
 
   Action.all.filter(action => refusal(action, trip, user, now) is none)
@@ -117,7 +117,7 @@ fn refusal(action: Action, trip: Trip, user: User, now: Moment) -> Text? {
 
 fn carry_on_refusal(trip: Trip, user: User, now: Moment) -> Text? {
   claim if trip.seat_of(user.id) is not none and not trip.napping.has(user.id) {
-    (result is none) == trip_rules.may_carry_on(trip, user.id, now)
+    (result is none) == rights.may_carry_on(trip, user.id, now)
   }
 
   if is_awaited(trip, user) { return while_awaited }

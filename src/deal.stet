@@ -1,7 +1,7 @@
 // Loading the roof, and deciding who owns what.
 import ../share/game { Bag, Load, max_players, min_players, pile_count, starting_height }
+import ./deal_rules
 import ./progress
-import ./trip_rules
 
 // Bags in the top three rows are far likelier to fall, so those are shared out by themselves.
 const exposed_rows = 3
@@ -76,7 +76,7 @@ pub fn Deal.first_seat(self, players: Int) -> Int {
 // Each seat's bags.
 pub fn Deal.hands(self, players: Int) -> List<List<Bag>> {
   require min_players <= players <= max_players
-  claim result.size == players and trip_rules.hands_are_fair(result)
+  claim result.size == players and deal_rules.hands_are_fair(result)
   claim every hand in result {
     hand.count(bag => top_three_rows(@load).has(bag)) == 12 / (players + 1)
   }

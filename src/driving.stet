@@ -6,9 +6,9 @@ import ../share/game { Bag, Turn, min_players }
 import ../share/rulebook
 import ./access
 import ./deal { Deal }
+import ./rights
 import ./state { Hand, State }
 import ./trip { Departure, Seat, Trip }
-import ./trip_rules
 
 // `names` are the players that the host was looking at, since seats can't be changed afterward.
 export mutation depart(_user: User, id: Text, names: List<Text>) -> After<Departing, ()> {
@@ -126,7 +126,7 @@ export mutation call_off(user: User, edit db: State, now: Now, id: Text) {
     == ((old db).trips.row(id) is some(was)
       and access.is_aboard(old db, user, id)
       and not was.has_ended()
-      and trip_rules.may_call_off(was, user.id, now))
+      and rights.may_call_off(was, user.id, now))
 
   // Nobody can wipe out a game that two people are still playing.
   claim if (old db).trips.row(id) is some(was)

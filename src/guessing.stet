@@ -5,15 +5,15 @@ import server/backend { Now, Tx, User }
 import server/private_rows { Private }
 import ../share/game { Bag, Guess }
 import ./access
+import ./sheet_rules
 import ./state { Sheet, State }
 import ./trip { Trip }
-import ./trip_rules
 
 // Saves a guess that can still be changed.
 export mutation pencil_in(user: User, edit db: State, now: Now, id: Text, guess: Guess) {
   claim succeeds
     == (still_guessing(old db, user, id) is some((was, own_seat))
-      and trip_rules.guess_is_valid(
+      and sheet_rules.guess_is_valid(
         guess,
         was.rack().fallen,
         (old db).bags_of(user.id, id, own_seat),
@@ -54,7 +54,7 @@ export mutation hand_in(user: User, edit db: State, edit tx: Tx, id: Text, guess
     == (still_guessing(old db, user, id) is some((was, own_seat))
       and was.turns.size >= 10
       and not was.napping.has(user.id)
-      and trip_rules.sheet_is_whole(
+      and sheet_rules.sheet_is_whole(
         guesses,
         was.rack().fallen,
         (old db).bags_of(user.id, id, own_seat),
@@ -97,7 +97,7 @@ fn mysteries(trip: Trip, own_bags: [Bag]) -> List<Bag> {
 
 pub fn check_sheet(guesses: [Guess], own_bags: [Bag], trip: Trip, own_seat: Int) {
   claim succeeds
-    == trip_rules.sheet_is_whole(guesses, trip.rack().fallen, own_bags, own_seat, trip.seats.size)
+    == sheet_rules.sheet_is_whole(guesses, trip.rack().fallen, own_bags, own_seat, trip.seats.size)
 
   wanted = mysteries(trip, own_bags)
   if guesses.size != wanted.size or not wanted.all(bag => guesses.any(guess => guess.bag == bag)) {

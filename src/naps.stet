@@ -2,15 +2,15 @@
 // on.
 import server/backend { Now, User }
 import ./access
+import ./rights
 import ./state { State }
 import ./trip { ForcedNap, Trip }
-import ./trip_rules
 
 export mutation take_nap(user: User, edit db: State, now: Now, id: Text) {
   claim succeeds
     == ((old db).trips.row(id) is some(was)
       and access.is_aboard(old db, user, id)
-      and trip_rules.may_nap(was, user.id))
+      and rights.may_nap(was, user.id))
 
   claim if fails { identical(db, old db) }
   claim if succeeds and (old db).trips.row(id) is some(was) {
@@ -30,7 +30,7 @@ export mutation wake(user: User, edit db: State, now: Now, id: Text) {
       and access.is_aboard(old db, user, id)
       and was.is_under_way()
       and was.napping.has(user.id)
-      and not trip_rules.is_too_soon_to_wake(was, user.id, now))
+      and not rights.is_too_soon_to_wake(was, user.id, now))
 
   claim if fails { identical(db, old db) }
   claim if succeeds and (old db).trips.row(id) is some(was) {
@@ -46,13 +46,12 @@ export mutation wake(user: User, edit db: State, now: Now, id: Text) {
 }
 
 export mutation carry_on(user: User, edit db: State, now: Now, id: Text) {
-  claim succeeds
-    == ((old db).trips.row(id) is some(was) and trip_rules.may_carry_on(was, user.id, now))
+  claim succeeds == ((old db).trips.row(id) is some(was) and rights.may_carry_on(was, user.id, now))
 
   claim if fails { identical(db, old db) }
   claim if succeeds and (old db).trips.row(id) is some(was) {
     only_naps_differ(old db, db, id) and db.trips.row(id) is some(saved) and every person: Text {
-      saved.napping.has(person) == (was.napping.has(person) or trip_rules.holds_up(was, person))
+      saved.napping.has(person) == (was.napping.has(person) or rights.holds_up(was, person))
     }
   }
 
@@ -66,7 +65,7 @@ export mutation carry_on(user: User, edit db: State, now: Now, id: Text) {
     every nap: ForcedNap {
       saved.forced_naps.has(nap)
         == (was.forced_naps.has(nap)
-          or (trip_rules.holds_up(was, nap.user_id)
+          or (rights.holds_up(was, nap.user_id)
             and nap.since == now
             and nap.plays == was.turns.size + was.handed_in.size))
     }
@@ -79,8 +78,8 @@ export mutation carry_on(user: User, edit db: State, now: Now, id: Text) {
 
   claim if succeeds and (old db).trips.row(id) is some(was) and db.trips.row(id) is some(saved) {
     every person: Text, later: Moment {
-      if trip_rules.holds_up(was, person) and later - now < 10s {
-        trip_rules.is_too_soon_to_wake(saved, person, later)
+      if rights.holds_up(was, person) and later - now < 10s {
+        rights.is_too_soon_to_wake(saved, person, later)
       }
     }
   }

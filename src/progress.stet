@@ -1,6 +1,6 @@
 // All that the others are told of a sheet that hasn't been handed in.
 import ../share/game { Bag, Guess }
-import ./trip_rules
+import ./sheet_rules
 
 // How many bags have a guess.
 pub type Progress = exactly(Int) | at_least(Int)
@@ -36,7 +36,7 @@ pub proof fn a_whole_sheet_reaches_the_limit(
 ) {
   require lost.size == 10 and lost.all_distinct(bag => bag)
   require own_bags.size + fewest_guesses(players) == 10
-  require trip_rules.sheet_is_whole(guesses, lost, own_bags, seat, players)
+  require sheet_rules.sheet_is_whole(guesses, lost, own_bags, seat, players)
   claim Progress.of(guesses.size, players) == :at_least(fewest_guesses(players))
 
   // The player can't have lost more bags than they had, and each of the rest has a guess.

@@ -1,12 +1,12 @@
 // A trip as one of its players sees it. Everything on a trip's screen comes from here.
 import server/backend { Now, User }
-import ../share/game { Bag, Guess, Load, Pace, Turn, trip_miles }
+import ../share/game { Bag, Guess, Load, Pace, Turn }
 import ../share/scoring { Secrets }
 import ./access { Action }
 import ./progress { Progress }
+import ./rights
 import ./state { State }
 import ./trip { Stage, Trip }
-import ./trip_rules
 
 pub data Player {
   seat: Int,
@@ -81,17 +81,17 @@ export query show(user: User, db: State, now: Now, id: Text) -> TripView {
   // Calling off is offered to just those who may.
   claim if succeeds and db.trips.row(id) is some(trip) {
     result.allowed.has(:call_off)
-      == (not trip.has_ended() and trip_rules.may_call_off(trip, user.id, now))
+      == (not trip.has_ended() and rights.may_call_off(trip, user.id, now))
   }
 
   // So are napping, waking and carrying on.
   claim if succeeds and db.trips.row(id) is some(trip) {
-    result.allowed.has(:nap) == trip_rules.may_nap(trip, user.id)
+    result.allowed.has(:nap) == rights.may_nap(trip, user.id)
       and result.allowed.has(:wake)
         == (trip.is_under_way()
           and trip.napping.has(user.id)
-          and not trip_rules.is_too_soon_to_wake(trip, user.id, now))
-      and result.allowed.has(:carry_on) == trip_rules.may_carry_on(trip, user.id, now)
+          and not rights.is_too_soon_to_wake(trip, user.id, now))
+      and result.allowed.has(:carry_on) == rights.may_carry_on(trip, user.id, now)
   }
 
   (saved, my_seat) = access.own_trip(db, user, id)

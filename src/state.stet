@@ -7,7 +7,9 @@ import server/saved_state
 import server/store
 import ../share/game { Bag, Guess }
 import ./allowance { Usage }
+import ./deal_rules
 import ./roles { Role }
+import ./sheet_rules
 import ./trip { Seat, Trip }
 import ./trip_rules
 
@@ -277,8 +279,8 @@ pub State is saved_state.Stored {
     dealt_fairly = trips.all_changes(before.trips, (id, earlier, later) => {
       (none, some(trip)) = (earlier?.departure, later) else return true
       departure = trip.departure else return true
-      trip_rules.has_each_bag_once(departure.load)
-        and trip_rules.hands_are_fair(after.hands_on(id, trip.seats))
+      deal_rules.has_each_bag_once(departure.load)
+        and deal_rules.hands_are_fair(after.hands_on(id, trip.seats))
     })
 
     kept_dealt_fairly = tx.keeps_rule(
@@ -390,5 +392,5 @@ fn State.has_whole_sheet(self, user_id: Str, id: Str, trip: Trip) -> Bool {
   seat = trip.seat_of(user_id) else return false
   guesses = @guesses_of(user_id, id, seat) else return false
   own_bags = @bags_of(user_id, id, seat)
-  trip_rules.sheet_is_whole(guesses, trip.rack().fallen, own_bags, seat, trip.seats.size)
+  sheet_rules.sheet_is_whole(guesses, trip.rack().fallen, own_bags, seat, trip.seats.size)
 }

@@ -2,7 +2,7 @@
 import ../share/game { Load, Pace, Turn, max_players, trip_miles }
 import ../share/rack { Mile, Rack }
 import ./names { appearance, readable }
-import ./trip_rules
+import ./rights
 
 pub type Title = Text
   where not it.is_blank() and it.char_count() <= 40, "Name the trip, in up to 40 characters."
@@ -120,15 +120,15 @@ fn Trip.is_up(self, user_id: Str) -> Bool {
 
 // It never waits for a robot, or for someone who is napping.
 pub fn Trip.is_waiting_for(self, user_id: Str) -> Bool {
-  claim if @seat_of(user_id) is not none { result == trip_rules.holds_up(self, user_id) }
+  claim if @seat_of(user_id) is not none { result == rights.holds_up(self, user_id) }
 
   not user_id.starts_with(robot_prefix) and not @is_napping(user_id) and @is_up(user_id)
 }
 
 pub fn Trip.awaited_people(self) -> List<Seat> {
-  claim result.is_empty() == every seat in @seats { not trip_rules.holds_up(self, seat.user_id) }
+  claim result.is_empty() == every seat in @seats { not rights.holds_up(self, seat.user_id) }
   claim every user_id: Text {
-    (any seat in result { seat.user_id == user_id }) == trip_rules.holds_up(self, user_id)
+    (any seat in result { seat.user_id == user_id }) == rights.holds_up(self, user_id)
   }
 
   @seats.filter(seat => @is_waiting_for(seat.user_id))
@@ -141,7 +141,7 @@ pub fn Trip.seat_to_play(self) -> Seat? {
 
   // A trip is never left stuck, with neither a person nor the server due to play.
   claim if @is_under_way() and not @seats.is_empty() and result is none {
-    any seat in @seats { trip_rules.holds_up(self, seat.user_id) }
+    any seat in @seats { rights.holds_up(self, seat.user_id) }
   }
 
   if @seats.first_where(seat => seat.is_robot() and @is_up(seat.user_id)) is some(robot) {

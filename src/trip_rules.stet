@@ -1,6 +1,9 @@
 // The ways in which a trip may change. `State.rules` holds every mutation and job to these.
-import ../share/game { Bag, Guess, Load, Owner, min_players }
+import ../share/game { min_players }
+import ./rights
 import ./trip { ForcedNap, Trip, robot_prefix }
+
+// ## Boarding
 
 pub fn is_fresh(trip: Trip, user_id: Str) -> Bool {
   trip.host_id == user_id
@@ -33,119 +36,17 @@ pub fn host_is_in_charge(before: Trip, after: Trip, user_id: Str) -> Bool {
     and after.seats.all(seat => seat.user_id == user_id or before.seats.has(seat))
 }
 
-pub fn pace_is_set_fairly(before: Trip, after: Trip, user_id: Str) -> Bool {
-  after.pace == before.pace or (user_id == before.host_id and before.stage() is :boarding)
-}
-
-// Going again depends on both of these.
-pub fn keeps_first_code_and_removals(before: Trip, after: Trip, user_id: Str) -> Bool {
-  after.first_code() == before.first_code()
-    and before.removed.all(removed_id => after.removed.has(removed_id))
-    and before.seats.all(seat => {
-      seat.user_id == user_id
-        or seat.is_robot()
-        or after.seats.has(seat)
-        or after.removed.has(seat.user_id)
-    })
-}
-
-pub fn naps_are_fair(before: Trip, after: Trip, user_id: Str, now: Moment) -> Bool {
-  after.napping.all(napper => {
-    before.napping.has(napper)
-      or (napper == user_id and may_nap(before, user_id))
-      or (holds_up(before, napper) and may_carry_on(before, user_id, now))
-  })
-}
-
-// Whether the trip is waiting for this person. It judges `Trip.is_waiting_for`, so never merge
-// them.
-pub fn holds_up(trip: Trip, user_id: Str) -> Bool {
-  is_awake_person = not trip.napping.has(user_id)
-    and trip.seats.any(seat => seat.user_id == user_id and not seat.is_robot())
-  is_awake_person and match trip.stage() {
-    :driving if trip.departure is some(departure) => {
-      seat = (i128(departure.first_seat) + trip.turns.size) % trip.seats.size
-      trip.seats.get(Int(seat))?.user_id == user_id
-    }
-    :guessing => not trip.handed_in.has(user_id)
-    else => false
-  }
-}
-
-fn is_kept_waiting(trip: Trip, user_id: Str) -> Bool {
-  trip.seat_of(user_id) is not none
-    and not trip.napping.has(user_id)
-    and not holds_up(trip, user_id)
-}
-
-pub fn may_carry_on(trip: Trip, user_id: Str, now: Moment) -> Bool {
-  is_kept_waiting(trip, user_id)
-    and now - trip.changed_at >= (if trip.pace is :live { 3m } else { 24h })
-    and trip.seats.any(seat => holds_up(trip, seat.user_id))
-}
-
-pub fn may_nap(trip: Trip, user_id: Str) -> Bool {
-  trip.is_under_way()
-    and trip.seat_of(user_id) is not none
-    and not trip.napping.has(user_id)
-    and not trip.handed_in.has(user_id)
-}
-
-// It judges `Trip.keeps_napping`, so never merge the two.
-pub fn is_too_soon_to_wake(trip: Trip, user_id: Str, now: Moment) -> Bool {
-  trip.forced_naps.any(nap => nap.user_id == user_id and still_binds(nap, trip, now))
-}
-
-fn still_binds(nap: ForcedNap, trip: Trip, now: Moment) -> Bool {
-  nap.plays == trip.turns.size + trip.handed_in.size and now - nap.since < 10s
-}
-
-// Nobody's ten seconds start again while they nap, and a nap that was chosen has none.
-pub fn forced_naps_are_noted(before: Trip, after: Trip, user_id: Str, now: Moment) -> Bool {
-  sent = after.napping.filter(napper => napper != user_id and not before.napping.has(napper))
-  plays = after.turns.size + after.handed_in.size
-  sent.all(napper => after.forced_naps.has(ForcedNap { user_id: napper, since: now, plays }))
-    and after.forced_naps.all(nap => {
-      before.forced_naps.has(nap) or (sent.has(nap.user_id) and nap.since == now)
-    })
-}
-
-pub fn forced_naps_last(before: Trip, after: Trip, now: Moment) -> Bool {
-  before.forced_naps.all(nap => {
-    not still_binds(nap, before, now)
-      or (after.forced_naps.has(nap)
-        and (after.napping.has(nap.user_id) or not before.napping.has(nap.user_id)))
-  })
-}
-
-pub fn nobody_else_is_woken(before: Trip, after: Trip, user_id: Str) -> Bool {
-  before.napping.all(napper => napper == user_id or after.napping.has(napper))
-}
-
-pub fn calling_off_is_fair(before: Trip, after: Trip, user_id: Str, now: Moment) -> Bool {
-  after.is_called_off == before.is_called_off or may_call_off(before, user_id, now)
-}
-
-// For a trip that hasn't ended. It judges `access.call_off_refusal`, so never merge the two.
-pub fn may_call_off(trip: Trip, user_id: Str, now: Moment) -> Bool {
-  others_are_robots = trip.seats.all(seat => seat.user_id == user_id or seat.is_robot())
-  has_stood_still = trip.departure is not none and now - trip.changed_at >= 24h
-  (user_id == trip.host_id and (trip.turns.is_empty() or others_are_robots))
-    or (is_kept_waiting(trip, user_id) and has_stood_still)
-}
-
-pub fn only_play_resets_the_clock(before: Trip, after: Trip, now: Moment) -> Bool {
-  stood_still = after.departure == before.departure
-    and after.turns == before.turns
-    and after.handed_in == before.handed_in
-  after.changed_at == if stood_still { before.changed_at } else { now }
-}
-
 // Nobody else could start the trip.
 pub fn host_stays_aboard(before: Trip?, after: Trip) -> Bool {
   after.seat_of(after.host_id) is not none
     or (before is some(was) and was.seat_of(was.host_id) is none)
 }
+
+pub fn pace_is_set_fairly(before: Trip, after: Trip, user_id: Str) -> Bool {
+  after.pace == before.pace or (user_id == before.host_id and before.stage() is :boarding)
+}
+
+// ## The road
 
 pub fn departure_is_final(before: Trip, after: Trip) -> Bool {
   if before.departure is none {
@@ -164,9 +65,50 @@ pub fn turns_are_fair(before: Trip, after: Trip, user_id: Str) -> Bool {
     and before.rack().allows(turn)
 }
 
+pub fn only_play_resets_the_clock(before: Trip, after: Trip, now: Moment) -> Bool {
+  stood_still = after.departure == before.departure
+    and after.turns == before.turns
+    and after.handed_in == before.handed_in
+  after.changed_at == if stood_still { before.changed_at } else { now }
+}
+
+// ## Guesses
+
 pub fn handing_in_is_fair(before: Trip, after: Trip, user_id: Str) -> Bool {
   after.handed_in == before.handed_in
     or (before.stage() is :guessing and after.handed_in == before.handed_in + [Text(user_id)])
+}
+
+// ## Naps and stand-ins
+
+pub fn naps_are_fair(before: Trip, after: Trip, user_id: Str, now: Moment) -> Bool {
+  after.napping.all(napper => {
+    before.napping.has(napper)
+      or (napper == user_id and rights.may_nap(before, user_id))
+      or (rights.holds_up(before, napper) and rights.may_carry_on(before, user_id, now))
+  })
+}
+
+pub fn nobody_else_is_woken(before: Trip, after: Trip, user_id: Str) -> Bool {
+  before.napping.all(napper => napper == user_id or after.napping.has(napper))
+}
+
+// Nobody's ten seconds start again while they nap, and a nap that was chosen has none.
+pub fn forced_naps_are_noted(before: Trip, after: Trip, user_id: Str, now: Moment) -> Bool {
+  sent = after.napping.filter(napper => napper != user_id and not before.napping.has(napper))
+  plays = after.turns.size + after.handed_in.size
+  sent.all(napper => after.forced_naps.has(ForcedNap { user_id: napper, since: now, plays }))
+    and after.forced_naps.all(nap => {
+      before.forced_naps.has(nap) or (sent.has(nap.user_id) and nap.since == now)
+    })
+}
+
+pub fn forced_naps_last(before: Trip, after: Trip, now: Moment) -> Bool {
+  before.forced_naps.all(nap => {
+    not rights.still_binds(nap, before, now)
+      or (after.forced_naps.has(nap)
+        and (after.napping.has(nap.user_id) or not before.napping.has(nap.user_id)))
+  })
 }
 
 // A stand-in's change is made in its person's name, and they can't play for themselves meanwhile.
@@ -189,59 +131,25 @@ pub fn stand_ins_go_last(before: Trip, after: Trip, user_id: Str) -> Bool {
   })
 }
 
+// ## Ending
+
+pub fn calling_off_is_fair(before: Trip, after: Trip, user_id: Str, now: Moment) -> Bool {
+  after.is_called_off == before.is_called_off or rights.may_call_off(before, user_id, now)
+}
+
 pub fn ending_is_final(before: Trip, after: Trip) -> Bool {
   not before.has_ended() or after == before
 }
 
-pub fn has_each_bag_once(load: Load) -> Bool {
-  claim result == every bag: Bag { load.count_of(bag) == 1 }
+// ## Going again
 
-  prove every bag: Bag { Bag.all.has(bag) }
-  prove every bag: Bag { load.count_of(bag) == load.count(other => other == bag) }
-  Bag.all.all(bag => load.count(other => other == bag) == 1)
-}
-
-// `hands` has the bags of each seat.
-pub fn hands_are_fair(hands: [List<Bag>]) -> Bool {
-  every seat, hand in hands {
-    not hand.is_empty() and every other in 0..seat {
-      hands[other].size == hand.size and hand.all(bag => not hands[other].has(bag))
-    }
-  }
-}
-
-// Whether the player in `seat` has a guess for each lost bag that isn't theirs, and no others.
-pub fn sheet_is_whole(
-  guesses: [Guess],
-  lost: [Bag],
-  own_bags: [Bag],
-  seat: Int,
-  players: Int,
-) -> Bool {
-  guesses.size == lost.count(bag => not own_bags.has(bag))
-    and lost.all(bag => own_bags.has(bag) or guesses.any(guess => guess.bag == bag))
-    and guesses.all(guess => guess_is_valid(guess, lost, own_bags, seat, players))
-}
-
-// So nobody can hedge, by naming two owners for one bag.
-pub proof fn a_whole_sheet_has_no_bag_twice(
-  guesses: [Guess],
-  lost: [Bag],
-  own_bags: [Bag],
-  seat: Int,
-  players: Int,
-) {
-  require lost.all_distinct(bag => bag) and sheet_is_whole(guesses, lost, own_bags, seat, players)
-  claim guesses.all_distinct(guess => guess.bag)
-
-  pigeonhole(lost.filter(bag => not own_bags.has(bag)), bag => bag, guesses.map(guess => guess.bag))
-}
-
-pub fn guess_is_valid(guess: Guess, lost: [Bag], own_bags: [Bag], seat: Int, players: Int) -> Bool {
-  if not lost.has(guess.bag) or own_bags.has(guess.bag) { return false }
-
-  match guess.owner {
-    :player(suspect) => 0 <= suspect < players and suspect != seat
-    :hitchhiker => true
-  }
+pub fn keeps_first_code_and_removals(before: Trip, after: Trip, user_id: Str) -> Bool {
+  after.first_code() == before.first_code()
+    and before.removed.all(removed_id => after.removed.has(removed_id))
+    and before.seats.all(seat => {
+      seat.user_id == user_id
+        or seat.is_robot()
+        or after.seats.has(seat)
+        or after.removed.has(seat.user_id)
+    })
 }
