@@ -79,7 +79,7 @@ pub fn handing_in_is_fair(before: Trip, after: Trip, user_id: Str) -> Bool {
     or (before.stage() is :guessing and after.handed_in == before.handed_in + [Text(user_id)])
 }
 
-// ## Naps and stand-ins
+// ## Naps
 
 pub fn naps_are_fair(before: Trip, after: Trip, user_id: Str, now: Moment) -> Bool {
   after.napping.all(napper => {
@@ -110,6 +110,8 @@ pub fn forced_naps_last(before: Trip, after: Trip, now: Moment) -> Bool {
         and (after.napping.has(nap.user_id) or not before.napping.has(nap.user_id)))
   })
 }
+
+// ## Stand-ins
 
 // A stand-in's change is made in its person's name, and they can't play for themselves meanwhile.
 pub fn stand_ins_are_marked(before: Trip, after: Trip, user_id: Str) -> Bool {
