@@ -64,9 +64,11 @@ pub type Removal { id: Text, name: Text, new_code: NewCode }
 
 pub Removal is backend.Change {
   fn save(self, user: User, edit db: State, edit tx: Tx) {
-    claim if succeeds and (old db).trips.row(@id) is some(was) and db.trips.row(@id) is some(now) {
-      (now.code == @new_code and now.code != was.code)
-        or every seat in was.seats { seat.is_robot() or now.seats.has(seat) }
+    claim if succeeds
+        and (old db).trips.row(@id) is some(was)
+        and db.trips.row(@id) is some(saved) {
+      (saved.code == @new_code and saved.code != was.code)
+        or every seat in was.seats { seat.is_robot() or saved.seats.has(seat) }
     }
 
     var (trip, host_seat) = access.trip_to(:arrange_seats, db, user, @id, tx.now)

@@ -29,11 +29,11 @@ pub Departing is backend.Change {
 
     // What's saved is the deal that was drawn, and each seat's hand is its own player's.
     claim if succeeds {
-      db.trips.row(@id) is some(now)
-        and now.departure is some(departure)
+      db.trips.row(@id) is some(saved)
+        and saved.departure is some(departure)
         and departure.load == @deal.load
-        and 0 <= departure.first_seat < now.seats.size
-        and db.hands_on(@id, now.seats) == @deal.hands(now.seats.size)
+        and 0 <= departure.first_seat < saved.seats.size
+        and db.hands_on(@id, saved.seats) == @deal.hands(saved.seats.size)
     }
 
     // This sees every hand, so nothing else that it saves may come from one.
@@ -89,9 +89,9 @@ export mutation take_turn(
 ) {
   claim succeeds == ((old db).trips.row(id) is some(was) and is_legal(turn, mile, was, user.id))
   claim if succeeds and (old db).trips.row(id) is some(was) {
-    db.trips.row(id) is some(now)
-      and now.turns == was.turns + [turn]
-      and now == Trip { ..was, turns: now.turns, changed_at: tx.now }
+    db.trips.row(id) is some(saved)
+      and saved.turns == was.turns + [turn]
+      and saved == Trip { ..was, turns: saved.turns, changed_at: tx.now }
   }
 
   claim if succeeds {

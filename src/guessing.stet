@@ -64,9 +64,9 @@ export mutation hand_in(user: User, edit db: State, edit tx: Tx, id: Text, guess
 
   claim if succeeds and still_guessing(old db, user, id) is some((was, own_seat)) {
     db.guesses_of(user.id, id, own_seat) == guesses
-      and db.trips.row(id) is some(now)
-      and now.handed_in == was.handed_in + [user.id]
-      and now == Trip { ..was, handed_in: now.handed_in, changed_at: tx.now }
+      and db.trips.row(id) is some(saved)
+      and saved.handed_in == was.handed_in + [user.id]
+      and saved == Trip { ..was, handed_in: saved.handed_in, changed_at: tx.now }
   }
 
   claim if succeeds {

@@ -93,8 +93,8 @@ export mutation carry_on(user: User, edit db: State, now: Now, id: Text) {
 
 spec fn only_naps_differ(before: State, after: State, id: Str) -> Bool {
   before.trips.row(id) is some(was)
-    and after.trips.row(id) is some(now)
-    and now == Trip { ..was, napping: now.napping, forced_naps: now.forced_naps }
+    and after.trips.row(id) is some(saved)
+    and saved == Trip { ..was, napping: saved.napping, forced_naps: saved.forced_naps }
     and after.trips.differs_only_at(before.trips, id)
     and identical(after, State { ..before, trips: after.trips })
 }

@@ -60,13 +60,13 @@ fn act(edit db: State, tx: Tx, id: Str) {
 pub fn act_with_luck(edit db: State, tx: Tx, id: Str, seed: u64) {
   // All that the other players see of its hand is the turn that it chooses.
   claim (old db).trips.row(id) is some(was)
-    and db.trips.row(id) is some(now)
-    and now == Trip {
+    and db.trips.row(id) is some(saved)
+    and saved == Trip {
       ..was,
-      turns: now.turns,
-      handed_in: now.handed_in,
-      stand_in_miles: now.stand_in_miles,
-      stand_in_sheets: now.stand_in_sheets,
+      turns: saved.turns,
+      handed_in: saved.handed_in,
+      stand_in_miles: saved.stand_in_miles,
+      stand_in_sheets: saved.stand_in_sheets,
       changed_at: tx.now,
     }
 

@@ -79,9 +79,9 @@ pub fn the_home_screen_tells_nothing(
   // The same trips are listed, and each has the same summary.
   prove every id: Text, trip: Trip {
     if access.is_aboard(db, user, id)
-        and home.summary(db, user, id, trip) returns now
-        and home.summary(old db, user, id, trip) returns was {
-      identical(was, now)
+        and home.summary(db, user, id, trip) returns swapped
+        and home.summary(old db, user, id, trip) returns unswapped {
+      identical(unswapped, swapped)
     }
   }
 
