@@ -223,7 +223,7 @@ pub fn own_bags(db: State, user: User, id: Str, seat: Int) -> List<Bag> {
   own(user, stored)?.bags else []
 }
 
-// The same as `own`, for whoever a change is made for. Only the robots' job can make one for a
+// The same as `own`, for whoever a change is made for. Only the autopilot can make one for a
 // robot or for someone else.
 pub fn actors_own<T>(tx: Tx, stored: Private<T>) -> read T? {
   from stored

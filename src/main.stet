@@ -13,10 +13,10 @@ import server/http
 import server/private_rows
 import server/saved_state
 import ./access
+import ./autopilot
 import ./guessing
 import ./home
 import ./people
-import ./robots
 import ./routes
 import ./secrecy
 import ./showing
@@ -37,7 +37,7 @@ claim never uses private_rows.Private.read_for_index
 claim never uses access.own except [showing.show, guessing.pencil_in, guessing.hand_in]
 claim never uses access.sheet_progress except [showing.show]
 claim never uses access.unseal except [showing.show, home.summary]
-claim never uses access.actors_own except [robots.act_with_luck]
+claim never uses access.actors_own except [autopilot.act_with_luck]
 
 fn main() {
   system.private_file_modes()  // so that this machine's other users can't read what it saves

@@ -1,17 +1,9 @@
-// Robots fill empty seats, and stand in for people who are napping. A job plays for them, under the
-// same rules as everyone else.
+// The host can fill an empty seat with a robot, which autopilot.stet then plays for.
 import calls
-import random
-import tasks
-import server/backend { Now, Tx, User }
-import server/jobs
-import server/private_rows { Private }
-import ../share/game { Guess }
+import server/backend { Now, User }
 import ./access
-import ./guessing
-import ./state { database, Sheet, State }
-import ./tactics
-import ./trip { Seat, Trip, robot_prefix }
+import ./state { State }
+import ./trip { robot_prefix }
 
 const names: List<Text> = ["Rusty", "Sprocket", "Dynamo", "Gasket"]
 
@@ -23,85 +15,4 @@ export mutation add(user: User, edit db: State, now: Now, id: Text) {
     else panic("there's a name for every seat but the host's")
   trip.add_seat(robot_prefix + name, name)
   db.trips.put(id, trip)
-}
-
-// `when_due` looks as it starts, and then once a second. A staller could wake for each look, and
-// nap in between so that nobody can carry on. So it's started afresh at times that they can't
-// foresee.
-pub fn add_job(edit router: backend.Router) {
-  database.background(edit router, operator => {
-    while not tasks.is_canceled() {
-      tasks.limit_waits(1s + 1ms * Random.below(9000), () => {
-        jobs.when_due(
-          database,
-          db => db.trips.times(it => it.robot_due),
-          (db, tx, id) => {
-            seat =
-              db.trips.get(id)?.seat_to_play() else panic("a trip that's due has a seat to play")
-            tx.act_for(operator, seat.user_id)
-            act(edit db, tx, id)
-          },
-        )
-      })
-    }
-  })
-}
-
-// Takes a turn or hands in guesses, for the robot or the napper that `tx` is for.
-fn act(edit db: State, tx: Tx, id: Str) {
-  // The server never plays for a person who is awake.
-  proved require db.trips.row(id) is some(trip)
-    and (tx.user_id.starts_with(robot_prefix) or trip.napping.has(tx.user_id))
-
-  // Anyone who knew the seed could try each possible hand against what the robot then does.
-  act_with_luck(edit db, tx, id, seed: Random.bytes(8).load_le64(0))
-}
-
-pub fn act_with_luck(edit db: State, tx: Tx, id: Str, seed: u64) {
-  // All that the other players see of its hand is the turn that it chooses.
-  claim (old db).trips.row(id) is some(was)
-    and db.trips.row(id) is some(saved)
-    and saved == Trip {
-      ..was,
-      turns: saved.turns,
-      handed_in: saved.handed_in,
-      stand_in_miles: saved.stand_in_miles,
-      stand_in_sheets: saved.stand_in_sheets,
-      changed_at: tx.now,
-    }
-
-  claim db.trips.differs_only_at((old db).trips, id)
-  claim identical(db, State { ..old db, trips: db.trips, sheets: db.sheets })
-
-  var trip = db.trips.get(id) else panic("a trip that's due is there")
-  seat = trip.seat_of(tx.user_id) else panic("the player has a seat")
-  hand = db.hands.get((id, seat)) else panic("every seat was dealt a hand")
-  bags = access.actors_own(tx, hand)?.bags else panic("that hand is the player's")
-  is_stand_in = trip.is_napping(tx.user_id)
-  var rng = random.new(seed)
-
-  if trip.stage() is :driving {
-    trip.turns.push(tactics.choose_turn(trip.rack(), bags, edit rng))
-    if is_stand_in { trip.stand_in_miles.push(trip.turns.size) }
-  } else {
-    chosen = tactics.choose_guesses(trip.miles(), trip.turn_order(), seat, bags, edit rng)
-    guesses = filled_in(penciled(db, tx, id, seat), chosen)
-    guessing.check_sheet(guesses, bags, trip, seat) catch _ { panic("a robot's sheet is whole") }
-    db.sheets.put((id, seat), Private(tx.user_id, Sheet { guesses }))
-    trip.handed_in.push(tx.user_id)
-    if is_stand_in { trip.stand_in_sheets.push(tx.user_id) }
-  }
-
-  trip.changed_at = tx.now
-  db.trips.put(id, trip)
-}
-
-// A robot has penciled nothing.
-fn penciled(db: State, tx: Tx, id: Str, seat: Int) -> List<Guess> {
-  stored = db.sheets.get((id, seat)) else return []
-  access.actors_own(tx, stored)?.guesses else []
-}
-
-fn filled_in(hunches: [Guess], chosen: [Guess]) -> List<Guess> {
-  hunches + chosen.filter(guess => not hunches.any(hunch => hunch.bag == guess.bag))
 }

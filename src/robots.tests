@@ -1,11 +1,7 @@
 import test_tabs { css }
-import server/saved_state
 import server/scenarios { becomes_true, kill, start, wait }
-import ../share/game { Bag }
 import ./main { play }
-import ./parties { Party, boarded, usual_turn }
-import ./state { Hand }
-import ./trip { Departure, Trip }
+import ./parties { Party, boarded }
 import ./trips
 
 fn with_robots(count: Int) -> Party {
@@ -106,29 +102,4 @@ test "a robot is numbered if a person has its name, and removing it leaves the p
       == [("Ann", false), ("Rusty", false)]
     expect seen.my_seat == 1
   })
-}
-
-// Every player is told when a robot acted. If that gave them its luck, they could try each possible
-// hand against what it did.
-test "a robot's choices can't be worked out from the trip, its hand and the time" {
-  miles_driven = each(0, 10)
-  var db = State {}
-  db.hands.insert(("1", 1), Private("robot:Rusty", Hand { bags: [:anchor] }))
-  db.trips.insert("1", Trip {
-    title: "Coast",
-    host_id: "ann",
-    code: "K7M2XQ",
-    changed_at: Moment.epoch(),
-    seats: ["ann", "robot:Rusty", "bo"].map(user_id => Seat { user_id, name: user_id }),
-    departure: Departure { load: Bag.all.list(), first_seat: 1 },
-    turns: List.filled_by(miles_driven, index => usual_turn(index + 1)),
-  })
-
-  choices = List.filled_by(30, _ => {
-    var tried = copy db
-    act(edit tried, saved_state.fake_tx("robot:Rusty", Moment.epoch()), "1")
-    (tried.trips.get("1")?.turns, tried.sheets.get(("1", 1)))
-  })
-
-  expect choices.any(choice => choice != choices[0])
 }

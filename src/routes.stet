@@ -3,6 +3,7 @@ import server/backend
 import server/http
 import ./account
 import ./account_mail
+import ./autopilot
 import ./boarding
 import ./chatter
 import ./driving
@@ -38,7 +39,7 @@ pub fn add(edit router: backend.Router) {
   showing.add_routes(edit router)
   trips.add_routes(edit router)
   backend.add_sign_out(edit router, database)
-  robots.add_job(edit router)
+  autopilot.add_job(edit router)
   router.background(() => account_mail.send_codes(database))
   router.background(() => account_mail.send_links(database))
 }

@@ -4,6 +4,7 @@ import server/backend { Now, Tx, User }
 import server/private_rows { Private }
 import ../share/game { Guess, Pace, Turn }
 import ./access
+import ./autopilot
 import ./boarding { Removal }
 import ./chatter
 import ./driving { Departing }
@@ -295,7 +296,7 @@ pub fn handing_in_tells_nothing(
 // ## Robots and stand-ins
 
 // With the same luck, either plays the same way, whatever anyone else's secrets are.
-pub fn a_robot_does_not_peek(
+pub fn the_autopilot_does_not_peek(
   edit db: State,
   tx: Tx,
   swap: Swap,
@@ -309,8 +310,8 @@ pub fn a_robot_does_not_peek(
 
   // allow(lost-edit): the copy is only there to be compared.
   swap.make(edit swapped)
-  robots.act_with_luck(edit db, tx, id, seed)
-  robots.act_with_luck(edit swapped, tx, id, seed)
+  autopilot.act_with_luck(edit db, tx, id, seed)
+  autopilot.act_with_luck(edit swapped, tx, id, seed)
   proof_only(swap.is_all_that_differs(db, swapped))
 }
 

@@ -20,14 +20,14 @@ pub type UserName = Text
   where not it.is_blank() and it.char_count() <= 100, "Enter a name of up to 100 characters."
 
 // A robot or a stand-in waits this long, so that people can watch each bump.
-const robot_pause = 4s
+const autopilot_pause = 4s
 
 pub data TripIndexes {
   code: store.Index<Text>,
   first_code: store.Index<Text>,
   current_player: store.Index<Text>,
   past_player: store.Index<Text>,
-  robot_due: store.Due,
+  autopilot_due: store.Due,
 }
 
 pub TripIndexes is store.Indexes<Text, Trip> {
@@ -62,7 +62,7 @@ pub TripIndexes is store.Indexes<Text, Trip> {
       }
     }
 
-    if trip.seat_to_play() is not none { @robot_due.add(trip.changed_at + robot_pause) }
+    if trip.seat_to_play() is not none { @autopilot_due.add(trip.changed_at + autopilot_pause) }
   }
 }
 

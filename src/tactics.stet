@@ -1,10 +1,10 @@
-// How a robot plays. It goes by what a person in its seat would know, which is the roof, the turns
-// so far and its own bags.
+// How the autopilot plays, for a robot or as a stand-in. It goes by what a person in that seat
+// would know, which is the roof, the turns so far and their own bags.
 import random { Rng }
 import ../share/game { Bag, Guess, Owner, Turn, pile_count }
 import ../share/rack { Mile, Rack }
 
-// One time in three a robot bluffs, and doesn't mind leaving its bags exposed.
+// One time in three it bluffs, and doesn't mind leaving its bags exposed.
 pub fn choose_turn(current: Rack, own_bags: [Bag], edit rng: Rng) -> Turn {
   claim current.allows(result)
 
