@@ -3,7 +3,7 @@
 
 import calls
 import server/backend { Tx, User }
-import server/private_rows { Private }
+import server/private_rows { Reader }
 import server/store
 import ../share/game { Bag, Guess, max_players }
 import ../share/scoring { Secrets }
@@ -208,34 +208,32 @@ pub fn seat_refusal(trip: Trip) -> Text? {
 
 // ## Secrets
 
-// Returns none if the row is someone else's.
-pub fn own<T>(user: User, stored: Private<T>) -> read T? {
-  from stored
+// Opens the user's own hands and sheets, and nobody else's.
+pub fn own_reader(user: User) -> Reader {
+  claim result.owner == user.id
 
-  claim if result is not none { stored.owner == user.id }
+  private_rows.read_as(user.id)
+}
 
-  stored.read(private_rows.read_as(user.id))
+// The same, for whoever a change is made for. Only the autopilot can make one for a robot or for
+// someone else.
+pub fn actors_reader(tx: Tx) -> Reader {
+  claim result.owner == tx.user_id
+
+  private_rows.read_as(tx.user_id)
 }
 
 // There are none until the trip leaves.
-pub fn own_bags(db: State, user: User, id: Str, seat: Int) -> List<Bag> {
-  stored = db.hands.get((id, seat)) else return []
-  own(user, stored)?.bags else []
+pub fn own_bags(db: State, reader: Reader, id: Str, seat: Int) -> List<Bag> {
+  claim result.is_empty() or db.hands.row((id, seat))?.owner == reader.owner
+
+  db.hands.get((id, seat))?.read(reader)?.bags else []
 }
 
-// The same as `own`, for whoever a change is made for. Only the autopilot can make one for a
-// robot or for someone else.
-pub fn actors_own<T>(tx: Tx, stored: Private<T>) -> read T? {
-  from stored
+pub fn own_guesses(db: State, reader: Reader, id: Str, seat: Int) -> List<Guess> {
+  claim result.is_empty() or db.sheets.row((id, seat))?.owner == reader.owner
 
-  claim if result is not none { stored.owner == tx.user_id }
-
-  stored.read(private_rows.read_as(tx.user_id))
-}
-
-pub fn own_guesses(db: State, user: User, id: Str, seat: Int) -> List<Guess> {
-  stored = db.sheets.get((id, seat)) else return []
-  own(user, stored)?.guesses else []
+  db.sheets.get((id, seat))?.read(reader)?.guesses else []
 }
 
 // What a trip's players may know of the sheet in `seat`. It judges `sheet_progress`, so never merge

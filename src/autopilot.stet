@@ -69,36 +69,34 @@ pub fn act_with_luck(edit db: State, tx: Tx, id: Str, seed: u64) {
   claim db.trips.differs_only_at((old db).trips, id)
   claim identical(db, State { ..old db, trips: db.trips, sheets: db.sheets })
 
+  // Whether it takes a turn or hands in, its person's hunches stay on their sheet.
+  claim every key: (Text, Int) {
+    spec hunches = (old db).guesses_of(tx.user_id, key.0, key.1) else []
+    spec guesses = db.guesses_of(tx.user_id, key.0, key.1) else []
+    hunches.all(hunch => guesses.has(hunch))
+  }
+
   var trip = db.trips.get(id) else panic("a trip that's due is there")
   seat = trip.seat_of(tx.user_id) else panic("the player has a seat")
-  hand = db.hands.get((id, seat)) else panic("every seat was dealt a hand")
-  bags = access.actors_own(tx, hand)?.bags else panic("that hand is the player's")
-  is_stand_in = trip.is_napping(tx.user_id)
+  reader = access.actors_reader(tx)
+  bags = db.hands.get((id, seat))?.read(reader)?.bags else panic("the player was dealt a hand")
   var rng = random.new(seed)
 
   if trip.stage() is :driving {
-    trip.turns.push(tactics.choose_turn(trip.rack(), bags, edit rng))
-    if is_stand_in { trip.stand_in_miles.push(trip.turns.size) }
+    turn = tactics.choose_turn(trip.rack(), bags, edit rng)
+    trip.record_turn(tx.user_id, turn, tx.now)
   } else {
     chosen = tactics.choose_guesses(trip.miles(), trip.turn_order(), seat, bags, edit rng)
-    guesses = filled_in(penciled(db, tx, id, seat), chosen)
+    guesses = filled_in(access.own_guesses(db, reader, id, seat), chosen)
     guessing.check_sheet(guesses, bags, trip, seat) catch _ {
       panic("the autopilot's sheet is whole")
     }
 
     db.sheets.put((id, seat), Private(tx.user_id, Sheet { guesses }))
-    trip.handed_in.push(tx.user_id)
-    if is_stand_in { trip.stand_in_sheets.push(tx.user_id) }
+    trip.record_hand_in(tx.user_id, tx.now)
   }
 
-  trip.changed_at = tx.now
   db.trips.put(id, trip)
-}
-
-// A robot has penciled nothing.
-fn penciled(db: State, tx: Tx, id: Str, seat: Int) -> List<Guess> {
-  stored = db.sheets.get((id, seat)) else return []
-  access.actors_own(tx, stored)?.guesses else []
 }
 
 fn filled_in(hunches: [Guess], chosen: [Guess]) -> List<Guess> {

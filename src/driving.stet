@@ -105,8 +105,7 @@ export mutation take_turn(
   }
 
   if not trip.rack().allows(turn) { fail calls.invalid("That pile has no bag to move.") }
-  trip.turns.push(turn)
-  trip.changed_at = tx.now
+  trip.record_turn(user.id, turn, tx.now)
   db.trips.put(id, trip)
 }
 

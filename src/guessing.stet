@@ -40,9 +40,10 @@ export mutation pencil_in(user: User, edit db: State, now: Now, id: Text, guess:
   claim identical(db, State { ..old db, sheets: db.sheets })
 
   (trip, seat) = access.trip_to(:pencil_in, db, user, id, now)
-  check_guess(guess, mysteries(trip, access.own_bags(db, user, id, seat)), trip, seat)
+  reader = access.own_reader(user)
+  check_guess(guess, mysteries(trip, access.own_bags(db, reader, id, seat)), trip, seat)
 
-  var guesses = access.own_guesses(db, user, id, seat)
+  var guesses = access.own_guesses(db, reader, id, seat)
   guesses.retain(other => other.bag != guess.bag)
   guesses.push(guess)
   db.sheets.put((id, seat), Private(user.id, Sheet { guesses }))
@@ -75,10 +76,9 @@ export mutation hand_in(user: User, edit db: State, edit tx: Tx, id: Text, guess
   }
 
   var (trip, seat) = access.trip_to(:hand_in, db, user, id, tx.now)
-  check_sheet(guesses, access.own_bags(db, user, id, seat), trip, seat)
+  check_sheet(guesses, access.own_bags(db, access.own_reader(user), id, seat), trip, seat)
 
-  trip.handed_in.push(user.id)
-  trip.changed_at = tx.now
+  trip.record_hand_in(user.id, tx.now)
   db.sheets.put((id, seat), Private(user.id, Sheet { guesses }))
   db.trips.put(id, trip)
 }

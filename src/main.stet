@@ -24,8 +24,8 @@ import ./state { database }
 
 // Nothing else can look inside a player's hand or their sheet of guesses.
 claim never uses private_rows.read_as except [
-  access.own,
-  access.actors_own,
+  access.own_reader,
+  access.actors_reader,
   access.sheet_progress,
   access.unseal,
   state.State.rules,
@@ -34,10 +34,10 @@ claim never uses private_rows.read_as except [
 claim never uses private_rows.Private.read_for_index
 
 // Only these use a hand or a sheet at all. Give any that you add a proof in secrecy.stet.
-claim never uses access.own except [showing.show, guessing.pencil_in, guessing.hand_in]
+claim never uses access.own_reader except [showing.show, guessing.pencil_in, guessing.hand_in]
 claim never uses access.sheet_progress except [showing.show]
 claim never uses access.unseal except [showing.show, home.summary]
-claim never uses access.actors_own except [autopilot.act_with_luck]
+claim never uses access.actors_reader except [autopilot.act_with_luck]
 
 fn main() {
   system.private_file_modes()  // so that this machine's other users can't read what it saves

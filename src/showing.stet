@@ -95,6 +95,7 @@ export query show(user: User, db: State, now: Now, id: Text) -> TripView {
   }
 
   (saved, my_seat) = access.own_trip(db, user, id)
+  reader = access.own_reader(user)
   TripView {
     id,
     title: saved.title,
@@ -108,8 +109,8 @@ export query show(user: User, db: State, now: Now, id: Text) -> TripView {
     turns: saved.turns,
     turn_order: saved.turn_order(),
     stand_in_miles: saved.stand_in_miles,
-    my_bags: access.own_bags(db, user, id, my_seat),
-    my_guesses: access.own_guesses(db, user, id, my_seat),
+    my_bags: access.own_bags(db, reader, id, my_seat),
+    my_guesses: access.own_guesses(db, reader, id, my_seat),
     revealed: access.revealed_secrets(db, user, id),
     going_again: access.sequel(db, user, id).map(next => people_on_both(saved, next.trip)) else [],
   }

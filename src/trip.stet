@@ -106,6 +106,19 @@ pub fn Trip.is_napping(self, user_id: Str) -> Bool { @napping.has(user_id) }
 
 pub fn Trip.plays(self) -> Int { @turns.size + @handed_in.size }
 
+// A napper can't play for themselves, so these two mark what's played for one as a stand-in's.
+pub fn Trip.record_turn(edit self, user_id: Str, turn: Turn, now: Moment) {
+  @turns.push(turn)
+  if @is_napping(user_id) { @stand_in_miles.push(@turns.size) }
+  @changed_at = now
+}
+
+pub fn Trip.record_hand_in(edit self, user_id: Str, now: Moment) {
+  @handed_in.push(user_id)
+  if @is_napping(user_id) { @stand_in_sheets.push(user_id) }
+  @changed_at = now
+}
+
 // Whether carrying on sent this person to nap too recently for them to wake.
 pub fn Trip.keeps_napping(self, user_id: Str, now: Moment) -> Bool {
   @forced_naps.any(nap => {
