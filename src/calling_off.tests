@@ -12,11 +12,8 @@ import ./main { play }
 import ./naps
 import ./parties { Party, arrived, boarded, departed, server_time, wait_until }
 import ./people { invited }
+import ./refusals { expect_refused, too_soon_to_call_off, while_awaited, while_napping }
 import ./robots
-
-const too_soon = "You can only call this trip off once it has stood still for 24 hours."
-const while_awaited = "You can't do that while the trip is waiting for you."
-const while_napping = "You can't do that while you're napping."
 
 fn call_off(party: Party, seat: Int) {
   expect party.seen_by(seat).allowed.has(:call_off)
@@ -24,20 +21,14 @@ fn call_off(party: Party, seat: Int) {
   expect party.seen_by(seat).stage is :called_off
 }
 
-fn expect_refused(party: Party, seats: [Int], reason: Str = too_soon) {
-  for seat in seats {
-    party.expect_refused(seat, :call_off, Server.driving.call_off(party.id), reason)
-  }
-}
-
 test "the host can call a trip off until its first turn" with scenarios {
   has_begun = each(false, true)
   play(() => {
     party = departed(["ann", "bo"])
-    expect_refused(party, [1])
+    expect_refused(party, [1], :call_off, too_soon_to_call_off)
     if has_begun {
       party.drive_through(1)
-      expect_refused(party, [0, 1])
+      expect_refused(party, [0, 1], :call_off, too_soon_to_call_off)
     } else {
       call_off(party, 0)
     }
@@ -48,11 +39,11 @@ test "the 24 hours don't begin until the van leaves" with scenarios {
   play(() => {
     party = boarded(["ann", "bo"])
     wait(48h)
-    expect_refused(party, [1], "Only the host can do that.")
+    expect_refused(party, [1], :call_off, "Only the host can do that.")
     fix_next_first_seat(0)
     party.players[0].send(party.depart_call())
     wait(24h - 1s)
-    expect_refused(party, [1])
+    expect_refused(party, [1], :call_off, too_soon_to_call_off)
     wait(1s)
     call_off(party, 1)
   })
@@ -77,13 +68,13 @@ test "a player can call off 24 hours after a turn, despite chatter, a hunch and 
     kill()
     start([])
     wait_until(noon + 24h - 1s)
-    expect_refused(party, [0, 1])
+    expect_refused(party, [0, 1], :call_off, too_soon_to_call_off)
     wait_until(noon + 24h)
     for outsider in outsiders {
       expect outsider.send(Server.driving.call_off(party.id)) fails e and e.kind is :not_found
     }
 
-    expect_refused(party, [0], while_awaited)
+    expect_refused(party, [0], :call_off, while_awaited)
     call_off(party, 1)
     for seat, hand in hands {
       expect party.seen_by(seat).my_bags == hand and party.seen_by(seat).revealed.is_empty()
@@ -103,12 +94,12 @@ test "each hand-in starts the 24 hours again" with scenarios {
     }
 
     wait(24h - 1m)
-    expect_refused(party, [0, 1, 2])
+    expect_refused(party, [0, 1, 2], :call_off, too_soon_to_call_off)
     wait(1m)
     if seat == 1 or (seat == 2 and cy_hands_in) {
       call_off(party, seat)
     } else {
-      expect_refused(party, [seat], while_awaited)
+      expect_refused(party, [seat], :call_off, while_awaited)
     }
   })
 }
@@ -125,9 +116,9 @@ test "someone napping still counts as a person" with scenarios {
   play(() => {
     party = waiting_for_bo(:live)
     party.nap(1)
-    expect_refused(party, [0, 1])
+    expect_refused(party, [0, 1], :call_off, too_soon_to_call_off)
     wait(1h)
-    expect_refused(party, [0, 1])
+    expect_refused(party, [0, 1], :call_off, too_soon_to_call_off)
   })
 }
 
@@ -136,13 +127,13 @@ test "after 24 hours, whoever was kept waiting may call off or carry on" with sc
   play(() => {
     party = waiting_for_bo(:slow)
     wait(24h)
-    expect_refused(party, [1], while_awaited)
+    expect_refused(party, [1], :call_off, while_awaited)
     if is_calling_off {
       call_off(party, 0)
     } else {
       party.carry_on(0)
       expect becomes_true(1s, () => party.seen_by(0).stand_in_miles == [2])
-      expect_refused(party, [0, 1])
+      expect_refused(party, [0, 1], :call_off, too_soon_to_call_off)
     }
   })
 }
@@ -167,7 +158,7 @@ test "someone napping can't call off a trip that's waiting for another" with sce
     party = waiting_for_bo(:live)
     party.nap(0)
     wait(24h)
-    expect_refused(party, [0], while_napping)
+    expect_refused(party, [0], :call_off, while_napping)
     party.wake(0)
     call_off(party, 0)
   })
@@ -206,7 +197,7 @@ test "a robot's turn starts the 24 hours again" with scenarios {
     }
 
     wait(24h - 2s)  // Its pause was longer than these two seconds.
-    expect_refused(party, [0, 1])
+    expect_refused(party, [0, 1], :call_off, too_soon_to_call_off)
     wait(2s)
     call_off(party, 1)
   })

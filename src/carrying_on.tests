@@ -7,19 +7,8 @@ import ./account { signed_in }
 import ./chatter
 import ./main { play }
 import ./naps
-import ./parties { Party, departed_with_bo_first, server_time, wait_until }
-
-const while_awaited = "You can't do that while the trip is waiting for you."
-
-fn too_soon(wait: Str = "3 minutes") -> Text {
-  "You can only carry on once the trip has stood still for {wait}."
-}
-
-fn expect_refused(party: Party, seats: [Int], reason: Str) {
-  for seat in seats {
-    party.expect_refused(seat, :carry_on, Server.naps.carry_on(party.id), reason)
-  }
-}
+import ./parties { departed_with_bo_first, server_time, wait_until }
+import ./refusals { expect_refused, too_soon_to_carry_on, while_awaited, while_napping }
 
 test "the others can carry on after the pace's wait, despite chatter and a restart" with scenarios {
   (pace, whole_wait, in_words) = each((Pace.live, 3m, "3 minutes"), (Pace.slow, 24h, "24 hours"))
@@ -33,11 +22,11 @@ test "the others can carry on after the pace's wait, despite chatter and a resta
     kill()
     start([])
     wait_until(noon + whole_wait - 1s)
-    expect_refused(party, [0, 2], too_soon(in_words))
-    expect_refused(party, [1], while_awaited)
+    expect_refused(party, [0, 2], :carry_on, too_soon_to_carry_on(in_words))
+    expect_refused(party, [1], :carry_on, while_awaited)
 
     wait_until(noon + whole_wait)
-    expect_refused(party, [1], while_awaited)
+    expect_refused(party, [1], :carry_on, while_awaited)
     expect admin.send(Server.naps.carry_on(party.id)) fails e and e.kind is :not_found
     for seat in [0, 2] { expect party.seen_by(seat).allowed.has(:carry_on) }
     expect party.nappers().is_empty()
@@ -45,7 +34,7 @@ test "the others can carry on after the pace's wait, despite chatter and a resta
     party.carry_on(2)
     expect party.nappers() == ["bo"]
     expect becomes_true(1s, () => party.seen_by(0).stand_in_miles == [4])
-    expect_refused(party, [0], too_soon(in_words))
+    expect_refused(party, [0], :carry_on, too_soon_to_carry_on(in_words))
   })
 }
 
@@ -54,17 +43,17 @@ test "after the tenth mile, one press sends everyone who hasn't handed in to nap
     party = departed_with_bo_first()
     party.drive_through(10)
     wait(10m)
-    expect_refused(party, [0, 1, 2], while_awaited)
+    expect_refused(party, [0, 1, 2], :carry_on, while_awaited)
     party.hand_in(0)
     handed_in_at = server_time()
     wait_until(handed_in_at + 3m - 1s)
-    expect_refused(party, [0], too_soon())
+    expect_refused(party, [0], :carry_on, too_soon_to_carry_on())
 
     wait_until(handed_in_at + 3m)
     party.carry_on(0)
     expect party.nappers() == ["bo", "cy"]
     expect becomes_true(10s, () => party.seen_by(0).stage is :finished)
-    expect_refused(party, [0, 1], "This trip is over.")
+    expect_refused(party, [0, 1], :carry_on, "This trip is over.")
   })
 }
 
@@ -75,7 +64,7 @@ test "a nap doesn't reset the count, and someone napping can't carry on" with sc
     for seat in [0, 2] { party.nap(seat) }
     party.wake(0)
     wait(1m)
-    expect_refused(party, [2], "You can't do that while you're napping.")
+    expect_refused(party, [2], :carry_on, while_napping)
     party.carry_on(0)
     expect party.nappers() == ["bo", "cy"]
   })
@@ -86,7 +75,7 @@ test "a stand-in's turn starts the count again" with scenarios {
     party = departed_with_bo_first()
     party.nap(1)
     wait(3m + 3s)  // Its pause was longer than these three seconds.
-    expect_refused(party, [0], too_soon())
+    expect_refused(party, [0], :carry_on, too_soon_to_carry_on())
     wait(2s)
     party.carry_on(0)
     expect party.nappers() == ["bo", "cy"]

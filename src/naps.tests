@@ -6,30 +6,21 @@ import ./guessing
 import ./home
 import ./main { play }
 import ./parties { Party, boarded, departed_with_bo_first }
-
-const while_napping = "You can't do that while you're napping."
-
-fn expect_no_nap(party: Party, seat: Int, reason: Str) {
-  party.expect_refused(seat, :nap, Server.naps.take_nap(party.id), reason)
-}
-
-fn expect_no_waking(party: Party, seat: Int, reason: Str) {
-  party.expect_refused(seat, :wake, Server.naps.wake(party.id), reason)
-}
+import ./refusals { expect_refused, while_napping }
 
 test "a person can nap from when the van leaves until they hand in" with scenarios {
   play(() => {
     party = boarded(["ann", "bo", "cy"])
-    for seat in 0..3 { expect_no_nap(party, seat, "The van hasn't left yet.") }
+    expect_refused(party, [0, 1, 2], :nap, "The van hasn't left yet.")
     party.players[0].send(party.depart_call())
     party.nap(1)
     expect party.nappers() == ["bo"]
-    expect_no_nap(party, 1, "You're already napping.")
+    expect_refused(party, [1], :nap, "You're already napping.")
     party.wake(1)
 
     party.drive_through(10)
     party.hand_in(0)
-    expect_no_nap(party, 0, "You've already handed in your guesses.")
+    expect_refused(party, [0], :nap, "You've already handed in your guesses.")
     party.nap(2)
     expect party.nappers() == ["cy"]
   })
@@ -39,12 +30,12 @@ test "only the napper can end a nap, and only until the trip ends" with scenario
   play(() => {
     party = departed_with_bo_first()
     party.nap(2)
-    expect_no_waking(party, 0, "You aren't napping.")
+    expect_refused(party, [0], :wake, "You aren't napping.")
     expect party.nappers() == ["cy"]
 
     party.players[0].send(Server.driving.call_off(party.id))
-    expect_no_waking(party, 2, "This trip has been called off.")
-    expect_no_nap(party, 1, "This trip has been called off.")
+    expect_refused(party, [2], :wake, "This trip has been called off.")
+    expect_refused(party, [1], :nap, "This trip has been called off.")
     expect party.nappers().is_empty()
   })
 }
@@ -55,7 +46,7 @@ test "someone napping can talk and pencil in, but can't take a turn or hand in" 
     bo = party.players[1]
     party.drive_through(9)
     party.nap(1)
-    party.expect_refused(1, :take_turn, party.turn_call(10), while_napping)
+    expect_refused(party, [1], :take_turn, while_napping)
     party.wake(1)
     party.drive_through(10)
 
@@ -64,7 +55,7 @@ test "someone napping can talk and pencil in, but can't take a turn or hand in" 
     bo.send(Server.chatter.say(party.id, "Zzz"))
     bo.send(Server.guessing.pencil_in(party.id, sheet[0]))
     expect party.seen_by(1).my_guesses == sheet[..1]
-    party.expect_refused(1, :hand_in, Server.guessing.hand_in(party.id, sheet), while_napping)
+    expect_refused(party, [1], :hand_in, while_napping)
     party.wake(1)
     party.hand_in(1)
   })

@@ -4,7 +4,6 @@ import test_tabs { BrowserTab }
 import server/scenarios { TestClient, checkpoint, wait }
 import ../share/game { Bag, Guess, Owner, Pace, Turn }
 import ../share/rack { Rack }
-import ./access { Action }
 import ./account { joined }
 import ./boarding
 import ./deal { fix_next_first_seat }
@@ -35,14 +34,6 @@ pub fn Party.names(self) -> List<Text> { @seen_by(0).players.map(player => playe
 pub fn Party.refusal(self, seat: Int, call: ExportCall<()>) -> Text {
   @players[seat].send(call) catch refused { return refused.message }
   panic("the call wasn't refused")
-}
-
-// The action isn't offered to this seat, and asking for it anyway changes nothing.
-pub fn Party.expect_refused(self, seat: Int, action: Action, call: ExportCall<()>, reason: Str) {
-  before = @seen_by(seat)
-  expect not before.allowed.has(action)
-  expect @refusal(seat, call) == reason
-  expect @seen_by(seat) == before
 }
 
 pub fn Party.depart_call(self) -> ExportCall<()> { Server.driving.depart(@id, @names()) }

@@ -8,6 +8,7 @@ import ./guessing
 import ./main { play }
 import ./naps
 import ./parties { Party, departed_with_bo_first, server_time, wait_until }
+import ./refusals { expect_refused, too_soon_to_wake }
 
 // Sends "I'm back" again and again, until it's accepted.
 fn wake_at_first_chance(party: Party, seat: Int) {
@@ -64,12 +65,6 @@ test "of two stallers after the tenth mile, one has their sheet handed in and th
   })
 }
 
-const too_soon = "The others carried on without you. You can come back after the next turn or hand-in, or within ten seconds."
-
-fn expect_no_waking(party: Party, seat: Int) {
-  party.expect_refused(seat, :wake, Server.naps.wake(party.id), too_soon)
-}
-
 // Ann has handed in, and Cy has chosen to nap. Bo has held the trip up for its whole wait.
 fn with_cy_napping() -> Party {
   party = departed_with_bo_first()
@@ -99,11 +94,11 @@ test "if nothing is played, the nap can be ended after ten seconds, despite a re
   play(() => {
     party = with_cy_napping()
     sent_at = carry_on_as_cy_wakes(party)
-    expect_no_waking(party, 1)
+    expect_refused(party, [1], :wake, too_soon_to_wake)
     kill()
     start([])
     wait_until(sent_at + 9.9s)
-    expect_no_waking(party, 1)
+    expect_refused(party, [1], :wake, too_soon_to_wake)
     wait_until(sent_at + 10s)
     party.wake(1)
 

@@ -11,6 +11,7 @@ import ./home
 import ./main { play }
 import ./parties { Party, boarded, departed_with_bo_first, server_time, wait_until }
 import ./people { invited }
+import ./refusals { while_napping }
 import ./trips
 
 fn miles_driven(party: Party) -> Int { party.seen_by(0).turns.size }
@@ -27,7 +28,7 @@ test "a stand-in plays once the trip has stood still for four seconds, until its
     party.drive_through(6)
     mile_6 = server_time()
     wait(1s)
-    expect party.refusal(1, party.turn_call(7)) == "You can't do that while you're napping."
+    expect party.refusal(1, party.turn_call(7)) == while_napping
     wait_until(mile_6 + 3.9s)
     expect miles_driven(party) == 6
     wait_until(mile_6 + 4.1s)
