@@ -10,9 +10,7 @@ import ./driving
 import ./guessing
 import ./main { play }
 import ./naps
-import ./parties { Party, boarded, server_time, wait_until }
-import ./robots
-import ./trips
+import ./parties { Party, departed, server_time, wait_until }
 
 // They're in the order of their seats, and a robot has the fourth.
 type Person = ann | bo | cy
@@ -166,12 +164,8 @@ test "naps and stand-ins follow the rules, whoever comes and goes" (pace: Pace, 
     with scenarios {
   set_time_limit(5m)
   play(() => {
-    party = boarded(["ann", "bo", "cy"])
-    party.players[0].send(Server.robots.add(party.id))
-    party.players[0].send(Server.trips.set_pace(party.id, pace))
     fix_next_first_seat(0)
-    party.players[0].send(party.depart_call())
-
+    party = departed(["ann", "bo", "cy"], pace, robots: 1)
     var model = Model { whole_wait: if pace is :live { 180 } else { 86_400 }, now: server_time() }
     for step in steps {
       match step {

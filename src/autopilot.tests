@@ -2,7 +2,7 @@
 import ../share/game { Bag }
 import ./parties { usual_turn }
 import ./state { Hand }
-import ./trip { Departure, Seat }
+import ./trip { Departure, bare_trip }
 
 // Every player is told when a robot acted. If that gave them its luck, they could try each possible
 // hand against what it did.
@@ -11,11 +11,7 @@ test "a robot's choices can't be worked out from the trip, its hand and the time
   var db = State {}
   db.hands.insert(("1", 1), Private("robot:Rusty", Hand { bags: [:anchor] }))
   db.trips.insert("1", Trip {
-    title: "Coast",
-    host_id: "ann",
-    code: "K7M2XQ",
-    changed_at: Moment.epoch(),
-    seats: ["ann", "robot:Rusty", "bo"].map(user_id => Seat { user_id, name: user_id }),
+    ..bare_trip(["ann", "robot:Rusty", "bo"]),
     departure: Departure { load: Bag.all.list(), first_seat: 1 },
     turns: List.filled_by(miles_driven, index => usual_turn(index + 1)),
   })

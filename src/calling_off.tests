@@ -164,13 +164,6 @@ test "someone napping can't call off a trip that's waiting for another" with sce
   })
 }
 
-fn departed_with_two_robots(names: [Str]) -> Party {
-  party = boarded(names)
-  for _ in 0..2 { party.players[0].send(Server.robots.add(party.id)) }
-  party.players[0].send(party.depart_call())
-  party
-}
-
 // Takes the next turn, or waits for a robot to.
 fn drive_a_mile(party: Party) {
   mile = party.seen_by(0).turns.size + 1
@@ -180,7 +173,7 @@ fn drive_a_mile(party: Party) {
 
 test "a host who rides with only robots can call off in the middle" with scenarios {
   play(() => {
-    party = departed_with_two_robots(["ann"])
+    party = departed(["ann"], robots: 2)
     for _ in 0..6 { drive_a_mile(party) }
     call_off(party, 0)
     wait(1m)
@@ -190,7 +183,7 @@ test "a host who rides with only robots can call off in the middle" with scenari
 
 test "a robot's turn starts the 24 hours again" with scenarios {
   play(() => {
-    party = departed_with_two_robots(["ann", "bo"])
+    party = departed(["ann", "bo"], robots: 2)
     for mile in 1..=4 {
       drive_a_mile(party)
       if party.seat_for(mile) == 3 { break }

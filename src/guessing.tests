@@ -6,8 +6,7 @@ import ../share/scoring { Secrets }
 import ./deal { fix_next_first_seat }
 import ./driving
 import ./main { play }
-import ./parties { Party, arrived, boarded, departed, departed_with_bo_first, server_time }
-import ./robots
+import ./parties { Party, arrived, departed, departed_with_bo_first, server_time }
 
 test "a guess has to be at someone else's lost bag, and name someone else" with scenarios {
   play(() => {
@@ -326,10 +325,8 @@ test "whoever is awake, napping or done, the sheet and the offer name the same p
   set_time_limit(3m)
   guessers = [each(Guesser.all), each(Guesser.all)]
   play(() => {
-    party = boarded(["ann", "bo", "cy"])
-    party.players[0].send(Server.robots.add(party.id))
     fix_next_first_seat(0)  // The robot has miles 4 and 8.
-    party.players[0].send(party.depart_call())
+    party = departed(["ann", "bo", "cy"], robots: 1)
     for last_mile in [3, 7, 10] {
       wait(6s)
       party.drive_through(last_mile)

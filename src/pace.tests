@@ -4,7 +4,7 @@ import server/scenarios { becomes_true }
 import ../share/game { Pace }
 import ./main { play }
 import ./parties { Party, boarded, departed }
-import ./trip { Trip }
+import ./trip { bare_trip }
 import ./trips
 
 test "a new trip is Live, and only its host can change that, until it leaves" with scenarios {
@@ -37,14 +37,7 @@ test "going again keeps the pace, which its new host can change" with scenarios 
 
 // The store gives an older row these same defaults, and saved/ keeps them from changing.
 test "a trip that was saved without a pace is Slow, with nobody napping" {
-  saved = Trip {
-    title: "Coast",
-    host_id: "ann",
-    code: "K7M2XQ",
-    changed_at: Moment.epoch(),
-    seats: [],
-  }
-
+  saved = bare_trip([])
   expect saved.pace is :slow and saved.napping.is_empty()
   expect saved.stand_in_miles.is_empty() and saved.stand_in_sheets.is_empty()
 }

@@ -10,6 +10,7 @@ import ./deal { fix_next_first_seat }
 import ./driving
 import ./guessing
 import ./naps
+import ./robots
 import ./showing { TripView }
 import ./trips
 
@@ -38,8 +39,10 @@ pub fn Party.refusal(self, seat: Int, call: ExportCall<()>) -> Text {
 
 pub fn Party.depart_call(self) -> ExportCall<()> { Server.driving.depart(@id, @names()) }
 
-pub fn departed(names: [Str], pace: Pace = :live) -> Party {
+// Any robots have the last seats, and aren't among the party's `players`.
+pub fn departed(names: [Str], pace: Pace = :live, robots: Int = 0) -> Party {
   party = boarded(names)
+  for _ in 0..robots { party.players[0].send(Server.robots.add(party.id)) }
   if pace != :live { party.players[0].send(Server.trips.set_pace(party.id, pace)) }
   party.players[0].send(party.depart_call())
   party

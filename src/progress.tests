@@ -2,15 +2,14 @@
 import tasks
 import test_tabs { BrowserTab, css, open_tab }
 import server/scenarios { becomes_true, kill, start, wait }
+import ../share/game { Guess }
 import ./account { joined, signed_in }
 import ./deal { fix_next_deal, fix_next_first_seat }
 import ./driving
 import ./guessing
 import ./main { play }
 import ./parties { Party, arrived, boarded, departed, server_time, wait_until }
-import ./robots
 import ./showing
-import ../share/game { Guess }
 
 const five: List<Str> = ["ann", "bo", "cy", "di", "ed"]
 
@@ -228,10 +227,8 @@ test "a robot shows no progress, and nor does a trip that was called off"
     with scenarios, test_tabs {
   set_time_limit(2m)
   play(() => {
-    party = boarded(five[..4])
-    party.players[0].send(Server.robots.add(party.id))
     fix_next_first_seat(4)  // The robot has miles 1 and 6.
-    party.players[0].send(party.depart_call())
+    party = departed(five[..4], robots: 1)
     for last_mile in [5, 9] {
       wait(6s)
       party.drive_through(last_mile)

@@ -1,20 +1,13 @@
 import test_tabs { css }
 import server/scenarios { becomes_true, kill, start, wait }
 import ./main { play }
-import ./parties { Party, boarded }
+import ./parties { Party, boarded, departed }
 import ./trips
-
-fn with_robots(count: Int) -> Party {
-  party = boarded(["ann"])
-  for _ in 0..count { party.players[0].send(Server.robots.add(party.id)) }
-  party.players[0].send(party.depart_call())
-  party
-}
 
 test "robots take their turns and hand in, but wait for a person's" with scenarios {
   robot_count = each(1, 4)
   play(() => {
-    party = with_robots(robot_count)
+    party = departed(["ann"], robots: robot_count)
     for index, seat in party.seen_by(0).turn_order {
       if seat != 0 { continue }
       wait(30s)
@@ -45,7 +38,7 @@ test "robots take their turns and hand in, but wait for a person's" with scenari
 
 test "a robot's turn can't be taken for it, and is still played after a restart" with scenarios {
   play(() => {
-    party = with_robots(1)
+    party = departed(["ann"], robots: 1)
     wait(10s)
     mile = party.seen_by(0).turns.size + 1
     party.players[0].send(party.turn_call(mile))
@@ -58,7 +51,7 @@ test "a robot's turn can't be taken for it, and is still played after a restart"
 
 test "a robot waits four seconds before its turn" with scenarios {
   play(() => {
-    party = with_robots(1)
+    party = departed(["ann"], robots: 1)
     wait(10s)
     mile = party.seen_by(0).turns.size + 1
     party.players[0].send(party.turn_call(mile))

@@ -2,15 +2,10 @@
 // would notice if a rule were weakened or removed. The same works for a rule that you add.
 
 import ../share/game { Load, Owner, Pace, Turn }
-import ./trip { Departure, ForcedNap, Seat }
-
-fn seat_for(user_id: Str) -> Seat { Seat { user_id, name: user_id } }
+import ./trip { Departure, ForcedNap, bare_trip, seat_for }
 
 // Ann's trip, on which Bo has a seat too.
-fn boarding() -> Trip {
-  seats: List<Seat> = [seat_for("ann"), seat_for("bo")]
-  Trip { title: "Coast", host_id: "ann", code: "K7M2XQ", changed_at: Moment.epoch(), seats }
-}
+fn boarding() -> Trip { bare_trip(["ann", "bo"]) }
 
 const today = time.date(Moment.epoch())
 const departure = Departure { load: Bag.all.list(), first_seat: 0 }

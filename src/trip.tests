@@ -1,6 +1,15 @@
+// A trip as it's saved, with no server around it.
+
+pub fn seat_for(user_id: Str) -> Seat { Seat { user_id, name: user_id } }
+
+// Ann's trip, on which these people have seats. It sets only the fields that have no default.
+pub fn bare_trip(user_ids: [Str]) -> Trip {
+  seats = user_ids.map(seat_for)
+  Trip { title: "Coast", host_id: "ann", code: "K7M2XQ", changed_at: Moment.epoch(), seats }
+}
+
 test "people who share a name can be told apart" {
-  seats: List<Seat> = [Seat { user_id: "1", name: "Sam" }, Seat { user_id: "2", name: "Sam 2" }]
-  trip = Trip { title: "Coast", host_id: "1", code: "", changed_at: Moment.epoch(), seats }
+  trip = bare_trip(["Sam", "Sam 2"])
   expect trip.unused_name("sam ") == "sam 3"
   expect trip.unused_name("Hitchhiker") == "Hitchhiker 2"
   expect trip.unused_name("Samira") == "Samira"
@@ -8,7 +17,7 @@ test "people who share a name can be told apart" {
 
 // The names on a trip that people with these names board in turn.
 fn seated(names: [Text]) -> List<Text> {
-  var trip = Trip { title: "Coast", host_id: "0", code: "", changed_at: Moment.epoch(), seats: [] }
+  var trip = bare_trip([])
   for position, name in names { trip.add_seat("{position}", name) }
   trip.seats.map(seat => seat.name)
 }
@@ -71,8 +80,7 @@ test "a seat that was saved untidied keeps its name, and a newcomer who looks th
   disguise: Disguise,
 ) {
   (saved, plain) = (disguise.text(), pick(plain_names, disguise.name))
-  seats: List<Seat> = [Seat { user_id: "0", name: saved }]
-  var trip = Trip { title: "Coast", host_id: "0", code: "", changed_at: Moment.epoch(), seats }
+  var trip = Trip { ..bare_trip([]), seats: [Seat { user_id: "0", name: saved }] }
   trip.add_seat("1", plain)
   expect trip.seats.map(seat => seat.name)
     == [saved, if plain == "" { "Player" } else { "{plain} 2" }]
