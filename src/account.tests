@@ -5,34 +5,22 @@ import server/scenarios {
 }
 import ./main { play }
 
-// `Server.FILE.NAME(…)` makes the call that the page would. A client's `send` sends it and returns
-// the result, or fails as it would on the page. `post_call` returns the whole reply.
-pub fn joined(name: Str) -> TestClient {
-  since = checkpoint()
-  _ = post_join(name, none)
-  as_user(name).with_login(post_join(name, mailed_code(name, since)))
+pub fn email_of(name: Str) -> Text { "{name}@example.com" }
+
+// Pass an `email` for a name that wouldn't do as the start of an address.
+pub fn joined(name: Str, email: Str? = none) -> TestClient {
+  (address, since) = (Text(email else email_of(name)), checkpoint())
+  _ = post_join(name, address, none)
+  as_user(address).with_login(post_join(name, address, mailed_code(address, since)))
 }
 
-// For a name that wouldn't do as the start of an address.
-pub fn joined_as(name: Str, email: Str) -> TestClient {
-  since = checkpoint()
-  _ = post_join_as(name, email, none)
-  as_user(email).with_login(post_join_as(name, email, code_mailed_to(email, since)))
-}
-
-fn post_join(name: Str, code: Text?) -> Reply { post_join_as(name, "{name}@example.com", code) }
-
-fn post_join_as(name: Str, email: Str, code: Text?) -> Reply {
+fn post_join(name: Str, email: Str, code: Text?) -> Reply {
   anonymous().post_call(Server.account.join(name, email, "a-password", code))
 }
 
-// Returns the code in the newest mail to them, which starts with that or with a link that ends in
-// it.
-pub fn mailed_code(name: Str, since: Checkpoint) -> Text {
-  code_mailed_to("{name}@example.com", since)
-}
-
-fn code_mailed_to(email: Str, since: Checkpoint) -> Text {
+// Returns the code in the newest mail to this address, which starts with that or with a link that
+// ends in it.
+pub fn mailed_code(email: Str, since: Checkpoint) -> Text {
   to_them: Text = "MAIL {email.lower_ascii()}"
   expect becomes_true(20s, () => not since.outgoing_calls(to_them).is_empty())
   line = copy last_as_reply(since.outgoing_calls(to_them)).body.lines()[0]
@@ -41,23 +29,23 @@ fn code_mailed_to(email: Str, since: Checkpoint) -> Text {
 
 // The settings in `play` add an admin, who is `signed_in("admin")`.
 pub fn signed_in(name: Str) -> TestClient {
-  signing_in = Server.account.sign_in("{name}@example.com", "a-password")
+  signing_in = Server.account.sign_in(email_of(name), "a-password")
   as_user(name).with_login(anonymous().post_call(signing_in))
 }
 
 pub fn join_by_form(tab: BrowserTab, name: Str) {
   tab.click("Create an account")
-  tab.type("Email", "{name}@example.com")
+  tab.type("Email", email_of(name))
   tab.type("Name", name)
   tab.type("Password", "a-password")
   since = checkpoint()
   tab.click("Join")
-  tab.type("Code", mailed_code(name, since))
+  tab.type("Code", mailed_code(email_of(name), since))
   tab.click("Join")
 }
 
 pub fn sign_in_by_form(tab: BrowserTab, name: Str, password: Str) {
-  tab.type("Email", "{name}@example.com")
+  tab.type("Email", email_of(name))
   tab.type("Password", password)
   tab.click("Sign in")
 }
@@ -79,8 +67,9 @@ test "signing in takes the right password, which its owner can change" with scen
 test "nobody joins without the code that was mailed to their address" with scenarios {
   play(() => {
     since = checkpoint()
-    _ = post_join("ann", none)
-    expect post_join("bo", mailed_code("ann", since)).contains("That code is wrong")
+    _ = post_join("ann", "ann@example.com", none)
+    code = mailed_code("ann@example.com", since)
+    expect post_join("bo", "bo@example.com", code).contains("That code is wrong")
     expect anonymous().send(Server.account.sign_in("bo@example.com", "a-password")) fails _
   })
 }

@@ -2,7 +2,7 @@
 import test_tabs { BrowserTab, css }
 import unicode
 import server/scenarios { TestClient }
-import ./account { UserName, joined, joined_as, signed_in }
+import ./account { UserName, joined, signed_in }
 import ./boarding
 import ./main { play }
 import ./parties { Party, arrived }
@@ -25,9 +25,9 @@ fn expect_addresses_set_apart(people: BrowserTab) {
 test "People shows each account's real address, apart from its name" with scenarios, test_tabs {
   width = each(1280, 390)
   play(() => {
-    _ = joined_as("Ed Smith \u{202e}", "moc.elpmaxe@htims.de")
-    _ = joined_as("Ed Smith", "ed.smith@example.com")
-    _ = joined_as("Ed Smith (ed.smith@example.com)", "mal@example.com")
+    _ = joined("Ed Smith \u{202e}", "moc.elpmaxe@htims.de")
+    _ = joined("Ed Smith", "ed.smith@example.com")
+    _ = joined("Ed Smith (ed.smith@example.com)", "mal@example.com")
     people = signed_in("admin").open_tab("/people")
     people.resize(width, 800)
 
@@ -45,10 +45,7 @@ test "on a phone, no kind of name pushes an address aside or runs into it"
   set_time_limit(2m)
   play(() => {
     for piece in Piece.all {
-      _ = joined_as(
-        "Ed{piece.text.repeat(98 / piece.text.char_count())}",
-        "{piece.name}@example.com",
-      )
+      _ = joined("Ed{piece.text.repeat(98 / piece.text.char_count())}", "{piece.name}@example.com")
     }
 
     people = signed_in("admin").open_tab("/people")
@@ -60,7 +57,7 @@ test "on a phone, no kind of name pushes an address aside or runs into it"
 test "an invitation and People tidy a name as a trip does" with scenarios, test_tabs {
   (name, shown) = each(("\u{ad}", "Player"), ("\u{202e}Ann", "Ann"))
   play(() => {
-    party = planned_by(joined_as(name, "host@example.com"))
+    party = planned_by(joined(name, "host@example.com"))
     expect joined("bo").open_tab("/join/{party.code()}").is_visible("A road trip with {shown}")
     people = signed_in("admin").open_tab("/people")
     expect people.texts(css(".person-name")) == ["Admin", shown, "bo"]
@@ -69,9 +66,9 @@ test "an invitation and People tidy a name as a trip does" with scenarios, test_
 
 test "a trip's screen shows no blank or doubled name" with scenarios, test_tabs {
   play(() => {
-    party = planned_by(joined_as("Sam", "sam@example.com"))
+    party = planned_by(joined("Sam", "sam@example.com"))
     for position, name in ["Sam\u{2800}", "\u{2800}", "Hitchhiker\u{2800}"] {
-      _ = joined_as(name, "{position}@example.com").send(Server.boarding.take_seat(party.code()))
+      _ = joined(name, "{position}@example.com").send(Server.boarding.take_seat(party.code()))
     }
 
     expect party.open(0).texts(css(".player .name")) == ["Sam", "Sam 2", "Player", "Hitchhiker 2"]
@@ -131,7 +128,7 @@ test "whatever an account is named, each screen shows the name that its trip doe
   set_time_limit(2m)
   name = UserName.of(pieces.map(piece => piece.text).join("")) else return
   play(() => {
-    party = planned_by(joined_as(name, "1@example.com"))
+    party = planned_by(joined(name, "1@example.com"))
     (host, admin, shown) = (party.players[0], signed_in("admin"), party.names()[0])
     expect can_be_seen(shown) and not shown.chars.any(c => c.is_unsafe_to_print())
     expect host.send(Server.account.my_name()) == shown
