@@ -73,3 +73,15 @@ test "nobody joins without the code that was mailed to their address" with scena
     expect anonymous().send(Server.account.sign_in("bo@example.com", "a-password")) fails _
   })
 }
+
+test "a sign-out clears every tab" with scenarios, test_tabs {
+  play(() => {
+    tab = open_tab("/")
+    join_by_form(tab, "ann")
+    tab.type("Where to?", "Coast")
+    tab.click("Plan a trip")
+    expect tab.is_visible("Coast")
+    open_tab("/account").click("Sign out")
+    expect tab.is_visible("Sign in") and not tab.is_visible("Coast")
+  })
+}

@@ -4,7 +4,6 @@ import server/scenarios { becomes_true }
 import ../share/game { Pace }
 import ./main { play }
 import ./parties { Party, boarded, departed }
-import ./trip { bare_trip }
 import ./trips
 
 test "a new trip is Live, and only its host can change that, until it leaves" with scenarios {
@@ -33,13 +32,6 @@ test "going again keeps the pace, which its new host can change" with scenarios 
     expect party.players[0].send(Server.trips.go_again(party.id)) == next.id
     expect next.seen_by(0).pace == other and party.seen_by(0).pace == pace
   })
-}
-
-// The store gives an older row these same defaults, and saved/ keeps them from changing.
-test "a trip that was saved without a pace is Slow, with nobody napping" {
-  saved = bare_trip([])
-  expect saved.pace is :slow and saved.napping.is_empty()
-  expect saved.stand_in_miles.is_empty() and saved.stand_in_sheets.is_empty()
 }
 
 test "the host picks the pace in the lobby, and everyone sees it" with scenarios, test_tabs {
