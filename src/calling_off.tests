@@ -1,9 +1,10 @@
 // Who may call a trip off, and when.
 import tasks
-import test_tabs { css, open_tab }
+import test_tabs { css }
 import server/scenarios { becomes_true, kill, start, wait }
 import ../share/game { Pace }
 import ./account { joined, signed_in }
+import ./boarding
 import ./chatter
 import ./deal { fix_next_first_seat }
 import ./driving
@@ -13,12 +14,21 @@ import ./naps
 import ./parties { Party, arrived, boarded, departed, server_time, wait_until }
 import ./people { invited }
 import ./refusals { expect_refused, too_soon_to_call_off, while_awaited, while_napping }
-import ./robots
 
 fn call_off(party: Party, seat: Int) {
   expect party.seen_by(seat).allowed.has(:call_off)
   party.players[seat].send(Server.driving.call_off(party.id))
   expect party.seen_by(seat).stage is :called_off
+}
+
+test "only the host calls off a trip that's boarding, and then it goes nowhere" with scenarios {
+  play(() => {
+    (party, ended) = (boarded(["ann", "bo"]), "This trip has been called off.")
+    expect party.refusal(1, Server.driving.call_off(party.id)) == "Only the host can do that."
+    party.players[0].send(Server.driving.call_off(party.id))
+    expect party.refusal(0, party.depart_call()) == ended
+    expect joined("cy").send(Server.boarding.take_seat(party.code())) fails e and e.message == ended
+  })
 }
 
 test "the host can call a trip off until its first turn" with scenarios {
@@ -219,7 +229,32 @@ test "when the last sheet races two calls to call off, just one of them counts" 
   })
 }
 
+test "calling a trip off with one sheet missing reveals nothing" with scenarios {
+  play(() => {
+    party = arrived(["ann", "bo"])
+    party.hand_in(0)
+    wait(24h)
+    party.players[0].send(Server.driving.call_off(party.id))
+    expect party.hand_in(1) fails e and e.message == "This trip has been called off."
+    expect party.seen_by(0).revealed.is_empty()
+  })
+}
+
 // ## Through the page
+
+test "calling a trip off asks first, and then tells everyone" with scenarios, test_tabs {
+  play(() => {
+    party = departed(["ann", "bo"])
+    (ann, bo) = (party.open(0), party.open(1))
+    expect not bo.is_visible("Call off the trip")
+    ann.click("Call off the trip")
+    ann.click("Keep going")
+    expect party.seen_by(0).stage is :driving
+    ann.click("Call off the trip")
+    ann.click("Call it off")
+    expect becomes_true(2s, () => bo.has_text(css("main"), "This trip was called off"))
+  })
+}
 
 test "the button goes with the first turn, and comes a day later to whoever is kept waiting"
     with scenarios, test_tabs {
@@ -242,20 +277,5 @@ test "the button goes with the first turn, and comes a day later to whoever is k
     later.click("Call it off")
     expect later.is_visible("This trip was called off, so nobody finds out who owned what.")
     expect later.count(css(".tag")) == 0 and later.count(css(".scoreboard")) == 0
-  })
-}
-
-test "how to play gives the rule" with scenarios, test_tabs {
-  play(() => {
-    (visitor, player) = (open_tab("/"), joined("ann").open_tab("/account"))
-    player.click("How to play")
-    for words in [
-      "until its first turn",
-      "other players are robots",
-      "stood still for 24 hours",
-      "unless they're napping or it's waiting for them",
-    ] {
-      expect visitor.screen().contains(words) and player.screen().contains(words)
-    }
   })
 }

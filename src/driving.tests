@@ -1,4 +1,3 @@
-import calls { ExportCall }
 import tasks
 import test_tabs { css }
 import server/scenarios { becomes_true, kill, start, wait }
@@ -39,16 +38,6 @@ test "nobody gets in or out of a moving van" with scenarios {
       and e.message == too_late
     expect party.refusal(1, Server.boarding.give_up_seat(party.id)) == too_late
     expect party.refusal(0, Server.boarding.remove_player(party.id, "bo")) == too_late
-  })
-}
-
-test "only the host calls off a trip that's boarding, and then it goes nowhere" with scenarios {
-  play(() => {
-    (party, ended) = (boarded(["ann", "bo"]), "This trip has been called off.")
-    expect party.refusal(1, Server.driving.call_off(party.id)) == "Only the host can do that."
-    party.players[0].send(Server.driving.call_off(party.id))
-    expect party.refusal(0, party.depart_call()) == ended
-    expect joined("cy").send(Server.boarding.take_seat(party.code())) fails e and e.message == ended
   })
 }
 
@@ -156,20 +145,6 @@ test "the host clears a seat and sets off, and each player sees tags on just the
       own = party.seen_by(seat).my_bags.map(bag => Text(bag.name))
       expect tab.texts(css(".bag:has(.tag) .contents")) == own
     }
-  })
-}
-
-test "calling a trip off asks first, and then tells everyone" with scenarios, test_tabs {
-  play(() => {
-    party = departed(["ann", "bo"])
-    (ann, bo) = (party.open(0), party.open(1))
-    expect not bo.is_visible("Call off the trip")
-    ann.click("Call off the trip")
-    ann.click("Keep going")
-    expect party.seen_by(0).stage is :driving
-    ann.click("Call off the trip")
-    ann.click("Call it off")
-    expect becomes_true(2s, () => bo.has_text(css("main"), "This trip was called off"))
   })
 }
 

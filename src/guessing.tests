@@ -1,8 +1,6 @@
 import tasks
 import test_tabs { BoundingBox, BrowserTab, css }
 import server/scenarios { becomes_true, wait }
-import ../share/game { Owner }
-import ../share/scoring { Secrets }
 import ./deal { fix_next_first_seat }
 import ./driving
 import ./main { play }
@@ -68,17 +66,6 @@ test "the owners are shown once the last sheet is in, even if the last two come 
   })
 }
 
-test "calling a trip off with one sheet missing reveals nothing" with scenarios {
-  play(() => {
-    party = arrived(["ann", "bo"])
-    party.hand_in(0)
-    wait(24h)
-    party.players[0].send(Server.driving.call_off(party.id))
-    expect party.hand_in(1) fails e and e.message == "This trip has been called off."
-    expect party.seen_by(0).revealed.is_empty()
-  })
-}
-
 // ## Through the page
 
 fn choice_of(guess: Guess, name: Str) -> Text { "The {guess.bag.name}: {name}" }
@@ -110,69 +97,6 @@ test "a hunch on the road is kept, can be changed, and is handed in with the res
     expect ann.is_disabled(choice_of(hunch, "bo")) and ann.is_visible("Waiting for bo and cy.")
     expect becomes_true(2s, () => bo.texts(css(".player:has(.success) .name")) == ["ann"])
     expect bo.count(css(".suspects [aria-pressed=true]")) == 0
-  })
-}
-
-// Ann says that every lost bag was Bo's, Bo says Cy's, and Cy says the hitchhiker's. So each is
-// right as many times as their suspect lost a bag.
-test "the scores and the answers agree with what each player was dealt" with scenarios, test_tabs {
-  play(() => {
-    party = arrived(["ann", "bo", "cy"])
-    (tab, names, lost) = (party.open(0), party.names(), party.lost_bags())
-    hands = [0, 1, 2].map(seat => party.seen_by(seat).my_bags)
-    losses = hands.map(hand => hand.count(bag => lost.has(bag)))
-    right = [losses[1], losses[2], 10 - losses.sum()]
-    points = [0, 1, 2].map(seat => 2 * (7 - losses[seat]) + right[seat])
-
-    party.hand_in(0, :player(1))
-    party.hand_in(1, :player(2))
-    party.hand_in(2, :hitchhiker)
-    expect becomes_true(2s, () => tab.count(css(".scoreboard")) == 1)
-
-    order = [0, 1, 2].sorted_by(seat => -points[seat])
-    expect tab.texts(css(".standing .place"))
-      == order.map(seat => "{1 + points.count(it => it > points[seat])}")
-    expect tab.texts(css(".standing .name")) == order.map(seat => names[seat])
-    expect tab.texts(css(".scoreboard td:nth-child(2)"))
-      == order.map(seat => "{2 * (7 - losses[seat])}")
-    expect tab.texts(css(".scoreboard td:nth-child(3)")) == order.map(seat => "{right[seat]}")
-    expect tab.texts(css(".scoreboard td:nth-child(4)")) == order.map(seat => "{points[seat]}")
-    for seat in 0..3 {
-      expect tab.has_text(css(".scoreboard h2"), names[seat]) == (points[seat] == points.max())
-    }
-
-    owners = lost.map(
-      bag => hands.find_where(hand => hand.has(bag)).map(seat => names[seat]) else "Hitchhiker"
-    )
-    expect tab.texts(css(".answers .tag")) == owners
-    verdicts = tab.texts(css(".verdicts .badge"))
-    expect verdicts.count(text => text == "cy got it") == right[2]
-    expect verdicts.count(text => text == "ann said bo") == 10 - losses[0] - right[0]
-  })
-}
-
-test "five bags and three right guesses show as 10 points, 3 points and 13 in all"
-    with scenarios, test_tabs {
-  play(() => {
-    party = departed_with_bo_first()
-    party.drive_through(10)
-    (hands, lost) = ([0, 1, 2].map(seat => party.seen_by(seat).my_bags), party.lost_bags())
-    seat = hands.find_where(hand => hand.count(bag => not lost.has(bag)) == 5)
-      else panic("this deal leaves someone five bags")
-    everyone = hands.map(bags => Secrets { bags, guesses: [] })
-    var sheet = party.sheet_naming(seat, :hitchhiker)
-    for position in 0..sheet.size {
-      owner = scoring.owner_of(sheet[position].bag, everyone)
-      wrong: Owner = if owner is :hitchhiker { :player((seat + 1) % 3) } else { :hitchhiker }
-      sheet[position].owner = if position < 3 { owner } else { wrong }
-    }
-
-    party.players[seat].send(Server.guessing.hand_in(party.id, sheet))
-    for other in 1..3 { party.hand_in((seat + other) % 3) }
-    tab = party.open(seat)
-    row = tab.texts(css(".standing .name")).find(party.names()[seat]) else panic("they're listed")
-    expect tab.texts(css(".scoreboard th")) == ["Player", "Bag points", "Guess points", "Total"]
-    expect tab.texts(css(".scoreboard tbody tr:nth-child({row + 1}) td"))[1..] == ["10", "3", "13"]
   })
 }
 

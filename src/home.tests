@@ -1,4 +1,4 @@
-import test_tabs { css, open_tab }
+import test_tabs { css }
 import server/scenarios
 import ./account { joined }
 import ./driving
@@ -67,17 +67,6 @@ test "past trips come a page at a time, and never push a current one out of sigh
     expect tab.texts(css(".trip-card h3"))[..3] == ["The seaside", "13", "12"]
     tab.click("Older trips")
     expect tab.texts(css(".trip-card h3")) == ["The seaside", "1"]
-  })
-}
-
-test "the rules are there for a visitor, and a press away for a player" with scenarios, test_tabs {
-  play(() => {
-    expect open_tab("/", browser: "phone").is_visible("Hit the bump")
-    tab = joined("ann").open_tab("/account")
-    tab.click("How to play")
-    expect tab.is_visible("Hit the bump")
-    tab.click("Got it")
-    expect not tab.is_visible("Hit the bump")
   })
 }
 

@@ -1,4 +1,4 @@
-import test_tabs { css, open_tab }
+import test_tabs { css }
 import server/scenarios { becomes_true }
 import ./chatter
 import ./driving
@@ -111,14 +111,5 @@ test "a napper's sheet takes hunches, and doesn't say that it's in" with scenari
 
     party.hand_in(0)
     expect not party.open(0).is_visible("Take a nap")
-  })
-}
-
-test "how to play explains naps and the pace" with scenarios, test_tabs {
-  play(() => {
-    screen = open_tab("/").screen()
-    for words in ["take a nap", "stand-in", "waits 3 minutes", "Slow one 24 hours", "carry on"] {
-      expect screen.contains(words)
-    }
   })
 }

@@ -84,6 +84,11 @@ pub fn finished(names: [Str]) -> Party {
   party
 }
 
+// The bags' names as they were loaded. The piles' top bags are at 6, 13, 20 and 27.
+pub fn Party.loaded(self) -> List<Text> {
+  (@seen_by(0).load else panic("the trip has left")).map(bag => Text(bag.name))
+}
+
 pub fn Party.lost_bags(self) -> List<Bag> {
   seen = @seen_by(0)
   Rack.after(seen.load else panic("the trip has left"), seen.turns).fallen

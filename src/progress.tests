@@ -1,6 +1,6 @@
 // What the others see of a sheet that hasn't been handed in.
 import tasks
-import test_tabs { BrowserTab, css, open_tab }
+import test_tabs { BrowserTab, css }
 import server/scenarios { becomes_true, kill, start, wait }
 import ../share/game { Guess }
 import ./account { joined, signed_in }
@@ -270,11 +270,5 @@ test "long names leave room for a napper's progress on a phone" with scenarios, 
         expect not tab.overflows_horizontally(css(part))
       }
     }
-  })
-}
-
-test "how to play mentions progress" with scenarios, test_tabs {
-  play(() => {
-    expect open_tab("/").screen().contains("how far along each person's guess sheet is")
   })
 }

@@ -9,7 +9,10 @@ import ./parties { Party }
 
 pub const while_napping = "You can't do that while you're napping."
 pub const while_awaited = "You can't do that while the trip is waiting for you."
-pub const too_soon_to_call_off = "You can only call this trip off once it has stood still for 24 hours."
+
+pub const too_soon_to_call_off =
+  "You can only call this trip off once it has stood still for 24 hours."
+
 pub const too_soon_to_wake = "The others carried on without you. You can come back after the next turn or hand-in, or within ten seconds."
 
 pub fn too_soon_to_carry_on(wait: Str = "3 minutes") -> Text {

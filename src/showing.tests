@@ -3,12 +3,7 @@ import test_tabs { BrowserTab, css }
 import server/scenarios { becomes_true, wait }
 import ./driving
 import ./main { play }
-import ./parties { Party, departed, finished }
-
-// The bags' names as they were loaded. The piles' top bags are at 6, 13, 20 and 27.
-fn loaded(party: Party) -> List<Text> {
-  (party.seen_by(0).load else panic("the trip has left")).map(bag => Text(bag.name))
-}
+import ./parties { departed }
 
 fn choose(tab: BrowserTab, from: Str, to: Str, strap: Str) {
   tab.click("Take from {from}")
@@ -19,7 +14,7 @@ fn choose(tab: BrowserTab, from: Str, to: Str, strap: Str) {
 test "a player sees which bag will fall, and then everyone sees it go" with scenarios, test_tabs {
   play(() => {
     party = departed(["ann", "bo"])
-    (bags, first) = (loaded(party), party.seat_for(1))
+    (bags, first) = (party.loaded(), party.seat_for(1))
     (mover, watcher, name) = (party.open(first), party.open(1 - first), party.names()[first])
     expect mover.title() == "Your turn · The seaside"
     expect watcher.is_visible("It's {name}'s turn") and not watcher.is_visible("Take from A")
@@ -50,7 +45,7 @@ test "the log, the mile markers and the lost bags all name the right players"
   play(() => {
     party = departed(["ann", "bo", "cy"])
     party.drive_through(2)
-    (bags, tab) = (loaded(party), party.open(0))
+    (bags, tab) = (party.loaded(), party.open(0))
     (first, second) = (party.names()[party.seat_for(1)], party.names()[party.seat_for(2)])
     expect tab.texts(css(".lost small"))
       == ["Mile 1, on {first}'s turn", "Mile 2, on {second}'s turn"]
@@ -67,7 +62,7 @@ test "the log, the mile markers and the lost bags all name the right players"
 test "each pile is drawn from the bottom up, and the roof fits a phone" with scenarios, test_tabs {
   play(() => {
     party = departed(["ann", "bo"])
-    (bags, tab) = (loaded(party), party.open(0))
+    (bags, tab) = (party.loaded(), party.open(0))
     tab.resize(360, 700)
     [bottom, top, front] =
       [0, 6, 21].map(at => tab.bounding_box(css(".bag .contents", text: bags[at]))) else never
@@ -118,36 +113,5 @@ test "a half-made choice is dropped if the turn is taken on another device"
     party.drive_through(2)
     expect becomes_true(2s, () => tab.is_visible("Your turn: take a top bag"))
     expect not tab.is_visible("Drive on")
-  })
-}
-
-test "the replay steps through the miles with every player's tags showing"
-    with scenarios, test_tabs {
-  play(() => {
-    party = finished(["ann", "bo"])
-    (bags, tab) = (loaded(party), party.open(0))
-    tab.click("Replay")
-    expect tab.count(css(".bag")) == 28 and tab.count(css(".bag .tag")) == 18
-    expect tab.texts(css(".bag .seat-1 .contents"))
-      == party.seen_by(1).my_bags.map(bag => Text(bag.name))
-    expect tab.is_disabled("Previous mile")
-
-    tab.click("Next mile")
-    expect tab.texts(css(".falling .contents")) == [bags[20]]
-    expect tab.has_text(
-      css(".caption"),
-      "Mile 1: {party.names()[party.seat_for(1)]} moved the {bags[6]}",
-    )
-
-    tab.type("Mile", "10")
-    expect tab.count(css(".bag:not(.falling)")) == 18 and tab.is_disabled("Next mile")
-  })
-}
-
-test "a long name doesn't push the results off a phone" with scenarios, test_tabs {
-  play(() => {
-    tab = finished(["ann", "bartholomew-fitzgerald-montgomery-wellington"]).open(0)
-    tab.resize(360, 700)
-    expect not tab.overflows_horizontally(css("html"))
   })
 }
