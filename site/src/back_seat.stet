@@ -1,6 +1,7 @@
 // Where players plead, bargain and bluff.
 import icons { Icon }
 import ../../src/chatter { Line }
+import ./seats { no_seat }
 
 pub view BackSeat(id: Str, lines: [Line]) {
   var sent_count = 0
@@ -12,7 +13,9 @@ pub view BackSeat(id: Str, lines: [Line]) {
         <p class="muted">"Plead, bargain and bluff. None of it has to be true."</p>
       }
       for line in lines {
-        <p class="line seat-{line.seat else -1}"><strong>{line.name}</strong> " {line.text}"</p>
+        <p class="line seat-{line.seat else no_seat}">
+          <strong>{line.name}</strong> " {line.text}"
+        </p>
       }
     </div>
     <form

@@ -4,7 +4,7 @@ import ../../share/rack { Rack }
 import ../../src/guessing
 import ../../src/showing { TripView }
 import ./luggage { Luggage }
-import ./players { name_of, seat_of }
+import ./seats { no_seat, owners_name, owners_seat }
 import ./words
 
 // How long a bump takes to play, as `.falling` in roof.css has it.
@@ -91,15 +91,15 @@ view LostBag(trip: TripView, bag: Bag, mile: Int, suspect: Owner?, is_paused: Bo
       <p class="muted">"Yours. Keep a straight face."</p>
     } else {
       <div class="suspects">
-        for owner in suspects(trip) key name_of(trip, owner) {
+        for owner in suspects(trip) key owners_name(trip, owner) {
           <button
-            class="small seat-{seat_of(owner) else -1}"
-            aria-label="The {bag.name}: {name_of(trip, owner)}"
+            class="small seat-{owners_seat(owner) else no_seat}"
+            aria-label="The {bag.name}: {owners_name(trip, owner)}"
             aria-pressed={suspect == owner}
             disabled={is_paused or not trip.allowed.has(:pencil_in)}
             on.click={Server.guessing.pencil_in(trip.id, Guess { bag, owner })}
           >
-            {name_of(trip, owner)}
+            {owners_name(trip, owner)}
           </button>
         }
       </div>

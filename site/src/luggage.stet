@@ -1,13 +1,14 @@
 // How each bag looks. That's the same on every trip, so it says nothing about its owner.
 import icons { Icon }
 import ../../share/game { Bag }
+import ./seats { no_seat }
 
 // A luggage tag, for a bag whose owner the reader knows. `seat` is none for the hitchhiker.
 pub data Tag { bag: Bag, seat: Int?, owner: Text }
 
 pub view Luggage(bag: Bag, tag: Tag? = none) {
   <span
-    class="luggage shape-{Int(bag) % 4} cloth-{Int(bag) % 7} seat-{tag?.seat else -1}"
+    class="luggage shape-{Int(bag) % 4} cloth-{Int(bag) % 7} seat-{tag?.seat else no_seat}"
     class.owned={tag?.seat is not none}
   >
     <Icon name={sticker(bag)}/>

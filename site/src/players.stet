@@ -1,19 +1,12 @@
 // The people in the van.
 import avatar { Avatar }
-import ../../share/game { Owner, bag_count }
+import ../../share/game { bag_count }
 import ../../src/boarding
-import ../../src/robots
+import ../../src/progress { Progress }
 import ../../src/showing { Player, TripView }
 import ./nap_controls { NapButton }
+import ./seats { whose_turn }
 import ./words
-
-pub fn seat_of(owner: Owner) -> Int? {
-  if owner is :player(seat) { seat } else { none }
-}
-
-pub fn name_of(trip: TripView, owner: Owner) -> Text {
-  if owner is :player(seat) { trip.players[seat].name } else { "Hitchhiker" }
-}
 
 // A player's initials, in the color of their seat.
 pub view Face(player: Player) {
@@ -46,22 +39,7 @@ view PlayerRow(trip: TripView, player: Player) {
     if player.seat == trip.my_seat { <small class="muted">"you"</small> }
     if player.is_robot { <small class="muted">"robot"</small> }
     if player.is_host { <small class="muted">"host"</small> }
-    if player.is_napping {
-      <span class="badge warning end">"Napping"</span>
-    } else if trip.stage is :guessing {
-      if player.has_handed_in {
-        <span class="badge success end">"Handed in"</span>
-      } else if player.is_robot {
-        <span class="badge end">"Guessing"</span>
-      }
-    } else if trip.stage is :driving and trip.turn_order.get(trip.turns.size) == player.seat {
-      <span class="badge primary end">"Has the strap"</span>
-    }
-    if player.progress is some(progress) {
-      <span class="badge progress" class.end={not player.is_napping}>
-        {words.how_far(progress)}
-      </span>
-    }
+    <Badges status={status_of(trip, player)} progress={player.progress}/>
     if trip.allowed.has(:arrange_seats) and not player.is_host {
       <button
         class="ghost small end"
@@ -72,4 +50,28 @@ view PlayerRow(trip: TripView, player: Player) {
       </button>
     }
   </li>
+}
+
+table Status | label: Str      | look: Literal {
+  napping    | "Napping"       | "warning"
+  has_strap  | "Has the strap" | "primary"
+  handed_in  | "Handed in"     | "success"
+  guessing   | "Guessing"      | ""
+}
+
+// A person who is awake and guessing has none, since their progress says so.
+fn status_of(trip: TripView, player: Player) -> Status? {
+  if player.is_napping { return :napping }
+  if whose_turn(trip)?.seat == player.seat { return :has_strap }
+  if trip.stage is not :guessing { return none }
+  if player.has_handed_in { return :handed_in }
+  if player.is_robot { :guessing } else { none }
+}
+
+// Whichever badge comes first moves them both to the end of the row.
+view Badges(status: Status?, progress: Progress?) {
+  if status is some(shown) { <span class="badge end {shown.look}">{shown.label}</span> }
+  if progress is some(so_far) {
+    <span class="badge progress" class.end={status is none}>{words.how_far(so_far)}</span>
+  }
 }

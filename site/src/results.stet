@@ -8,9 +8,9 @@ import ../../share/scoring
 import ../../src/showing { TripView }
 import ../../src/trips
 import ./luggage { Luggage, Tag }
-import ./players { name_of, seat_of }
 import ./replay { Replay }
 import ./scoreboard { Scoreboard }
+import ./seats { owners_name, owners_seat }
 import ./words
 
 table Part | title: Str {
@@ -65,7 +65,7 @@ view GoAgain(trip: TripView) {
 
 fn tag_for(trip: TripView, bag: Bag) -> Tag {
   owner = scoring.owner_of(bag, trip.revealed)
-  Tag { bag, seat: seat_of(owner), owner: name_of(trip, owner) }
+  Tag { bag, seat: owners_seat(owner), owner: owners_name(trip, owner) }
 }
 
 view Answer(trip: TripView, bag: Bag) {
@@ -81,7 +81,7 @@ view Answer(trip: TripView, bag: Bag) {
             <Icon name={icons.check}/>
             "{player.name} got it"
           } else {
-            "{player.name} said {name_of(trip, suspect)}"
+            "{player.name} said {owners_name(trip, suspect)}"
           }
         </span>
       }

@@ -9,6 +9,7 @@ import ./picture { Picture, letter }
 import ./players { Face }
 import ./roof { Roof }
 import ./scene { Scene }
+import ./seats { whose_turn }
 import ./travel_log
 
 pub view Road(trip: TripView, load: Load) {
@@ -29,7 +30,7 @@ pub view Road(trip: TripView, load: Load) {
     />
   </Scene>
   <section class="card prompt" class.mine={@is_my_turn} tabindex="-1">
-    if trip.turn_order.get(@mile - 1) is some(seat) { <Face player={trip.players[seat]}/> }
+    if whose_turn(trip) is some(player) { <Face player={player}/> }
     <div role="status">
       if @is_my_turn {
         <TurnAdvice trip={trip} load={load} choice={@choice}/>
@@ -78,8 +79,7 @@ view Forecast(trip: TripView, load: Load, turn: Turn) {
 }
 
 view News(trip: TripView, load: Load) {
-  if trip.turn_order.get(trip.turns.size) is some(seat) {
-    player = trip.players[seat]
+  if whose_turn(trip) is some(player) {
     if player.is_napping {
       <h2>"A stand-in is taking {player.name}'s turn"</h2>
     } else {
