@@ -100,6 +100,20 @@ test "a hunch on the road is kept, can be changed, and is handed in with the res
   })
 }
 
+test "a guess shows at once, while it's on its way to the server" with scenarios, test_tabs {
+  play(() => {
+    party = arrived(["ann", "bo"])
+    (tab, hunch) = (party.open(0), party.sheet_naming(0, :player(1))[0])
+    tab.set_network(:late_request(5s))
+    tab.click(choice_of(hunch, "bo"))
+    expect tab.texts(css(".suspects [aria-pressed=true]")) == ["bo"]
+    expect party.seen_by(0).my_guesses.is_empty()
+    tab.set_network(:ok)
+    wait(10s)
+    expect party.seen_by(0).my_guesses == [hunch]
+  })
+}
+
 test "on a phone, a guess shows the whole of a long name, since only its end may differ"
     with scenarios, test_tabs {
   play(() => {
