@@ -1,5 +1,5 @@
-// Who may do what. Queries and mutations get their rows from these functions, and don't test the
-// user themselves. Write one function for each kind of row.
+// Who may see and do what. Queries and mutations get their rows from these functions, and don't
+// decide for themselves what the user is allowed.
 
 import calls
 import server/backend { Tx, User }
@@ -87,11 +87,10 @@ pub fn allowed_actions(trip: Trip, user: User, now: Moment) -> List<Action> {
   Action.all.filter(action => refusal(action, trip, user, now) is none)
 }
 
-// Whether the user is awake, and has a turn to take or guesses to hand in.
-pub fn is_awaited(trip: Trip, user: User) -> Bool { trip.is_waiting_for(user.id) }
-
-pub fn is_napping(trip: Trip, user: User) -> Bool { trip.is_napping(user.id) }
-
+const only_the_host = "Only the host can do that."
+pub const host_stays = "The host can't leave, but can call the trip off."
+const already_left = "The van has already left."
+const was_called_off = "This trip has been called off."
 const while_napping = "You can't do that while you're napping."
 const while_awaited = "You can't do that while the trip is waiting for you."
 const too_soon_to_wake = "The others carried on without you. You can come back after the next turn or hand-in, or within ten seconds."
@@ -101,14 +100,14 @@ fn refusal(action: Action, trip: Trip, user: User, now: Moment) -> Text? {
 
   (is_host, has_handed_in) = (trip.host_id == user.id, trip.handed_in.has(user.id))
   match action {
-    :arrange_seats | :set_pace | :depart if not is_host => "Only the host can do that."
+    :arrange_seats | :set_pace | :depart if not is_host => only_the_host
     :call_off => call_off_refusal(trip, user, now)
-    :give_up_seat if is_host => "The host can't leave, but can call the trip off."
+    :give_up_seat if is_host => host_stays
     :pencil_in | :hand_in | :nap if has_handed_in => "You've already handed in your guesses."
-    :take_turn | :hand_in | :carry_on if is_napping(trip, user) => while_napping
+    :take_turn | :hand_in | :carry_on if trip.is_napping(user.id) => while_napping
     :take_turn if trip.next_player()?.user_id != user.id => "It isn't your turn."
-    :nap if is_napping(trip, user) => "You're already napping."
-    :wake if not is_napping(trip, user) => "You aren't napping."
+    :nap if trip.is_napping(user.id) => "You're already napping."
+    :wake if not trip.is_napping(user.id) => "You aren't napping."
     :wake if trip.keeps_napping(user.id, now) => too_soon_to_wake
     :carry_on => carry_on_refusal(trip, user, now)
     else => none
@@ -120,7 +119,7 @@ fn carry_on_refusal(trip: Trip, user: User, now: Moment) -> Text? {
     (result is none) == rights.may_carry_on(trip, user.id, now)
   }
 
-  if is_awaited(trip, user) { return while_awaited }
+  if trip.is_waiting_for(user.id) { return while_awaited }
   if now - trip.changed_at < trip.pace.wait {
     return "You can only carry on once the trip has stood still for {trip.pace.wait_in_words}."
   }
@@ -134,23 +133,23 @@ const patience = 24h
 fn call_off_refusal(trip: Trip, user: User, now: Moment) -> Str? {
   has_company = trip.seats.any(seat => seat.user_id != trip.host_id and not seat.is_robot())
   if user.id == trip.host_id and (trip.turns.is_empty() or not has_company) { return none }
-  if trip.departure is none { return "Only the host can do that." }
+  if trip.departure is none { return only_the_host }
   if now - trip.changed_at < patience {
     return "You can only call this trip off once it has stood still for 24 hours."
   }
 
-  if is_napping(trip, user) { return while_napping }
-  if is_awaited(trip, user) { while_awaited } else { none }
+  if trip.is_napping(user.id) { return while_napping }
+  if trip.is_waiting_for(user.id) { while_awaited } else { none }
 }
 
 // The first row that matches wins.
 table wrong_time(action: Action, stage: Stage) -> Str? {
-  _          | :called_off => "This trip has been called off."
+  _          | :called_off => was_called_off
   :go_again  | :finished   => none
   :go_again  | _           => "Finish this trip first."
   _          | :finished   => "This trip is over."
   :give_up_seat or :arrange_seats or :set_pace or :depart | :boarding => none
-  :give_up_seat or :arrange_seats or :set_pace or :depart | _ => "The van has already left."
+  :give_up_seat or :arrange_seats or :set_pace or :depart | _ => already_left
   :call_off  | _           => none
   _          | :boarding   => "The van hasn't left yet."
   :take_turn | :driving    => none
@@ -201,8 +200,8 @@ pub fn seat_refusal(trip: Trip) -> Text? {
   match trip.stage() {
     :boarding if trip.seats.size < max_players => none
     :boarding => "All five seats are taken."
-    :called_off => "This trip has been called off."
-    else => "The van has already left."
+    :called_off => was_called_off
+    else => already_left
   }
 }
 

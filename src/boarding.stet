@@ -74,9 +74,7 @@ pub Removal is backend.Change {
     var (trip, host_seat) = access.trip_to(:arrange_seats, db, user, @id, tx.now)
     seat =
       trip.seats.find_where(it => it.name == @name) else fail calls.invalid("They've already left.")
-    if seat == host_seat {
-      fail calls.forbidden("The host can't leave, but can call the trip off.")
-    }
+    if seat == host_seat { fail calls.forbidden(access.host_stays) }
 
     player = trip.seats.remove(seat)
     if not player.is_robot() {

@@ -46,10 +46,10 @@ export query overview(user: User, db: State, before: Text?, current_before: Text
 }
 
 pub fn summary(db: State, user: User, id: Str, trip: Trip) -> Summary {
-  needs_me = access.is_awaited(trip, user)
+  needs_me = trip.is_waiting_for(user.id)
   status: Text = match trip.stage() {
     :boarding => "Boarding"
-    :driving | :guessing if access.is_napping(trip, user) => "Napping"
+    :driving | :guessing if trip.is_napping(user.id) => "Napping"
     :driving if needs_me => "Your turn"
     :driving => "Mile {trip.turns.size + 1} of {trip_miles}"
     :guessing if needs_me => "Your guesses are due"

@@ -28,7 +28,12 @@ pub view GuessSheet(trip: TripView, load: Load, is_paused: Bool) {
     </ul>
   }
   if trip.stage is :guessing {
-    <HandIn trip={trip} sheet={@sheet} missing={@mysteries.size - @sheet.size} is_paused={is_paused}/>
+    <HandIn
+      trip={trip}
+      sheet={@sheet}
+      missing={@mysteries.size - @sheet.size}
+      is_paused={is_paused}
+    />
   }
 }
 
