@@ -200,7 +200,7 @@ fn set_off(party: Party, is_traded: Bool) -> Reply {
   party.players[0].post_call(party.depart_call())
 }
 
-// List what a lower role may use after `except`, so that a route that's added later is refused too.
+// What staff may use comes after `except`, so that a route that's added later is refused too.
 const only_for_admins = """
   /_calls/people/* except /_calls/people/list /_calls/people/invite /_calls/people/withdraw
   /_calls/people/set_disabled

@@ -17,7 +17,7 @@ import ./showing
 import ./state { database }
 import ./trips
 
-// To keep one user from filling the server, add `calls_per_tenant` (`stet doc OVERLOAD`).
+// Requests aren't throttled. It's allowance.stet that keeps one user from filling the server.
 pub fn config() -> http.Config {
   http.Config {
     logged_params: ["id"],  // The log shows each mutation's id, so it mustn't be a secret.
