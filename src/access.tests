@@ -211,9 +211,9 @@ const only_for_admins = """
 fn set_up_users(name: Str) -> Customer {
   (user, signed_out, admin) = (joined(name), joined("old-{name}"), signed_in("admin"))
   expect signed_out.post("/_calls/sign_out", "").status() == 204
-  ((clerk, _), (leaver, leaver_id)) =
-    (invited("clerk-{name}", :staff), invited("left-{name}", :staff))
-  friend = joined("friend-{name}")
+  ((_, clerk_id), (leaver, leaver_id)) = (invited("clerk-{name}"), invited("left-{name}", :staff))
+  admin.send(Server.people.set_role(clerk_id, :staff))  // So that the search gets to give a role.
+  (clerk, friend) = (signed_in("clerk-{name}"), joined("friend-{name}"))
   travel_together(user, friend, name)
   Customer {
     people: [user, friend],
